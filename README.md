@@ -1,0 +1,2 @@
+# twoway
+Text templates that both print values and read them back.

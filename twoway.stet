@@ -1,0 +1,3 @@
+// Text templates that both print values and read them back.
+
+pub module
