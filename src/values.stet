@@ -1,0 +1,82 @@
+// The values that a template prints and parses, which a user's conversions build and take apart.
+
+// What one field, option or repetition holds.
+pub type Value = int(Int) | text(Text) | optional(Values?) | repeated(List<Values>)
+
+pub data Entry { name: Text, value: Value }
+
+// An entry for each field, option and repetition in a list of parts, in the same order.
+pub data Values { entries: List<Entry> }
+
+// A conversion asked for a name that isn't there, or that holds another kind of value.
+pub data NoSuchValue { name: Text, kind: Kind }
+
+pub table Kind | noun: Str {
+  int          | "integer"
+  text         | "text"
+  optional     | "option"
+  repeated     | "repetition"
+}
+
+NoSuchValue is Shown {
+  fn text(self) -> Text { "no {@kind.noun} is named {@name}" }
+}
+
+pub fn Values.new() -> Values { Values { entries: [] } }
+
+// Adds the value of a field that holds an integer.
+pub fn Values.with_int(take self, name: Str, number: Int) -> Values {
+  @and_then(name, :int(number))
+}
+
+// Adds the value of a field that holds text.
+pub fn Values.with_text(take self, name: Str, text: Str) -> Values { @and_then(name, :text(text)) }
+
+// Adds the values inside an option, or none to leave the option out.
+pub fn Values.with_optional(take self, name: Str, take inner: Values?) -> Values {
+  @and_then(name, :optional(inner))
+}
+
+// Adds the values of each item of a repetition.
+pub fn Values.with_repeated(take self, name: Str, take items: List<Values>) -> Values {
+  @and_then(name, :repeated(items))
+}
+
+fn Values.and_then(take self, name: Str, take value: Value) -> Values {
+  @entries.push(Entry { name, value })
+  self
+}
+
+pub fn Values.int(self, name: Str) -> Int fails NoSuchValue {
+  some(:int(number)) = @get(name) else fail NoSuchValue { name, kind: :int }
+  number
+}
+
+pub fn Values.text(self, name: Str) -> Str fails NoSuchValue {
+  from self
+
+  some(:text(text)) = @get(name) else fail NoSuchValue { name, kind: :text }
+  text
+}
+
+// Returns the values inside an option, or none if it was left out.
+pub fn Values.optional(self, name: Str) -> read Values? fails NoSuchValue {
+  from self
+
+  some(:optional(inner)) = @get(name) else fail NoSuchValue { name, kind: :optional }
+  inner
+}
+
+// Returns the values of each item of a repetition.
+pub fn Values.repeated(self, name: Str) -> [Values] fails NoSuchValue {
+  from self
+
+  some(:repeated(items)) = @get(name) else fail NoSuchValue { name, kind: :repeated }
+  items
+}
+
+fn Values.get(self, name: Str) -> read Value? {
+  from self
+
+  (try @entries.first_where(entry => entry.name == name)).value
+}
