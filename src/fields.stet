@@ -1,0 +1,100 @@
+// The kinds of field: which values each holds, and how it spells them.
+
+import ./values { Value }
+
+const decimal_digits = ascii_set("0123456789")
+
+// A named place in a template that holds one integer or one text.
+pub type Field { pub readonly name: Text, format: Format }
+
+pub Field is Equal
+
+type Format = int(Number) | digits(Number)
+
+// An `int` is padded to at least `width` characters, and `digits` to exactly that many.
+data Number { min: Int, max: Int, width: Int }
+
+pub fn int(name: Str, min: Int, max: Int, width: Int) -> Field {
+  Field { name, format: :int(Number { min, max, width }) }
+}
+
+pub fn digits(name: Str, width: Int, min: Int, max: Int?) -> Field {
+  // From 19 digits on, every Int fits.
+  widest = if 0 <= width < 19 { Int(10).pow(width) - 1 } else { Int.max_value() }
+  Field { name, format: :digits(Number { min, max: max else widest, width }) }
+}
+
+// Whether the field's limits make sense: some value meets them, and all that do can be spelled.
+pub fn Field.has_valid_limits(self) -> Bool {
+  match @format {
+    :int(number) => number.min <= number.max and number.width >= 0
+    :digits(number) => 0 <= number.min <= number.max and "{number.max}".size <= number.width
+  }
+}
+
+// ## Printing and reading
+
+// Returns the value's spelling, or none if it doesn't fit the field.
+pub fn Field.print(self, value: Value) -> Text? {
+  match (@format, value) {
+    (:int(number) | :digits(number), :int(n)) if number.has(n) => n.zero_pad(number.width)
+    else => none
+  }
+}
+
+// Reads a value from the start of `input`, and returns it with the text that follows it.
+pub fn Field.read(self, input: Str) -> (Value, Str)? {
+  from input
+
+  size = @token_size(input)
+  (try @decode(input[..size]), input[size..])
+}
+
+// How many bytes at the start of `input` belong to the field.
+fn Field.token_size(self, input: Str) -> Size {
+  match @format {
+    :int(number) => {
+      sign_size = if number.min < 0 and input.starts_with("-") { 1 } else { 0 }
+      input.bytes.skip(sign_size, decimal_digits)
+    }
+    :digits(number) => run_size(input, decimal_digits, number.width)
+  }
+}
+
+fn Field.decode(self, token: Str) -> Value? {
+  match @format {
+    :int(number) => number.decode(token)
+    :digits(number) => if token.size == number.width { number.decode(token) } else { none }
+  }
+}
+
+fn Number.has(self, n: Int) -> Bool { @min <= n <= @max }
+
+fn Number.decode(self, token: Str) -> Value? {
+  n = try token.to_int()
+  if @has(n) { :int(n) } else { none }
+}
+
+// How many of the first `limit` bytes of `input` are in `chars`, before one that isn't.
+fn run_size(input: Str, chars: AsciiSet, limit: Int) -> Size {
+  input.bytes.first_items(limit).skip(0, chars)
+}
+
+// ## Messages
+
+// What the field holds, as in "an integer from 1 to 12".
+pub fn Field.description(self) -> Text {
+  match @format {
+    :int(number) => "an integer{number.range_words()}"
+    :digits(number) => "{number.width.with_noun("digit", "digits")}{number.range_words()}"
+  }
+}
+
+fn Number.range_words(self) -> Text {
+  match (@min > Int.min_value(), @max < Int.max_value()) {
+    (true, true) => " from {@min} to {@max}"
+    (true, false) => " from {@min} up"
+    (false, true) => " up to {@max}"
+    (false, false) => ""
+  }
+}

@@ -1,0 +1,49 @@
+const any_int = int("n", Int.min_value(), Int.max_value(), 0)
+const month = digits("month", 2, 1, 12)
+
+test "an integer is padded to its width, and may outgrow it" {
+  run = int("run", -99, 9999, 3)
+  expect run.print(:int(7)) == "007" and run.print(:int(1234)) == "1234"
+  expect run.print(:int(-7)) == "-07"
+}
+
+test "an integer outside its range is neither printed nor read" {
+  run = int("run", 1, 99, 0)
+  expect run.print(each(:int(0), :int(100), :text("5"), :optional(none))) is none
+  expect run.read(each("0", "100", "-5", "+5", " 5", "", "x")) is none
+}
+
+test "leading zeros and a negative zero are read" {
+  expect any_int.read("{"0".repeat(100)}42/") == (:int(42), "/")
+  expect any_int.read("-0-") == (:int(0), "-")
+}
+
+test "the largest integers are read, and larger ones don't wrap" {
+  expect any_int.read("9223372036854775807") == (:int(Int.max_value()), "")
+  expect any_int.read("-9223372036854775808") == (:int(Int.min_value()), "")
+  expect any_int.read(each("9223372036854775808", "-9223372036854775809", "-", "--1")) is none
+}
+
+test "digits stop at their width, and need all of it" {
+  expect month.print(:int(1)) == "01" and month.print(:int(13)) is none
+  expect month.read("0106") == (:int(1), "06")
+  expect month.read(each("1", "1-", "-1", "13", "00", "1é")) is none
+}
+
+test "digits with no maximum hold all that fits their width" {
+  expect digits("n", 3, 0, none).print(:int(999)) == "999"
+  expect digits("n", 3, 0, none).print(:int(1000)) is none
+  expect digits("n", 19, 0, none).print(:int(Int.max_value())) == "9223372036854775807"
+}
+
+test "limits that no value meets, or that the width can't spell, are invalid" {
+  expect month.has_valid_limits() and any_int.has_valid_limits()
+  expect not each(int("n", 2, 1, 0), int("n", 0, 1, -1)).has_valid_limits()
+  expect not each(digits("n", 2, -1, 9), digits("n", 2, 0, 100)).has_valid_limits()
+  expect not digits("n", each(0, -1), 0, none).has_valid_limits()
+}
+
+expect any_int.description() == "an integer"
+expect int("n", 0, Int.max_value(), 0).description() == "an integer from 0 up"
+expect int("n", Int.min_value(), -1, 0).description() == "an integer up to -1"
+expect month.description() == "2 digits from 1 to 12"
