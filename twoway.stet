@@ -2,10 +2,72 @@
 
 pub module
 
+import ./src/checker
+import ./src/fields
+import ./src/parts
+import ./src/printer
 import ./src/values
 
+pub type Part = parts.Part
+pub type Field = fields.Field
+
+// What conversions build and read.
 pub type Values = values.Values
 pub type Entry = values.Entry
 pub type Value = values.Value
 pub type Kind = values.Kind
 pub type NoSuchValue = values.NoSuchValue
+
+// Why a template is refused.
+pub type Refusal = checker.Refusal
+pub type Place = checker.Place
+
+// Why values aren't printed.
+pub type Misfit = printer.Misfit
+pub type Problem = printer.Problem
+
+// ## Parts
+
+// Exactly this text.
+pub fn literal(text: Str) -> Part { :literal(text) }
+
+// An integer in decimal, which may be negative only if `min` is. It's printed with leading zeros up
+// to `width` characters, and read with any number of them.
+pub fn int(name: Str, min: Int = 0, max: Int = Int.max_value(), width: Int = 0) -> Part {
+  :field(fields.int(name, min, max, width))
+}
+
+// An integer of exactly `width` digits, so another digit may follow it, as in 20270106. With no
+// `max`, it holds all that fits.
+pub fn digits(name: Str, width: Int, min: Int = 0, max: Int? = none) -> Part {
+  :field(fields.digits(name, width, min, max))
+}
+
+// ## Templates
+
+// A list of parts that has passed the check in `Template.new`.
+pub type Template { pub readonly parts: List<Part> }
+
+pub Template is Equal
+
+// Refuses limits that can't be met, and a name that's used twice.
+pub fn Template.new(take parts: List<Part>) -> Template fails Refusal {
+  checker.check(parts)
+  Template { parts }
+}
+
+// Prints a record of yours. `to_values` has to give its values in the template's order.
+pub fn Template.print<Record, E>(
+  self,
+  record: Record,
+  to_values: fn(Record) -> Values fails E,
+) -> Text fails Misfit | E {
+  @print_values(to_values(record))
+}
+
+// Prints values that need no conversion.
+pub fn Template.print_values(self, values: Values) -> Text fails Misfit {
+  var out = ""
+  printer.print_parts(edit out, @parts, values)
+  out
+}
