@@ -4,6 +4,7 @@ pub module
 
 import ./src/checker
 import ./src/fields
+import ./src/parser
 import ./src/parts
 import ./src/printer
 import ./src/values
@@ -25,6 +26,10 @@ pub type Place = checker.Place
 // Why values aren't printed.
 pub type Misfit = printer.Misfit
 pub type Problem = printer.Problem
+
+// Why a text isn't parsed.
+pub type Mismatch = parser.Mismatch
+pub type Expected = parser.Expected
 
 // ## Parts
 
@@ -70,4 +75,18 @@ pub fn Template.print_values(self, values: Values) -> Text fails Misfit {
   var out = ""
   printer.print_parts(edit out, @parts, values)
   out
+}
+
+// Parses the whole of `text` as a record of yours. `from_values` is only called if it matches.
+pub fn Template.parse<Record: Owned, E>(
+  self,
+  text: Str,
+  from_values: fn(Values) -> Record fails E,
+) -> Record fails Mismatch | E {
+  from_values(@parse_values(text))
+}
+
+// Parses the whole of `text`, with no conversion.
+pub fn Template.parse_values(self, text: Str) -> Values fails Mismatch {
+  parser.parse(@parts, text)
 }

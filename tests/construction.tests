@@ -1,10 +1,5 @@
 import twoway { Part, Template, digits, int, literal }
-
-// Returns what a user is told when the parts are refused.
-fn verdict(parts: List<Part>) -> Text {
-  _ = Template(parts) catch e { return "{e}" }
-  "accepted"
-}
+import ./helpers { verdict }
 
 test "a name is used only once" {
   expect verdict([int("id"), literal("/"), digits("id", 2)])

@@ -1,0 +1,41 @@
+import twoway { Mismatch, NoSuchValue, Template, Values, int, literal }
+import ./helpers { reprinted }
+
+data Post { user: Int, post: Int }
+
+fn route() -> Template {
+  Template([literal("/users/"), int("user"), literal("/posts/"), int("post", 1, 999, width: 2)])
+}
+
+fn post_from(values: Values) -> Post { Post { user: values.int("user"), post: values.int("post") } }
+
+test "a record is parsed through its conversion" {
+  expect route().parse("/users/7/posts/12", post_from) == Post { user: 7, post: 12 }
+}
+
+test "reprinting normalises leading zeros" {
+  expect reprinted(route(), "/users/007/posts/5") == "/users/7/posts/05"
+}
+
+test "a mismatch says where it is and what was expected" {
+  expect reprinted(route(), "") == `at byte 0, expected "/users/"`
+  expect reprinted(route(), "/users/x") == "at byte 7, expected user (an integer from 0 up)"
+  expect reprinted(route(), "/users/7/post/1") == `at byte 8, expected "/posts/"`
+  expect reprinted(route(), "/users/7/posts/0")
+    == "at byte 15, expected post (an integer from 1 to 999)"
+  expect route().parse_values("/users/7/posts/1/") fails Mismatch { offset: 16, expected: [:end] }
+}
+
+test "offsets count bytes" {
+  expect reprinted(Template([literal("µ"), int("n"), literal("°")]), "µ5µ")
+    == `at byte 3, expected "°"`
+}
+
+test "a conversion's own failure reaches the caller" {
+  expect route().parse("/users/7/posts/12", values => values.int("id")) fails NoSuchValue { .. }
+}
+
+test "an empty template matches only the empty text" {
+  expect Template([]).parse_values("") == Values()
+  expect reprinted(Template([]), " ") == "at byte 0, expected the end of the text"
+}
