@@ -21,6 +21,7 @@ pub type NoSuchValue = values.NoSuchValue
 
 // Why a template is refused.
 pub type Refusal = checker.Refusal
+pub type Clash = checker.Clash
 pub type Place = checker.Place
 
 // Why values aren't printed.
@@ -55,7 +56,8 @@ pub type Template { pub readonly parts: List<Part> }
 
 pub Template is Equal
 
-// Refuses limits that can't be met, and a name that's used twice.
+// Refuses the parts if the next character can't always settle whether one of them continues. It
+// also refuses limits that can't be met, and a name that's used twice.
 pub fn Template.new(take parts: List<Part>) -> Template fails Refusal {
   checker.check(parts)
   Template { parts }

@@ -1,5 +1,6 @@
 // The kinds of field: which values each holds, and how it spells them.
 
+import ./chars
 import ./values { Value }
 
 const decimal_digits = ascii_set("0123456789")
@@ -78,6 +79,23 @@ fn Number.decode(self, token: Str) -> Value? {
 // How many of the first `limit` bytes of `input` are in `chars`, before one that isn't.
 fn run_size(input: Str, chars: AsciiSet, limit: Int) -> Size {
   input.bytes.first_items(limit).skip(0, chars)
+}
+
+// ## Looking ahead
+
+// Whether a spelling of the field can start with `c`.
+pub fn Field.can_start(self, c: Char) -> Bool {
+  match @format {
+    :int(number) | :digits(number) => c.is_digit() or c == '-' and number.min < 0
+  }
+}
+
+// The characters that, coming right after a whole spelling, could be read as more of the field.
+pub fn Field.continuations(self) -> List<Char> {
+  match @format {
+    :int(_) => chars.members(decimal_digits)
+    :digits(_) => []
+  }
 }
 
 // ## Messages

@@ -1,4 +1,4 @@
-import twoway { Part, Template, digits, int, literal }
+import twoway { Clash, Part, Place, Template, digits, int, literal }
 import ./helpers { verdict }
 
 test "a name is used only once" {
@@ -15,4 +15,27 @@ test "templates are plain data" {
   parts: List<Part> = [literal("/"), int("id")]
   expect Template(parts).parts == parts
   expect Template(parts) == Template(parts) and Template(parts) != Template([])
+}
+
+test "a clash points to both parts, and to a character that they share" {
+  expect verdict([literal("v"), int("major"), int("minor")])
+    == `"0" could continue the field major (part 1) or start the field minor (part 2)`
+  expect Template([int("n"), literal("5th")]) fails :clash(Clash {
+    first: Place { path: [0], description: "the field n" },
+    second: Place { path: [1], description: `the literal "5th"` },
+    character: '5',
+  })
+}
+
+test "an empty literal doesn't hide a clash" {
+  expect verdict([int("a"), literal(""), digits("b", 2)])
+    == `"0" could continue the field a (part 0) or start the field b (part 2)`
+}
+
+test "fields may touch if the first has a fixed width" {
+  expect verdict([digits("year", 4), digits("month", 2), int("serial")]) == "accepted"
+}
+
+test "a minus sign only starts an integer, so it may also end one" {
+  expect verdict([int("from", min: -9), literal("-"), int("to", min: -9)]) == "accepted"
 }
