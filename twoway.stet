@@ -34,6 +34,10 @@ pub type Expected = parser.Expected
 
 // ## Parts
 
+// Alphabets for `word`. They have only ASCII characters.
+pub const letters: AsciiSet = ascii_set_where(c => c.is_letter())
+pub const letters_and_digits: AsciiSet = ascii_set_where(c => c.is_letter() or c.is_digit())
+
 // Exactly this text.
 pub fn literal(text: Str) -> Part { :literal(text) }
 
@@ -47,6 +51,25 @@ pub fn int(name: Str, min: Int = 0, max: Int = Int.max_value(), width: Int = 0) 
 // `max`, it holds all that fits.
 pub fn digits(name: Str, width: Int, min: Int = 0, max: Int? = none) -> Part {
   :field(fields.digits(name, width, min, max))
+}
+
+// Text that's made only of the characters in `alphabet`, and is written as it is. If the two sizes
+// are equal, anything may follow it.
+pub fn word(
+  name: Str,
+  alphabet: AsciiSet,
+  min_size: Int = 1,
+  max_size: Int = Int.max_value(),
+) -> Part {
+  :field(fields.word(name, alphabet, min_size, max_size))
+}
+
+// Any text. ASCII letters, digits and the characters in `keep` are written as they are, and every
+// other byte as an escape such as %2F. A % is always escaped.
+//
+// Careful: if `keep` has a dot, the value ".." is printed as it is, which matters in a path.
+pub fn text(name: Str, keep: AsciiSet = ascii_set(""), may_be_empty: Bool = false) -> Part {
+  :field(fields.text(name, keep, may_be_empty))
 }
 
 // ## Templates

@@ -1,5 +1,6 @@
 // The kinds of field: which values each holds, and how it spells them.
 
+import json
 import ./chars
 import ./values { Value }
 
@@ -10,10 +11,20 @@ pub type Field { pub readonly name: Text, format: Format }
 
 pub Field is Equal
 
-type Format = int(Number) | digits(Number)
+type Format = int(Number) | digits(Number) | word(Word) | text(Escaped)
 
 // An `int` is padded to at least `width` characters, and `digits` to exactly that many.
 data Number { min: Int, max: Int, width: Int }
+
+data Word { alphabet: AsciiSet, min_size: Int, max_size: Int }
+
+// Text with percent escapes. The alphabet has all that a spelling may hold, so that the end of one
+// can be found without decoding it.
+data Escaped { alphabet: AsciiSet, may_be_empty: Bool } where can_spell_escapes(alphabet)
+
+fn can_spell_escapes(alphabet: AsciiSet) -> Bool {
+  "%0123456789ABCDEF".bytes.all(byte => alphabet.has(byte))
+}
 
 pub fn int(name: Str, min: Int, max: Int, width: Int) -> Field {
   Field { name, format: :int(Number { min, max, width }) }
@@ -25,11 +36,22 @@ pub fn digits(name: Str, width: Int, min: Int, max: Int?) -> Field {
   Field { name, format: :digits(Number { min, max: max else widest, width }) }
 }
 
+pub fn word(name: Str, alphabet: AsciiSet, min_size: Int, max_size: Int) -> Field {
+  Field { name, format: :word(Word { alphabet, min_size, max_size }) }
+}
+
+pub fn text(name: Str, keep: AsciiSet, may_be_empty: Bool) -> Field {
+  alphabet = ascii_set_where(c => c.is_letter() or c.is_digit() or c == '%' or keep.has(c))
+  Field { name, format: :text(Escaped { alphabet, may_be_empty }) }
+}
+
 // Whether the field's limits make sense: some value meets them, and all that do can be spelled.
 pub fn Field.has_valid_limits(self) -> Bool {
   match @format {
     :int(number) => number.min <= number.max and number.width >= 0
     :digits(number) => 0 <= number.min <= number.max and "{number.max}".size <= number.width
+    :word(word) => 0 <= word.min_size <= word.max_size and word.alphabet != ascii_set("")
+    :text(_) => true
   }
 }
 
@@ -39,6 +61,10 @@ pub fn Field.has_valid_limits(self) -> Bool {
 pub fn Field.print(self, value: Value) -> Text? {
   match (@format, value) {
     (:int(number) | :digits(number), :int(n)) if number.has(n) => n.zero_pad(number.width)
+    (:word(word), :text(text)) if word.has(text) => text
+    (:text(escaped), :text(text)) if escaped.has(text) => {
+      text.percent_encode(escaped.alphabet.without("%"))
+    }
     else => none
   }
 }
@@ -59,6 +85,8 @@ fn Field.token_size(self, input: Str) -> Size {
       input.bytes.skip(sign_size, decimal_digits)
     }
     :digits(number) => run_size(input, decimal_digits, number.width)
+    :word(word) => run_size(input, word.alphabet, word.max_size)
+    :text(escaped) => input.bytes.skip(0, escaped.alphabet)
   }
 }
 
@@ -66,6 +94,11 @@ fn Field.decode(self, token: Str) -> Value? {
   match @format {
     :int(number) => number.decode(token)
     :digits(number) => if token.size == number.width { number.decode(token) } else { none }
+    :word(word) => if word.has(token) { :text(token) } else { none }
+    :text(escaped) => {
+      text = try token.percent_decode()
+      if escaped.has(text) { :text(text) } else { none }
+    }
   }
 }
 
@@ -76,6 +109,12 @@ fn Number.decode(self, token: Str) -> Value? {
   if @has(n) { :int(n) } else { none }
 }
 
+fn Word.has(self, text: Str) -> Bool {
+  @min_size <= text.size <= @max_size and text.bytes.all(byte => @alphabet.has(byte))
+}
+
+fn Escaped.has(self, text: Str) -> Bool { @may_be_empty or not text.is_empty() }
+
 // How many of the first `limit` bytes of `input` are in `chars`, before one that isn't.
 fn run_size(input: Str, chars: AsciiSet, limit: Int) -> Size {
   input.bytes.first_items(limit).skip(0, chars)
@@ -83,10 +122,20 @@ fn run_size(input: Str, chars: AsciiSet, limit: Int) -> Size {
 
 // ## Looking ahead
 
+pub fn Field.can_be_empty(self) -> Bool {
+  match @format {
+    :int(_) | :digits(_) => false
+    :word(word) => word.min_size == 0
+    :text(escaped) => escaped.may_be_empty
+  }
+}
+
 // Whether a spelling of the field can start with `c`.
 pub fn Field.can_start(self, c: Char) -> Bool {
   match @format {
     :int(number) | :digits(number) => c.is_digit() or c == '-' and number.min < 0
+    :word(word) => chars.is_member(c, word.alphabet)
+    :text(escaped) => chars.is_member(c, escaped.alphabet)
   }
 }
 
@@ -95,6 +144,8 @@ pub fn Field.continuations(self) -> List<Char> {
   match @format {
     :int(_) => chars.members(decimal_digits)
     :digits(_) => []
+    :word(word) => if word.min_size == word.max_size { [] } else { chars.members(word.alphabet) }
+    :text(escaped) => chars.members(escaped.alphabet)
   }
 }
 
@@ -105,7 +156,14 @@ pub fn Field.description(self) -> Text {
   match @format {
     :int(number) => "an integer{number.range_words()}"
     :digits(number) => "{number.width.with_noun("digit", "digits")}{number.range_words()}"
+    :word(word) => "{word.size_words()} of {json.quote(chars.describe(word.alphabet))}"
+    :text(escaped) => if escaped.may_be_empty { "text" } else { "text that isn't empty" }
   }
+}
+
+fn Word.size_words(self) -> Text {
+  if @max_size == Int.max_value() { return "{@min_size} or more" }
+  if @min_size == @max_size { "{@min_size}" } else { "{@min_size} to {@max_size}" }
 }
 
 fn Number.range_words(self) -> Text {

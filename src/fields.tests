@@ -47,3 +47,52 @@ expect any_int.description() == "an integer"
 expect int("n", 0, Int.max_value(), 0).description() == "an integer from 0 up"
 expect int("n", Int.min_value(), -1, 0).description() == "an integer up to -1"
 expect month.description() == "2 digits from 1 to 12"
+
+const row = word("row", ascii_set("ABCDEFGH"), 1, 2)
+const title = text("title", ascii_set("-"), false)
+
+test "a word is printed only if its characters and its size fit" {
+  expect row.print(:text("AH")) == "AH"
+  expect row.print(each(:text(""), :text("ABC"), :text("a"), :text("Å"), :int(1))) is none
+}
+
+test "a word is read up to its greatest size" {
+  expect row.read("A1") == (:text("A"), "1") and row.read("ABC") == (:text("AB"), "C")
+  expect row.read(each("", "1A", "Å")) is none
+}
+
+test "a word needs an alphabet, and sizes in order" {
+  expect not word("w", ascii_set(""), 1, 1).has_valid_limits()
+  expect not word("w", decimal_digits, each(-1, 3), 2).has_valid_limits()
+}
+
+test "text escapes all but letters, digits and what it keeps" {
+  expect title.print(:text("Zürich/a-b 100%")) == "Z%C3%BCrich%2Fa-b%20100%25"
+  expect title.print(:text("..")) == "%2E%2E"
+  expect text("t", ascii_set("%"), false).print(:text("%41")) == "%2541"
+}
+
+test "an escape is read in either case, even if it wasn't needed" {
+  expect title.read("%c3%BC%41-b.c") == (:text("üA-b"), ".c")
+}
+
+test "an escape that's cut short or isn't UTF-8 is refused" {
+  expect title.read(each("a%", "a%4/", "%zz", "%FF", "%C3", "%C0%AF", "%ED%A0%80")) is none
+}
+
+test "text is empty only if that's allowed" {
+  expect title.print(:text("")) is none and title.read("/") is none
+  query = text("query", ascii_set(""), true)
+  expect query.print(:text("")) == "" and query.read("/") == (:text(""), "/")
+}
+
+test "any text reads back" (original: Text) {
+  field = text("t", ascii_set("-%+ "), true)
+  spelling = field.print(:text(original)) else panic("any text fits")
+  expect field.read("{spelling}/") == (:text(original), "/")
+}
+
+expect row.description() == `1 to 2 of "A-H"`
+expect word("w", ascii_set("_019abz"), 3, 3).description() == `3 of "019_abz"`
+expect word("w", decimal_digits, 1, Int.max_value()).description() == `1 or more of "0-9"`
+expect title.description() == "text that isn't empty"

@@ -23,7 +23,7 @@ pub fn part_can_start(part: Part, c: Char) -> Bool {
 fn part_can_be_empty(part: Part) -> Bool {
   match part {
     :literal(text) => text.is_empty()
-    :field(_) => false
+    :field(field) => field.can_be_empty()
   }
 }
 

@@ -1,4 +1,4 @@
-import twoway { Clash, Part, Place, Template, digits, int, literal }
+import twoway { Clash, Part, Place, Template, digits, int, letters, literal, text, word }
 import ./helpers { verdict }
 
 test "a name is used only once" {
@@ -38,4 +38,23 @@ test "fields may touch if the first has a fixed width" {
 
 test "a minus sign only starts an integer, so it may also end one" {
   expect verdict([int("from", min: -9), literal("-"), int("to", min: -9)]) == "accepted"
+}
+
+test "text can't be followed by a character that it keeps, or by an escape" {
+  expect verdict([text("name"), literal(".csv")]) == "accepted"
+  expect verdict([text("name", keep: "."), literal(".csv")])
+    == `"." could continue the field name (part 0) or start the literal ".csv" (part 1)`
+  expect verdict([text("name"), literal("%")]) != "accepted"
+}
+
+test "a word may be followed by its own alphabet only if its size is fixed" {
+  expect verdict([word("code", letters, 3, 3), word("rest", letters)]) == "accepted"
+  expect verdict([word("code", letters, 2, 3), word("rest", letters)])
+    == `"A" could continue the field code (part 0) or start the field rest (part 1)`
+}
+
+test "a field that may be empty doesn't keep its neighbours apart" {
+  expect verdict([int("a"), word("unit", letters), int("b")]) == "accepted"
+  expect verdict([int("a"), word("unit", letters, min_size: 0), int("b")])
+    == `"0" could continue the field a (part 0) or start the field b (part 2)`
 }
