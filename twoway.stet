@@ -72,6 +72,9 @@ pub fn text(name: Str, keep: AsciiSet = ascii_set(""), may_be_empty: Bool = fals
   :field(fields.text(name, keep, may_be_empty))
 }
 
+// Text that's one of `words`. If one word starts with another, the longer one is read.
+pub fn choice(name: Str, take words: List<Text>) -> Part { :field(fields.choice(name, words)) }
+
 // ## Templates
 
 // A list of parts that has passed the check in `Template.new`.

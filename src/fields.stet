@@ -11,7 +11,7 @@ pub type Field { pub readonly name: Text, format: Format }
 
 pub Field is Equal
 
-type Format = int(Number) | digits(Number) | word(Word) | text(Escaped)
+type Format = int(Number) | digits(Number) | word(Word) | text(Escaped) | choice(List<Text>)
 
 // An `int` is padded to at least `width` characters, and `digits` to exactly that many.
 data Number { min: Int, max: Int, width: Int }
@@ -45,6 +45,8 @@ pub fn text(name: Str, keep: AsciiSet, may_be_empty: Bool) -> Field {
   Field { name, format: :text(Escaped { alphabet, may_be_empty }) }
 }
 
+pub fn choice(name: Str, take words: List<Text>) -> Field { Field { name, format: :choice(words) } }
+
 // Whether the field's limits make sense: some value meets them, and all that do can be spelled.
 pub fn Field.has_valid_limits(self) -> Bool {
   match @format {
@@ -52,6 +54,7 @@ pub fn Field.has_valid_limits(self) -> Bool {
     :digits(number) => 0 <= number.min <= number.max and "{number.max}".size <= number.width
     :word(word) => 0 <= word.min_size <= word.max_size and word.alphabet != ascii_set("")
     :text(_) => true
+    :choice(words) => not words.is_empty()
   }
 }
 
@@ -65,6 +68,7 @@ pub fn Field.print(self, value: Value) -> Text? {
     (:text(escaped), :text(text)) if escaped.has(text) => {
       text.percent_encode(escaped.alphabet.without("%"))
     }
+    (:choice(words), :text(text)) if words.has(text) => text
     else => none
   }
 }
@@ -87,6 +91,7 @@ fn Field.token_size(self, input: Str) -> Size {
     :digits(number) => run_size(input, decimal_digits, number.width)
     :word(word) => run_size(input, word.alphabet, word.max_size)
     :text(escaped) => input.bytes.skip(0, escaped.alphabet)
+    :choice(words) => longest_match(input, words)
   }
 }
 
@@ -99,6 +104,7 @@ fn Field.decode(self, token: Str) -> Value? {
       text = try token.percent_decode()
       if escaped.has(text) { :text(text) } else { none }
     }
+    :choice(words) => if words.any(word => word == token) { :text(token) } else { none }
   }
 }
 
@@ -120,6 +126,16 @@ fn run_size(input: Str, chars: AsciiSet, limit: Int) -> Size {
   input.bytes.first_items(limit).skip(0, chars)
 }
 
+// The size of the longest word that `input` starts with, or 0 if there's none.
+fn longest_match(input: Str, words: [Text]) -> Size {
+  var longest: Size = 0
+  for word in words {
+    if word.size > longest and input.starts_with(word) { longest = word.size }
+  }
+
+  longest
+}
+
 // ## Looking ahead
 
 pub fn Field.can_be_empty(self) -> Bool {
@@ -127,6 +143,7 @@ pub fn Field.can_be_empty(self) -> Bool {
     :int(_) | :digits(_) => false
     :word(word) => word.min_size == 0
     :text(escaped) => escaped.may_be_empty
+    :choice(words) => words.any(word => word.is_empty())
   }
 }
 
@@ -136,6 +153,7 @@ pub fn Field.can_start(self, c: Char) -> Bool {
     :int(number) | :digits(number) => c.is_digit() or c == '-' and number.min < 0
     :word(word) => chars.is_member(c, word.alphabet)
     :text(escaped) => chars.is_member(c, escaped.alphabet)
+    :choice(words) => words.any(word => chars.first_char(word) == c)
   }
 }
 
@@ -146,7 +164,13 @@ pub fn Field.continuations(self) -> List<Char> {
     :digits(_) => []
     :word(word) => if word.min_size == word.max_size { [] } else { chars.members(word.alphabet) }
     :text(escaped) => chars.members(escaped.alphabet)
+    :choice(words) => words.flat_map(word => extensions(word, words))
   }
+}
+
+// The characters that come after `word` in the longer words that start with it.
+fn extensions(word: Str, words: [Text]) -> List<Char> {
+  words.filter_map(longer => chars.first_char(try longer.strip_prefix(word)))
 }
 
 // ## Messages
@@ -158,6 +182,7 @@ pub fn Field.description(self) -> Text {
     :digits(number) => "{number.width.with_noun("digit", "digits")}{number.range_words()}"
     :word(word) => "{word.size_words()} of {json.quote(chars.describe(word.alphabet))}"
     :text(escaped) => if escaped.may_be_empty { "text" } else { "text that isn't empty" }
+    :choice(words) => "one of {words.map(word => json.quote(word)).join(", ")}"
   }
 }
 

@@ -96,3 +96,17 @@ expect row.description() == `1 to 2 of "A-H"`
 expect word("w", ascii_set("_019abz"), 3, 3).description() == `3 of "019_abz"`
 expect word("w", decimal_digits, 1, Int.max_value()).description() == `1 or more of "0-9"`
 expect title.description() == "text that isn't empty"
+
+test "a choice holds only its words, and needs at least one" {
+  unit = choice("unit", ["ml", "µl"])
+  expect unit.print(:text("µl")) == "µl" and unit.print(:text("l")) is none
+  expect unit.read("µl.") == (:text("µl"), ".") and unit.read(each("", "m", "µ")) is none
+  expect unit.description() == `one of "ml", "µl"`
+  expect not choice("unit", []).has_valid_limits()
+}
+
+test "a choice reads its longest word, whatever their order" {
+  kind = each(choice("kind", ["", "tif", "tiff"]), choice("kind", ["tiff", "tif", ""]))
+  expect kind.read("tiff") == (:text("tiff"), "") and kind.read("tif.") == (:text("tif"), ".")
+  expect kind.read("ti") == (:text(""), "ti")
+}

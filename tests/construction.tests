@@ -1,4 +1,4 @@
-import twoway { Clash, Part, Place, Template, digits, int, letters, literal, text, word }
+import twoway { Clash, Part, Place, Template, choice, digits, int, letters, literal, text, word }
 import ./helpers { verdict }
 
 test "a name is used only once" {
@@ -57,4 +57,17 @@ test "a field that may be empty doesn't keep its neighbours apart" {
   expect verdict([int("a"), word("unit", letters), int("b")]) == "accepted"
   expect verdict([int("a"), word("unit", letters, min_size: 0), int("b")])
     == `"0" could continue the field a (part 0) or start the field b (part 2)`
+}
+
+test "a choice can't be followed by what would lengthen one of its words" {
+  expect verdict([choice("language", ["en", "fr"]), literal("-"), text("page")]) == "accepted"
+  expect verdict([choice("language", ["en", "en-GB"]), literal("/"), text("page")]) == "accepted"
+  expect verdict([choice("language", ["en", "en-GB"]), literal("-"), text("page")])
+    == `"-" could continue the field language (part 0) or start the literal "-" (part 1)`
+}
+
+test "the check compares whole characters, and not their first bytes" {
+  expect verdict([choice("prefix", ["", "µ"]), literal("°")]) == "accepted"
+  expect verdict([choice("prefix", ["", "µ"]), literal("µ")])
+    == `"µ" could continue the field prefix (part 0) or start the literal "µ" (part 1)`
 }
