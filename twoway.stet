@@ -11,6 +11,7 @@ import ./src/values
 
 pub type Part = parts.Part
 pub type Field = fields.Field
+pub type Optional = parts.Optional
 
 // What conversions build and read.
 pub type Values = values.Values
@@ -75,6 +76,10 @@ pub fn text(name: Str, keep: AsciiSet = ascii_set(""), may_be_empty: Bool = fals
 // Text that's one of `words`. If one word starts with another, the longer one is read.
 pub fn choice(name: Str, take words: List<Text>) -> Part { :field(fields.choice(name, words)) }
 
+// Some parts that are either all there, or all left out. They have values of their own, and their
+// text can't be empty.
+pub fn optional(name: Str, take body: List<Part>) -> Part { :optional(Optional { name, body }) }
+
 // ## Templates
 
 // A list of parts that has passed the check in `Template.new`.
@@ -85,7 +90,7 @@ pub Template is Equal
 // Refuses the parts if the next character can't always settle whether one of them continues. It
 // also refuses limits that can't be met, and a name that's used twice.
 pub fn Template.new(take parts: List<Part>) -> Template fails Refusal {
-  checker.check(parts)
+  checker.check_parts(parts, [])
   Template { parts }
 }
 

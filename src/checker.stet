@@ -4,13 +4,17 @@ import json
 import ./lookahead
 import ./parts { Part }
 
-// Points to one part of a template by its index.
+// Points to one part of a template. The path has its index, after those of the parts around it.
 pub data Place { path: List<Int>, description: Text }
 
 // Why a template was refused.
-pub type Refusal = invalid_limits(Place) | duplicate_name(Place) | clash(Clash)
+pub type Refusal =
+  | invalid_limits(Place)
+  | duplicate_name(Place)
+  | empty_body(Place)  // Its body can print as nothing, which would look as if it were left out.
+  | clash(Clash)
 
-// On seeing `character`, a parser couldn't tell whether `first` continues or `second` starts.
+// On seeing `character`, a parser couldn't tell whether it's for `first` or starts `second`.
 pub data Clash { first: Place, second: Place, character: Char }
 
 Place is Shown {
@@ -24,6 +28,7 @@ Refusal is Shown {
     match self {
       :invalid_limits(place) => "{place} has limits that can't be met"
       :duplicate_name(place) => "{place} has the same name as a part before it"
+      :empty_body(place) => "{place} has a body that can be empty"
       :clash(clash) => {
         character = json.quote("{clash.character}")
         "{character} could continue {clash.first} or start {clash.second}"
@@ -32,35 +37,67 @@ Refusal is Shown {
   }
 }
 
-pub fn check(parts: [Part]) fails Refusal {
+// Checks `parts`, which are the body of the part at `outer`, or the whole template if that's empty.
+pub fn check_parts(parts: [Part], outer: [Int]) fails Refusal {
   var names = Set<Text>()
   for index, part in parts {
-    place = place_of(parts, index)
+    path = outer + [index]
     if part.name() is some(name) {
-      if names.has(name) { fail :duplicate_name(place) }
+      if names.has(name) { fail :duplicate_name(place(part, path)) }
       names.add(name)
     }
 
-    if part is :field(field) and not field.has_valid_limits() { fail :invalid_limits(place) }
+    check_part(part, path)
   }
 
   for index, part in parts {
-    following = parts[index + 1..]
     for c in lookahead.part_continuations(part) {
-      if lookahead.can_start(following, c) {
-        second = place_of(parts, index + 1 + starter(following, c))
-        fail :clash(Clash { first: place_of(parts, index), second, character: c })
+      if lookahead.can_start(parts[index + 1..], c) {
+        first = continued_place(part, outer + [index], c)
+        fail :clash(Clash { first, second: start_place(parts, index + 1, outer, c), character: c })
       }
     }
   }
 }
 
-// The index of the part that lets `parts` start with `c`.
-fn starter(parts: [Part], c: Char) -> Size {
-  parts.find_where(part => lookahead.part_can_start(part, c))
-    else panic("the parts can start with c")
+fn check_part(part: Part, path: [Int]) fails Refusal {
+  match part {
+    :literal(_) => {}
+    :field(field) => if not field.has_valid_limits() { fail :invalid_limits(place(part, path)) }
+    :optional(option) => {
+      check_parts(option.body, path)
+      if lookahead.can_be_empty(option.body) { fail :empty_body(place(part, path)) }
+    }
+  }
 }
 
-fn place_of(parts: [Part], index: Size) -> Place {
-  Place { path: [index], description: parts[index].description() }
+// ## Pointing to a clash
+
+// The innermost part that lets `parts[first..]` start with `c`.
+fn start_place(parts: [Part], first: Size, outer: [Int], c: Char) -> Place {
+  skipped = parts[first..].find_where(part => lookahead.part_can_start(part, c))
+  index = first + (skipped else panic("one of the parts can start with c"))
+  part = parts[index]
+  path = outer + [index]
+  if lookahead.can_start(part.body(), c) {
+    start_place(part.body(), 0, path, c)
+  } else {
+    place(part, path)
+  }
 }
+
+// The innermost part that would take `c` as more of `part`.
+fn continued_place(part: Part, path: [Int], c: Char) -> Place {
+  body = part.body()
+  for index, inner in reverse body {
+    if lookahead.part_continuations(inner).has(c) {
+      return continued_place(inner, path + [index], c)
+    }
+
+    if not lookahead.part_can_be_empty(inner) { break }
+  }
+
+  place(part, path)
+}
+
+fn place(part: Part, path: [Int]) -> Place { Place { path, description: part.description() } }

@@ -5,6 +5,7 @@ import ./chars
 import ./values { Value }
 
 const decimal_digits = ascii_set("0123456789")
+const digits_and_minus = ascii_set("-0123456789")
 
 // A named place in a template that holds one integer or one text.
 pub type Field { pub readonly name: Text, format: Format }
@@ -154,6 +155,18 @@ pub fn Field.can_start(self, c: Char) -> Bool {
     :word(word) => chars.is_member(c, word.alphabet)
     :text(escaped) => chars.is_member(c, escaped.alphabet)
     :choice(words) => words.any(word => chars.first_char(word) == c)
+  }
+}
+
+// All the characters that a spelling of the field can start with.
+pub fn Field.starts(self) -> List<Char> {
+  match @format {
+    :int(number) | :digits(number) => {
+      chars.members(if number.min < 0 { digits_and_minus } else { decimal_digits })
+    }
+    :word(word) => chars.members(word.alphabet)
+    :text(escaped) => chars.members(escaped.alphabet)
+    :choice(words) => words.filter_map(word => chars.first_char(word))
   }
 }
 

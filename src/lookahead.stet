@@ -3,7 +3,18 @@
 import ./chars
 import ./parts { Part }
 
-// Whether some text of these parts starts with `c`.
+pub fn can_be_empty(parts: [Part]) -> Bool { parts.all(part => part_can_be_empty(part)) }
+
+pub fn part_can_be_empty(part: Part) -> Bool {
+  match part {
+    :literal(text) => text.is_empty()
+    :field(field) => field.can_be_empty()
+    :optional(_) => true
+  }
+}
+
+// Whether some text of these parts starts with `c`. The parser asks this at every option, so it
+// doesn't build the list that `starts` does.
 pub fn can_start(parts: [Part], c: Char) -> Bool {
   for part in parts {
     if part_can_start(part, c) { return true }
@@ -17,20 +28,44 @@ pub fn part_can_start(part: Part, c: Char) -> Bool {
   match part {
     :literal(text) => chars.first_char(text) == c
     :field(field) => field.can_start(c)
+    :optional(option) => can_start(option.body, c)
   }
 }
 
-fn part_can_be_empty(part: Part) -> Bool {
+// All the characters that a text of these parts can start with.
+pub fn starts(parts: [Part]) -> List<Char> {
+  var found = List<Char>()
+  for part in parts {
+    found.append(part_starts(part))
+    if not part_can_be_empty(part) { break }
+  }
+
+  found
+}
+
+fn part_starts(part: Part) -> List<Char> {
   match part {
-    :literal(text) => text.is_empty()
-    :field(field) => field.can_be_empty()
+    :literal(text) => if chars.first_char(text) is some(c) { [c] } else { [] }
+    :field(field) => field.starts()
+    :optional(option) => starts(option.body)
   }
 }
 
-// The characters that, coming right after a whole text of the part, could be read as more of it.
+// The characters that, coming right after a whole text of the parts, could be read as more of them.
+pub fn continuations(parts: [Part]) -> List<Char> {
+  var found = List<Char>()
+  for _, part in reverse parts {
+    found.append(part_continuations(part))
+    if not part_can_be_empty(part) { break }
+  }
+
+  found
+}
+
 pub fn part_continuations(part: Part) -> List<Char> {
   match part {
     :literal(_) => []
     :field(field) => field.continuations()
+    :optional(option) => starts(option.body) + continuations(option.body)
   }
 }

@@ -1,12 +1,14 @@
 // Turns text into values, in one pass from left to right that never goes back.
 
 import json
+import ./chars
 import ./fields { Field }
-import ./parts { Part }
+import ./lookahead
+import ./parts { Optional, Part }
 import ./values { Entry, Value, Values }
 
 // Why a text couldn't be parsed. `offset` counts the bytes before the part that didn't match, and
-// `expected` has all that could have begun there.
+// `expected` has all that the parser looked for there.
 pub data Mismatch { offset: Size, expected: List<Expected> }
 
 pub type Expected = literal(Text) | field(Field) | end
@@ -27,7 +29,8 @@ Mismatch is Shown {
   }
 }
 
-type Reader { size: Size, rest: Str } where rest.size <= size
+// `passed` has what could have begun at `rest`, but didn't have to. It's only for the Mismatch.
+type Reader { size: Size, rest: Str, passed: List<Expected> = [] } where rest.size <= size
 
 // Parses the whole of `text`.
 pub fn parse(parts: [Part], text: Str) -> Values fails Mismatch {
@@ -43,6 +46,7 @@ fn Reader.read_parts(edit self, parts: [Part]) -> Values fails Mismatch {
     match part {
       :literal(text) => @read_literal(text)
       :field(field) => entries.push(Entry { name: field.name, value: @read_field(field) })
+      :optional(option) => entries.push(Entry { name: option.name, value: @read_optional(option) })
     }
   }
 
@@ -50,15 +54,47 @@ fn Reader.read_parts(edit self, parts: [Part]) -> Values fails Mismatch {
 }
 
 fn Reader.read_literal(edit self, text: Str) fails Mismatch {
-  @rest = @rest.strip_prefix(text) else fail @mismatch(:literal(text))
+  @move_to(@rest.strip_prefix(text) else fail @mismatch(:literal(text)))
 }
 
 fn Reader.read_field(edit self, field: Field) -> Value fails Mismatch {
   (value, rest) = field.read(@rest) else fail @mismatch(:field(field))
-  @rest = rest
+  if rest.size == @rest.size { @passed.push(:field(field)) }
+  @move_to(rest)
   value
 }
 
+fn Reader.read_optional(edit self, option: Optional) -> Value fails Mismatch {
+  :optional(if @enters(option.body) { @read_parts(option.body) } else { none })
+}
+
+// Decides from the next character whether `parts` come next.
+fn Reader.enters(edit self, parts: [Part]) -> Bool {
+  if chars.first_char(@rest) is some(c) and lookahead.can_start(parts, c) { return true }
+  add_beginnings(edit @passed, parts)
+  false
+}
+
+fn Reader.move_to(edit self, rest: Str) {
+  from rest
+
+  if rest.size < @rest.size { @passed.clear() }
+  @rest = rest
+}
+
 fn Reader.mismatch(self, take needed: Expected) -> Mismatch {
-  Mismatch { offset: @size - @rest.size, expected: [needed] }
+  Mismatch { offset: @size - @rest.size, expected: @passed + [needed] }
+}
+
+// Adds each literal and field that a text of `parts` could begin with.
+fn add_beginnings(edit expected: List<Expected>, parts: [Part]) {
+  for part in parts {
+    match part {
+      :literal(text) => if not text.is_empty() { expected.push(:literal(text)) }
+      :field(field) => expected.push(:field(field))
+      :optional(option) => add_beginnings(edit expected, option.body)
+    }
+
+    if not lookahead.part_can_be_empty(part) { return }
+  }
 }

@@ -3,13 +3,25 @@
 import json
 import ./fields { Field }
 
-pub type Part = literal(Text) | field(Field)
+pub type Part = literal(Text) | field(Field) | optional(Optional)
+
+// Some parts that are either all there, or all left out.
+pub data Optional { name: Text, body: List<Part> }
 
 // The name of the part's entry among the values. Only a literal has none.
 pub fn Part.name(self) -> Str? {
   match self {
     :literal(_) => none
     :field(field) => field.name
+    :optional(option) => option.name
+  }
+}
+
+// The parts directly inside this one.
+pub fn Part.body(self) -> [Part] {
+  match self {
+    :literal(_) | :field(_) => []
+    :optional(option) => option.body
   }
 }
 
@@ -18,5 +30,6 @@ pub fn Part.description(self) -> Text {
   match self {
     :literal(text) => "the literal {json.quote(text)}"
     :field(field) => "the field {field.name}"
+    :optional(option) => "the option {option.name}"
   }
 }

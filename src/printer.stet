@@ -1,10 +1,10 @@
 // Turns values into text.
 
 import ./fields { Field }
-import ./parts { Part }
-import ./values { Value, Values }
+import ./parts { Optional, Part }
+import ./values { Entry, Value, Values }
 
-// Why some values couldn't be printed. `path` names the one at fault.
+// Why some values couldn't be printed. `path` names the one at fault, as in "paging.page".
 pub data Misfit { path: Text, problem: Problem }
 
 pub type Problem =
@@ -12,6 +12,7 @@ pub type Problem =
   | misplaced(Text)  // An entry with this other name came in its place.
   | extra            // The template has no part left for it.
   | unfit(Field)     // It's not one of the values that the field holds.
+  | not_an_option
 
 Misfit is Shown {
   fn text(self) -> Text {
@@ -20,6 +21,7 @@ Misfit is Shown {
       :misplaced(found) => "{@path} comes next in the template, but the next value is {found}"
       :extra => "{@path} has a value, but no part is left for it"
       :unfit(field) => "{@path} must be {field.description()}"
+      :not_an_option => "{@path} must be an option"
     }
   }
 }
@@ -30,21 +32,34 @@ pub fn print_parts(edit out: Text, parts: [Part], values: Values) fails Misfit {
   for part in parts {
     match part {
       :literal(text) => out.add(text)
-      :field(field) => {
-        entry = entries.first() else fail Misfit { path: field.name, problem: :missing }
-        if entry.name != field.name {
-          fail Misfit { path: field.name, problem: :misplaced(entry.name) }
-        }
-
-        print_field(edit out, field, entry.value)
-        entries = entries[1..]
-      }
+      :field(field) => print_field(edit out, field, first_value(entries, field.name))
+      :optional(option) => print_optional(edit out, option, first_value(entries, option.name))
     }
+
+    if part is not :literal(_) { entries = entries[1..] }
   }
 
   if entries.first() is some(entry) { fail Misfit { path: entry.name, problem: :extra } }
 }
 
+// The value of the first entry, which has to be the one for `name`.
+fn first_value(entries: [Entry], name: Str) -> read Value fails Misfit {
+  from entries
+
+  entry = entries.first() else fail Misfit { path: name, problem: :missing }
+  if entry.name != name { fail Misfit { path: name, problem: :misplaced(entry.name) } }
+  entry.value
+}
+
 fn print_field(edit out: Text, field: Field, value: Value) fails Misfit {
   out.add(field.print(value) else fail Misfit { path: field.name, problem: :unfit(field) })
 }
+
+fn print_optional(edit out: Text, option: Optional, value: Value) fails Misfit {
+  :optional(inner) = value else fail Misfit { path: option.name, problem: :not_an_option }
+  if inner is some(values) {
+    print_parts(edit out, option.body, values) catch e { fail e.inside(option.name) }
+  }
+}
+
+fn Misfit.inside(self, outer: Str) -> Misfit { Misfit { ..self, path: "{outer}.{@path}" } }
