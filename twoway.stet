@@ -12,6 +12,7 @@ import ./src/values
 pub type Part = parts.Part
 pub type Field = fields.Field
 pub type Optional = parts.Optional
+pub type Repeated = parts.Repeated
 
 // What conversions build and read.
 pub type Values = values.Values
@@ -79,6 +80,19 @@ pub fn choice(name: Str, take words: List<Text>) -> Part { :field(fields.choice(
 // Some parts that are either all there, or all left out. They have values of their own, and their
 // text can't be empty.
 pub fn optional(name: Str, take body: List<Part>) -> Part { :optional(Optional { name, body }) }
+
+// From `min` to `max` items of the same parts, with `separator` between each two. Each item has
+// values of its own, and its text can't be empty. If the two counts are equal, the separator may
+// also follow the last item.
+pub fn repeated(
+  name: Str,
+  take body: List<Part>,
+  separator: Str = "",
+  min: Int = 0,
+  max: Int = Int.max_value(),
+) -> Part {
+  :repeated(Repeated { name, body, separator, min, max })
+}
 
 // ## Templates
 

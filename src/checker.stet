@@ -2,7 +2,7 @@
 
 import json
 import ./lookahead
-import ./parts { Part }
+import ./parts { Part, Repeated }
 
 // Points to one part of a template. The path has its index, after those of the parts around it.
 pub data Place { path: List<Int>, description: Text }
@@ -64,11 +64,31 @@ fn check_part(part: Part, path: [Int]) fails Refusal {
   match part {
     :literal(_) => {}
     :field(field) => if not field.has_valid_limits() { fail :invalid_limits(place(part, path)) }
-    :optional(option) => {
-      check_parts(option.body, path)
-      if lookahead.can_be_empty(option.body) { fail :empty_body(place(part, path)) }
+    :optional(_) => check_body(part, path)
+    :repeated(repetition) => {
+      if not (0 <= repetition.min <= repetition.max and repetition.max > 0) {
+        fail :invalid_limits(place(part, path))
+      }
+
+      check_body(part, path)
+      if clash_between_items(repetition) is some(c) {
+        second = Place { path, description: "another item of {part.description()}" }
+        fail :clash(Clash { first: continued_place(part, path, c), second, character: c })
+      }
     }
   }
+}
+
+fn check_body(part: Part, path: [Int]) fails Refusal {
+  check_parts(part.body(), path)
+  if lookahead.can_be_empty(part.body()) { fail :empty_body(place(part, path)) }
+}
+
+// A character that could either continue one item or start the next.
+fn clash_between_items(repetition: Repeated) -> Char? {
+  if repetition.max == 1 { return none }
+  starts = lookahead.later_item_starts(repetition)
+  lookahead.continuations(repetition.body).first_where(c => starts.has(c))
 }
 
 // ## Pointing to a clash

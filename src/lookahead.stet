@@ -1,7 +1,8 @@
 // Which characters a part can start with, and which the parser would take as more of it.
+// The answers count on no body being empty, which the checker makes sure of.
 
 import ./chars
-import ./parts { Part }
+import ./parts { Part, Repeated }
 
 pub fn can_be_empty(parts: [Part]) -> Bool { parts.all(part => part_can_be_empty(part)) }
 
@@ -10,6 +11,7 @@ pub fn part_can_be_empty(part: Part) -> Bool {
     :literal(text) => text.is_empty()
     :field(field) => field.can_be_empty()
     :optional(_) => true
+    :repeated(repetition) => repetition.min == 0
   }
 }
 
@@ -29,6 +31,7 @@ pub fn part_can_start(part: Part, c: Char) -> Bool {
     :literal(text) => chars.first_char(text) == c
     :field(field) => field.can_start(c)
     :optional(option) => can_start(option.body, c)
+    :repeated(repetition) => can_start(repetition.body, c)
   }
 }
 
@@ -48,6 +51,7 @@ fn part_starts(part: Part) -> List<Char> {
     :literal(text) => if chars.first_char(text) is some(c) { [c] } else { [] }
     :field(field) => field.starts()
     :optional(option) => starts(option.body)
+    :repeated(repetition) => starts(repetition.body)
   }
 }
 
@@ -67,5 +71,16 @@ pub fn part_continuations(part: Part) -> List<Char> {
     :literal(_) => []
     :field(field) => field.continuations()
     :optional(option) => starts(option.body) + continuations(option.body)
+    :repeated(repetition) => {
+      var found = continuations(repetition.body)
+      if repetition.min == 0 { found.append(starts(repetition.body)) }
+      if repetition.max > max(repetition.min, 1) { found.append(later_item_starts(repetition)) }
+      found
+    }
   }
+}
+
+// The characters that tell the parser that another item follows one.
+pub fn later_item_starts(repetition: Repeated) -> List<Char> {
+  if chars.first_char(repetition.separator) is some(c) { [c] } else { starts(repetition.body) }
 }

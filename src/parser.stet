@@ -4,7 +4,7 @@ import json
 import ./chars
 import ./fields { Field }
 import ./lookahead
-import ./parts { Optional, Part }
+import ./parts { Optional, Part, Repeated }
 import ./values { Entry, Value, Values }
 
 // Why a text couldn't be parsed. `offset` counts the bytes before the part that didn't match, and
@@ -47,6 +47,9 @@ fn Reader.read_parts(edit self, parts: [Part]) -> Values fails Mismatch {
       :literal(text) => @read_literal(text)
       :field(field) => entries.push(Entry { name: field.name, value: @read_field(field) })
       :optional(option) => entries.push(Entry { name: option.name, value: @read_optional(option) })
+      :repeated(repetition) => {
+        entries.push(Entry { name: repetition.name, value: @read_repeated(repetition) })
+      }
     }
   }
 
@@ -66,6 +69,26 @@ fn Reader.read_field(edit self, field: Field) -> Value fails Mismatch {
 
 fn Reader.read_optional(edit self, option: Optional) -> Value fails Mismatch {
   :optional(if @enters(option.body) { @read_parts(option.body) } else { none })
+}
+
+fn Reader.read_repeated(edit self, repetition: Repeated) -> Value fails Mismatch {
+  var items = List<Values>()
+  while items.size < repetition.max {
+    separator = if items.is_empty() { "" } else { repetition.separator[..] }
+    if items.size >= repetition.min and not @enters_item(separator, repetition.body) { break }
+    @read_literal(separator)
+    items.push(@read_parts(repetition.body))
+  }
+
+  :repeated(items)
+}
+
+// Decides from the next character whether an item comes next, after its separator if it has one.
+fn Reader.enters_item(edit self, separator: Str, body: [Part]) -> Bool {
+  if separator.is_empty() { return @enters(body) }
+  if chars.first_char(@rest) == chars.first_char(separator) { return true }
+  @passed.push(:literal(separator))
+  false
 }
 
 // Decides from the next character whether `parts` come next.
@@ -92,7 +115,7 @@ fn add_beginnings(edit expected: List<Expected>, parts: [Part]) {
     match part {
       :literal(text) => if not text.is_empty() { expected.push(:literal(text)) }
       :field(field) => expected.push(:field(field))
-      :optional(option) => add_beginnings(edit expected, option.body)
+      :optional(_) | :repeated(_) => add_beginnings(edit expected, part.body())
     }
 
     if not lookahead.part_can_be_empty(part) { return }

@@ -3,10 +3,13 @@
 import json
 import ./fields { Field }
 
-pub type Part = literal(Text) | field(Field) | optional(Optional)
+pub type Part = literal(Text) | field(Field) | optional(Optional) | repeated(Repeated)
 
 // Some parts that are either all there, or all left out.
 pub data Optional { name: Text, body: List<Part> }
+
+// From `min` to `max` items of the same parts, with the separator between each two.
+pub data Repeated { name: Text, body: List<Part>, separator: Text, min: Int, max: Int }
 
 // The name of the part's entry among the values. Only a literal has none.
 pub fn Part.name(self) -> Str? {
@@ -14,6 +17,7 @@ pub fn Part.name(self) -> Str? {
     :literal(_) => none
     :field(field) => field.name
     :optional(option) => option.name
+    :repeated(repetition) => repetition.name
   }
 }
 
@@ -22,6 +26,7 @@ pub fn Part.body(self) -> [Part] {
   match self {
     :literal(_) | :field(_) => []
     :optional(option) => option.body
+    :repeated(repetition) => repetition.body
   }
 }
 
@@ -31,5 +36,6 @@ pub fn Part.description(self) -> Text {
     :literal(text) => "the literal {json.quote(text)}"
     :field(field) => "the field {field.name}"
     :optional(option) => "the option {option.name}"
+    :repeated(repetition) => "the repetition {repetition.name}"
   }
 }

@@ -1,10 +1,10 @@
 // Turns values into text.
 
 import ./fields { Field }
-import ./parts { Optional, Part }
+import ./parts { Optional, Part, Repeated }
 import ./values { Entry, Value, Values }
 
-// Why some values couldn't be printed. `path` names the one at fault, as in "paging.page".
+// Why some values couldn't be printed. `path` names the one at fault, as in "tags[2].tag".
 pub data Misfit { path: Text, problem: Problem }
 
 pub type Problem =
@@ -13,6 +13,9 @@ pub type Problem =
   | extra            // The template has no part left for it.
   | unfit(Field)     // It's not one of the values that the field holds.
   | not_an_option
+  | not_a_repetition
+  | too_few(Int)   // A repetition has fewer items than this.
+  | too_many(Int)  // A repetition has more items than this.
 
 Misfit is Shown {
   fn text(self) -> Text {
@@ -22,6 +25,9 @@ Misfit is Shown {
       :extra => "{@path} has a value, but no part is left for it"
       :unfit(field) => "{@path} must be {field.description()}"
       :not_an_option => "{@path} must be an option"
+      :not_a_repetition => "{@path} must be a repetition"
+      :too_few(min) => "{@path} must have at least {min.with_noun("item", "items")}"
+      :too_many(max) => "{@path} must have at most {max.with_noun("item", "items")}"
     }
   }
 }
@@ -34,6 +40,9 @@ pub fn print_parts(edit out: Text, parts: [Part], values: Values) fails Misfit {
       :literal(text) => out.add(text)
       :field(field) => print_field(edit out, field, first_value(entries, field.name))
       :optional(option) => print_optional(edit out, option, first_value(entries, option.name))
+      :repeated(repetition) => {
+        print_repeated(edit out, repetition, first_value(entries, repetition.name))
+      }
     }
 
     if part is not :literal(_) { entries = entries[1..] }
@@ -59,6 +68,18 @@ fn print_optional(edit out: Text, option: Optional, value: Value) fails Misfit {
   :optional(inner) = value else fail Misfit { path: option.name, problem: :not_an_option }
   if inner is some(values) {
     print_parts(edit out, option.body, values) catch e { fail e.inside(option.name) }
+  }
+}
+
+fn print_repeated(edit out: Text, repetition: Repeated, value: Value) fails Misfit {
+  path = repetition.name
+  :repeated(items) = value else fail Misfit { path, problem: :not_a_repetition }
+  if items.size < repetition.min { fail Misfit { path, problem: :too_few(repetition.min) } }
+  if items.size > repetition.max { fail Misfit { path, problem: :too_many(repetition.max) } }
+
+  for index, item in items {
+    if index > 0 { out.add(repetition.separator) }
+    print_parts(edit out, repetition.body, item) catch e { fail e.inside("{path}[{index}]") }
   }
 }
 
