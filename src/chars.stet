@@ -1,11 +1,43 @@
 // Helpers for looking one character ahead.
 
+// The character that some bytes begin with.
+pub spec fn lead(bytes: [u8]) -> Char? {
+  opaque
+
+  claim if bytes.size == 0 { result is none }
+  claim if bytes.size > 0 and bytes[0] < 128 { result == Char(bytes[0]) }
+  claim if result is some(c) and Int(c) < 128 { bytes[0] == Int(c) }
+
+  if bytes.size > 0 and utf8_whole(bytes, 0) { Char.of(u32(utf8_point(bytes, 0))) } else { none }
+}
+
+// Adding to a text doesn't change its first character.
+pub proof fn lead_is_kept(text: [u8], rest: [u8]) {
+  require lead(text) is not none
+
+  claim lead(text + rest) == lead(text)
+}
+
+pub proof fn text_has_lead(text: [u8]) {
+  require is_utf8(text), text.size > 0
+
+  claim lead(text) is not none
+
+  utf8_rest(text)
+}
+
 pub fn first_char(text: Str) -> Char? {
+  claim result == lead(text)
+
   var rest = text
   rest.next_char()
 }
 
 pub fn members(set: AsciiSet) -> List<Char> {
+  claim every c: Char {
+    if is_member(c, set) { result.has(c) }
+  }
+
   var found = List<Char>()
   for byte in u8(0)..128 {
     if set.has(byte) { found.push(Char(byte)) }

@@ -1,5 +1,7 @@
 // The kinds of field: which values each holds, and how it spells them.
 
+part proofs/fields
+
 import json
 import ./chars
 import ./values { Value }
@@ -21,11 +23,13 @@ data Word { alphabet: AsciiSet, min_size: Int, max_size: Int }
 
 // Text with percent escapes. The alphabet has all that a spelling may hold, so that the end of one
 // can be found without decoding it.
-data Escaped { alphabet: AsciiSet, may_be_empty: Bool } where can_spell_escapes(alphabet)
+type Escaped { kept: AsciiSet, alphabet: AsciiSet, may_be_empty: Bool }
+  claim not @kept.has('%')
+  claim every byte: u8 {
+    if @kept.has(byte) or byte is '%' | '0'..='9' | 'A'..='F' { @alphabet.has(byte) }
+  }
 
-fn can_spell_escapes(alphabet: AsciiSet) -> Bool {
-  "%0123456789ABCDEF".bytes.all(byte => alphabet.has(byte))
-}
+Escaped is Equal
 
 pub fn int(name: Str, min: Int, max: Int, width: Int) -> Field {
   Field { name, format: :int(Number { min, max, width }) }
@@ -42,8 +46,9 @@ pub fn word(name: Str, alphabet: AsciiSet, min_size: Int, max_size: Int) -> Fiel
 }
 
 pub fn text(name: Str, keep: AsciiSet, may_be_empty: Bool) -> Field {
-  alphabet = ascii_set_where(c => c.is_letter() or c.is_digit() or c == '%' or keep.has(c))
-  Field { name, format: :text(Escaped { alphabet, may_be_empty }) }
+  kept = ascii_set_where(c => c.is_letter() or c.is_digit() or keep.has(c) and c != '%')
+  alphabet = ascii_set_where(c => kept.has(c) or c == '%')
+  Field { name, format: :text(Escaped { kept, alphabet, may_be_empty }) }
 }
 
 pub fn choice(name: Str, take words: List<Text>) -> Field { Field { name, format: :choice(words) } }
@@ -59,16 +64,82 @@ pub fn Field.has_valid_limits(self) -> Bool {
   }
 }
 
+// ## What the claims mean
+
+// Whether the value fits the field.
+pub spec fn Field.holds(self, value: Value) -> Bool {
+  match @format {
+    :int(number) | :digits(number) => value is :int(n) and number.min <= n <= number.max
+    :word(word) => {
+      value is :text(text)
+        and word.min_size <= text.size <= word.max_size
+        and every byte in text.bytes { word.alphabet.has(byte) }
+    }
+    :text(escaped) => value is :text(text) and (escaped.may_be_empty or text.size > 0)
+    :choice(words) => value is :text(text) and words.has(text)
+  }
+}
+
+// How a value that fits is written.
+pub spec fn Field.spelling(self, value: Value) -> [u8] {
+  match (@format, value) {
+    (:int(number) | :digits(number), :int(n)) => zero_padded(n, number.width)
+    (:text(escaped), :text(text)) => text.bytes.percent_encoded(escaped.kept, false)
+    (_, :text(text)) => text.bytes
+    else => []
+  }
+}
+
+// Whether `c`, coming right after a whole spelling, could be read as more of the field.
+pub spec fn Field.may_continue(self, c: Char) -> Bool {
+  match @format {
+    :int(_) => c.is_digit()
+    :digits(_) => false
+    :word(word) => word.min_size != word.max_size and chars.is_member(c, word.alphabet)
+    :text(escaped) => chars.is_member(c, escaped.alphabet)
+    :choice(words) => any word in words {
+      any longer in words {
+        longer.starts_with(word) and chars.lead(longer.bytes[word.size..]) == c
+      }
+    }
+  }
+}
+
+// What's left of `input`, if it starts with the value's spelling and can't be read any further.
+pub spec fn Field.after(self, value: Value, input: [u8]) -> [u8]? {
+  if not (@has_valid_limits() and @holds(value) and input.starts_with(@spelling(value))) {
+    return none
+  }
+
+  rest = input[@spelling(value).size..]
+  if chars.lead(rest) is some(c) and @may_continue(c) { none } else { rest }
+}
+
+// `can_start` and `can_be_empty` allow for every spelling.
+pub proof fn spelling_is_foreseen(field: Field, value: Value) {
+  require field.has_valid_limits(), field.holds(value)
+
+  claim if field.spelling(value).size == 0 {
+    field.can_be_empty()
+  } else {
+    chars.lead(field.spelling(value)) is some(c) and field.can_start(c)
+  }
+
+  spelling_has_shape(field, value)
+  if value is :text(text) and text.size > 0 { chars.text_has_lead(text.bytes) }
+}
+
 // ## Printing and reading
 
 // Returns the value's spelling, or none if it doesn't fit the field.
 pub fn Field.print(self, value: Value) -> Text? {
+  claim (result is not none) == @holds(value)
+  claim if result is some(text) { text == @spelling(value) }
+
   match (@format, value) {
     (:int(number) | :digits(number), :int(n)) if number.has(n) => n.zero_pad(number.width)
     (:word(word), :text(text)) if word.has(text) => text
-    (:text(escaped), :text(text)) if escaped.has(text) => {
-      text.percent_encode(escaped.alphabet.without("%"))
-    }
+    (:text(escaped), :text(text)) if escaped.has(text) => text.percent_encode(escaped.kept)
     (:choice(words), :text(text)) if words.has(text) => text
     else => none
   }
@@ -78,12 +149,31 @@ pub fn Field.print(self, value: Value) -> Text? {
 pub fn Field.read(self, input: Str) -> (Value, Str)? {
   from input
 
+  claim if result is some((value, _)) { @holds(value) }
+  claim if result is some((_, rest)) {
+    rest.size <= input.size and (rest.size < input.size or @can_be_empty())
+  }
+
+  claim every value: Value {
+    if @after(value, input) is some(after) {
+      result is some((found, rest)) and found == value and rest == after
+    }
+  }
+
   size = @token_size(input)
+  prove every value: Value {
+    if @after(value, input) is not none { size == @spelling(value).size }
+  } by {
+    token_is_spelling(self, value, input, size)
+  }
+
   (try @decode(input[..size]), input[size..])
 }
 
 // How many bytes at the start of `input` belong to the field.
 fn Field.token_size(self, input: Str) -> Size {
+  claim @is_token_size(input.bytes, result)
+
   match @format {
     :int(number) => {
       sign_size = if number.min < 0 and input.starts_with("-") { 1 } else { 0 }
@@ -97,6 +187,13 @@ fn Field.token_size(self, input: Str) -> Size {
 }
 
 fn Field.decode(self, token: Str) -> Value? {
+  claim if result is some(value) { @holds(value) and (token.size > 0 or @can_be_empty()) }
+  claim every value: Value {
+    if @has_valid_limits() and @holds(value) and token == @spelling(value) { result == value }
+  } by {
+    if @has_valid_limits() and @holds(value) { spelling_has_shape(self, value) }
+  }
+
   match @format {
     :int(number) => number.decode(token)
     :digits(number) => if token.size == number.width { number.decode(token) } else { none }
@@ -129,6 +226,12 @@ fn run_size(input: Str, chars: AsciiSet, limit: Int) -> Size {
 
 // The size of the longest word that `input` starts with, or 0 if there's none.
 fn longest_match(input: Str, words: [Text]) -> Size {
+  claim every word in words {
+    if input.starts_with(word) { word.size <= result }
+  }
+
+  claim result == 0 or any word in words { input.starts_with(word) and word.size == result }
+
   var longest: Size = 0
   for word in words {
     if word.size > longest and input.starts_with(word) { longest = word.size }
@@ -142,7 +245,7 @@ fn longest_match(input: Str, words: [Text]) -> Size {
 pub fn Field.can_be_empty(self) -> Bool {
   match @format {
     :int(_) | :digits(_) => false
-    :word(word) => word.min_size == 0
+    :word(word) => word.min_size <= 0
     :text(escaped) => escaped.may_be_empty
     :choice(words) => words.any(word => word.is_empty())
   }
@@ -160,6 +263,10 @@ pub fn Field.can_start(self, c: Char) -> Bool {
 
 // All the characters that a spelling of the field can start with.
 pub fn Field.starts(self) -> List<Char> {
+  claim every c: Char {
+    if @can_start(c) { result.has(c) }
+  }
+
   match @format {
     :int(number) | :digits(number) => {
       chars.members(if number.min < 0 { digits_and_minus } else { decimal_digits })
@@ -172,6 +279,10 @@ pub fn Field.starts(self) -> List<Char> {
 
 // The characters that, coming right after a whole spelling, could be read as more of the field.
 pub fn Field.continuations(self) -> List<Char> {
+  claim every c: Char {
+    if @may_continue(c) { result.has(c) }
+  }
+
   match @format {
     :int(_) => chars.members(decimal_digits)
     :digits(_) => []
@@ -183,6 +294,12 @@ pub fn Field.continuations(self) -> List<Char> {
 
 // The characters that come after `word` in the longer words that start with it.
 fn extensions(word: Str, words: [Text]) -> List<Char> {
+  claim every longer in words {
+    if longer.starts_with(word) and chars.lead(longer.bytes[word.size..]) is some(c) {
+      result.has(c)
+    }
+  }
+
   words.filter_map(longer => chars.first_char(try longer.strip_prefix(word)))
 }
 
