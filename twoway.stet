@@ -4,6 +4,7 @@ pub module
 
 import ./src/checker
 import ./src/fields
+import ./src/meaning
 import ./src/parser
 import ./src/parts
 import ./src/printer
@@ -119,6 +120,9 @@ pub fn Template.print<Record, E>(
 
 // Prints values that need no conversion.
 pub fn Template.print_values(self, values: Values) -> Text fails Misfit {
+  claim succeeds == meaning.fit(@parts, values.entries)
+  claim if succeeds { result == meaning.text_of(@parts, values.entries) }
+
   var out = ""
   printer.print_parts(edit out, @parts, values)
   out

@@ -1,6 +1,7 @@
 // Turns values into text.
 
 import ./fields { Field }
+import ./meaning { fit, items_text, text_of, value_fits, value_text }
 import ./parts { Optional, Part, Repeated }
 import ./values { Entry, Value, Values }
 
@@ -34,8 +35,14 @@ Misfit is Shown {
 
 // Appends the text of `parts` to `out`. After a failure, `out` holds an unfinished text.
 pub fn print_parts(edit out: Text, parts: [Part], values: Values) fails Misfit {
+  claim succeeds == fit(parts, values.entries)
+  claim if succeeds { out == old out + text_of(parts, values.entries) }
+
   var entries = values.entries[..]
-  for part in parts {
+  for index, part in parts {
+    invariant fit(parts, values.entries) == fit(parts[index..], entries)
+    invariant out + text_of(parts[index..], entries) == old out + text_of(parts, values.entries)
+
     match part {
       :literal(text) => out.add(text)
       :field(field) => print_field(edit out, field, first_value(entries, field.name))
@@ -65,6 +72,9 @@ fn print_field(edit out: Text, field: Field, value: Value) fails Misfit {
 }
 
 fn print_optional(edit out: Text, option: Optional, value: Value) fails Misfit {
+  claim succeeds == value_fits(:optional(option), value)
+  claim if succeeds { out == old out + value_text(:optional(option), value) }
+
   :optional(inner) = value else fail Misfit { path: option.name, problem: :not_an_option }
   if inner is some(values) {
     print_parts(edit out, option.body, values) catch e { fail e.inside(option.name) }
@@ -72,12 +82,19 @@ fn print_optional(edit out: Text, option: Optional, value: Value) fails Misfit {
 }
 
 fn print_repeated(edit out: Text, repetition: Repeated, value: Value) fails Misfit {
+  claim succeeds == value_fits(:repeated(repetition), value)
+  claim if succeeds { out == old out + value_text(:repeated(repetition), value) }
+
   path = repetition.name
   :repeated(items) = value else fail Misfit { path, problem: :not_a_repetition }
   if items.size < repetition.min { fail Misfit { path, problem: :too_few(repetition.min) } }
   if items.size > repetition.max { fail Misfit { path, problem: :too_many(repetition.max) } }
 
   for index, item in items {
+    invariant every done in items[..index] { fit(repetition.body, done.entries) }
+    invariant out + items_text(repetition, items, index)
+      == old out + items_text(repetition, items, 0)
+
     if index > 0 { out.add(repetition.separator) }
     print_parts(edit out, repetition.body, item) catch e { fail e.inside("{path}[{index}]") }
   }
