@@ -8,6 +8,7 @@ import ./src/meaning
 import ./src/parser
 import ./src/parts
 import ./src/printer
+import ./src/soundness
 import ./src/values
 
 pub type Part = parts.Part
@@ -99,12 +100,16 @@ pub fn repeated(
 
 // A list of parts that has passed the check in `Template.new`.
 pub type Template { pub readonly parts: List<Part> }
+  claim soundness.is_sound(@parts)
 
 pub Template is Equal
 
 // Refuses the parts if the next character can't always settle whether one of them continues. It
 // also refuses limits that can't be met, and a name that's used twice.
 pub fn Template.new(take parts: List<Part>) -> Template fails Refusal {
+  claim succeeds == soundness.is_sound(parts)
+  claim if succeeds { result.parts == parts }
+
   checker.check_parts(parts, [])
   Template { parts }
 }

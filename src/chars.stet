@@ -28,15 +28,14 @@ pub proof fn text_has_lead(text: [u8]) {
 
 pub fn first_char(text: Str) -> Char? {
   claim result == lead(text)
+  claim (result is none) == text.is_empty()
 
   var rest = text
   rest.next_char()
 }
 
 pub fn members(set: AsciiSet) -> List<Char> {
-  claim every c: Char {
-    if is_member(c, set) { result.has(c) }
-  }
+  claim every c: Char { result.has(c) == is_member(c, set) }
 
   var found = List<Char>()
   for byte in u8(0)..128 {

@@ -3,6 +3,9 @@
 import json
 import ./lookahead
 import ./parts { Part, Repeated }
+import ./soundness {
+  clashes, has_distinct_names, is_sound, items_clash, may_be_empty, part_is_sound,
+}
 
 // Points to one part of a template. The path has its index, after those of the parts around it.
 pub data Place { path: List<Int>, description: Text }
@@ -39,28 +42,38 @@ Refusal is Shown {
 
 // Checks `parts`, which are the body of the part at `outer`, or the whole template if that's empty.
 pub fn check_parts(parts: [Part], outer: [Int]) fails Refusal {
-  var names = Set<Text>()
-  for index, part in parts {
-    path = outer + [index]
-    if part.name() is some(name) {
-      if names.has(name) { fail :duplicate_name(place(part, path)) }
-      names.add(name)
-    }
+  claim succeeds == is_sound(parts)
 
-    check_part(part, path)
-  }
-
+  check_names(parts, outer)
+  for index, part in parts { check_part(part, outer + [index]) }
   for index, part in parts {
-    for c in lookahead.part_continuations(part) {
-      if lookahead.can_start(parts[index + 1..], c) {
-        first = continued_place(part, outer + [index], c)
-        fail :clash(Clash { first, second: start_place(parts, index + 1, outer, c), character: c })
-      }
+    if clash_with_following(part, parts[index + 1..]) is some(c) {
+      first = continued_place(part, outer + [index], c)
+      fail :clash(Clash { first, second: start_place(parts, index + 1, outer, c), character: c })
     }
   }
 }
 
+fn check_names(parts: [Part], outer: [Int]) fails Refusal {
+  claim succeeds == has_distinct_names(parts)
+
+  var names = Set<Text>()
+  for index, part in parts {
+    invariant every name: Text {
+      names.has(name) == any j in 0..index { parts[j].name() == name }
+    }
+
+    invariant has_distinct_names(parts[..index])
+
+    name = part.name() else continue
+    if names.has(name) { fail :duplicate_name(place(part, outer + [index])) }
+    names.add(name)
+  }
+}
+
 fn check_part(part: Part, path: [Int]) fails Refusal {
+  claim succeeds == part_is_sound(part)
+
   match part {
     :literal(_) => {}
     :field(field) => if not field.has_valid_limits() { fail :invalid_limits(place(part, path)) }
@@ -80,12 +93,27 @@ fn check_part(part: Part, path: [Int]) fails Refusal {
 }
 
 fn check_body(part: Part, path: [Int]) fails Refusal {
+  claim succeeds == (is_sound(part.body()) and not may_be_empty(part.body()))
+
   check_parts(part.body(), path)
   if lookahead.can_be_empty(part.body()) { fail :empty_body(place(part, path)) }
 }
 
+// A character that could either continue `part` or start the parts after it.
+fn clash_with_following(part: Part, following: [Part]) -> Char? {
+  claim (result is not none) == clashes(part, following)
+
+  for c in lookahead.part_continuations(part) {
+    if lookahead.can_start(following, c) { return c }
+  }
+
+  none
+}
+
 // A character that could either continue one item or start the next.
 fn clash_between_items(repetition: Repeated) -> Char? {
+  claim (result is not none) == items_clash(repetition)
+
   if repetition.max == 1 { return none }
   starts = lookahead.later_item_starts(repetition)
   lookahead.continuations(repetition.body).first_where(c => starts.has(c))

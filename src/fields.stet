@@ -263,9 +263,7 @@ pub fn Field.can_start(self, c: Char) -> Bool {
 
 // All the characters that a spelling of the field can start with.
 pub fn Field.starts(self) -> List<Char> {
-  claim every c: Char {
-    if @can_start(c) { result.has(c) }
-  }
+  claim every c: Char { result.has(c) == @can_start(c) }
 
   match @format {
     :int(number) | :digits(number) => {
@@ -279,9 +277,7 @@ pub fn Field.starts(self) -> List<Char> {
 
 // The characters that, coming right after a whole spelling, could be read as more of the field.
 pub fn Field.continuations(self) -> List<Char> {
-  claim every c: Char {
-    if @may_continue(c) { result.has(c) }
-  }
+  claim every c: Char { result.has(c) == @may_continue(c) }
 
   match @format {
     :int(_) => chars.members(decimal_digits)
@@ -294,9 +290,9 @@ pub fn Field.continuations(self) -> List<Char> {
 
 // The characters that come after `word` in the longer words that start with it.
 fn extensions(word: Str, words: [Text]) -> List<Char> {
-  claim every longer in words {
-    if longer.starts_with(word) and chars.lead(longer.bytes[word.size..]) is some(c) {
-      result.has(c)
+  claim every c: Char {
+    result.has(c) == any longer in words {
+      longer.starts_with(word) and chars.lead(longer.bytes[word.size..]) == c
     }
   }
 

@@ -3,8 +3,15 @@
 
 import ./chars
 import ./parts { Part, Repeated }
+import ./soundness {
+  may_be_empty, may_continue, may_start, may_start_later_item, part_may_continue, part_may_start,
+}
 
-pub fn can_be_empty(parts: [Part]) -> Bool { parts.all(part => part_can_be_empty(part)) }
+pub fn can_be_empty(parts: [Part]) -> Bool {
+  claim result == may_be_empty(parts)
+
+  parts.all(part => part_can_be_empty(part))
+}
 
 pub fn part_can_be_empty(part: Part) -> Bool {
   match part {
@@ -18,7 +25,11 @@ pub fn part_can_be_empty(part: Part) -> Bool {
 // Whether some text of these parts starts with `c`. The parser asks this at every option, so it
 // doesn't build the list that `starts` does.
 pub fn can_start(parts: [Part], c: Char) -> Bool {
-  for part in parts {
+  claim result == may_start(parts, c)
+
+  for index, part in parts {
+    invariant may_start(parts, c) == may_start(parts[index..], c)
+
     if part_can_start(part, c) { return true }
     if not part_can_be_empty(part) { return false }
   }
@@ -27,6 +38,8 @@ pub fn can_start(parts: [Part], c: Char) -> Bool {
 }
 
 pub fn part_can_start(part: Part, c: Char) -> Bool {
+  claim result == part_may_start(part, c)
+
   match part {
     :literal(text) => chars.first_char(text) == c
     :field(field) => field.can_start(c)
@@ -37,8 +50,14 @@ pub fn part_can_start(part: Part, c: Char) -> Bool {
 
 // All the characters that a text of these parts can start with.
 pub fn starts(parts: [Part]) -> List<Char> {
+  claim every c: Char { result.has(c) == may_start(parts, c) }
+
   var found = List<Char>()
-  for part in parts {
+  for index, part in parts {
+    invariant every c: Char {
+      may_start(parts, c) == (found.has(c) or may_start(parts[index..], c))
+    }
+
     found.append(part_starts(part))
     if not part_can_be_empty(part) { break }
   }
@@ -47,6 +66,8 @@ pub fn starts(parts: [Part]) -> List<Char> {
 }
 
 fn part_starts(part: Part) -> List<Char> {
+  claim every c: Char { result.has(c) == part_may_start(part, c) }
+
   match part {
     :literal(text) => if chars.first_char(text) is some(c) { [c] } else { [] }
     :field(field) => field.starts()
@@ -57,16 +78,29 @@ fn part_starts(part: Part) -> List<Char> {
 
 // The characters that, coming right after a whole text of the parts, could be read as more of them.
 pub fn continuations(parts: [Part]) -> List<Char> {
+  claim every c: Char { result.has(c) == may_continue(parts, c) }
+
   var found = List<Char>()
-  for _, part in reverse parts {
+  for index, part in reverse parts {
+    invariant may_be_empty(parts[index..])
+    invariant every c: Char { found.has(c) == may_continue(parts[index..], c) }
+
     found.append(part_continuations(part))
-    if not part_can_be_empty(part) { break }
+    if not part_can_be_empty(part) {
+      prove every c: Char { may_continue(parts, c) == may_continue(parts[index..], c) } by {
+        soundness.only_the_end_continues(parts, index, c)
+      }
+
+      break
+    }
   }
 
   found
 }
 
 pub fn part_continuations(part: Part) -> List<Char> {
+  claim every c: Char { result.has(c) == part_may_continue(part, c) }
+
   match part {
     :literal(_) => []
     :field(field) => field.continuations()
@@ -82,5 +116,7 @@ pub fn part_continuations(part: Part) -> List<Char> {
 
 // The characters that tell the parser that another item follows one.
 pub fn later_item_starts(repetition: Repeated) -> List<Char> {
+  claim every c: Char { result.has(c) == may_start_later_item(repetition, c) }
+
   if chars.first_char(repetition.separator) is some(c) { [c] } else { starts(repetition.body) }
 }

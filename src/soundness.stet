@@ -1,0 +1,101 @@
+// The rule that a template has to meet. The checker claims to accept just the templates that meet
+// it, and none of this is compiled.
+
+import ./chars { lead }
+import ./lookahead { part_can_be_empty }
+import ./parts { Part, Repeated }
+
+// No character can both continue a part and start what follows it, at any depth.
+pub spec fn is_sound(parts: [Part]) -> Bool {
+  (every part in parts { part_is_sound(part) })
+    and (every i in 0..parts.size { not clashes(parts[i], parts[i + 1..]) })
+    and has_distinct_names(parts)
+}
+
+pub spec fn part_is_sound(part: Part) -> Bool {
+  match part {
+    :literal(_) => true
+    :field(field) => field.has_valid_limits()
+    :optional(option) => is_sound(option.body) and not may_be_empty(option.body)
+    :repeated(repetition) => {
+      0 <= repetition.min <= repetition.max
+        and repetition.max > 0
+        and is_sound(repetition.body)
+        and not may_be_empty(repetition.body)
+        and not items_clash(repetition)
+    }
+  }
+}
+
+pub spec fn clashes(part: Part, following: [Part]) -> Bool {
+  any c: Char { part_may_continue(part, c) and may_start(following, c) }
+}
+
+pub spec fn items_clash(repetition: Repeated) -> Bool {
+  repetition.max != 1 and any c: Char {
+    may_continue(repetition.body, c) and may_start_later_item(repetition, c)
+  }
+}
+
+pub spec fn has_distinct_names(parts: [Part]) -> Bool {
+  every i in 0..parts.size {
+    every j in 0..i {
+      parts[i].name() is none or parts[i].name() != parts[j].name()
+    }
+  }
+}
+
+pub spec fn may_be_empty(parts: [Part]) -> Bool {
+  every part in parts { part_can_be_empty(part) }
+}
+
+// Whether a text of the parts may start with `c`.
+pub spec fn may_start(parts: [Part], c: Char) -> Bool {
+  parts.size > 0
+    and (part_may_start(parts[0], c) or part_can_be_empty(parts[0]) and may_start(parts[1..], c))
+}
+
+pub spec fn part_may_start(part: Part, c: Char) -> Bool {
+  match part {
+    :literal(text) => lead(text) == c
+    :field(field) => field.can_start(c)
+    :optional(option) => may_start(option.body, c)
+    :repeated(repetition) => may_start(repetition.body, c)
+  }
+}
+
+pub spec fn may_start_later_item(repetition: Repeated, c: Char) -> Bool {
+  if repetition.separator.size > 0 {
+    lead(repetition.separator) == c
+  } else {
+    may_start(repetition.body, c)
+  }
+}
+
+// Whether `c`, coming right after a whole text of the parts, may be read as more of them.
+pub spec fn may_continue(parts: [Part], c: Char) -> Bool {
+  parts.size > 0
+    and (may_continue(parts[1..], c) or may_be_empty(parts[1..]) and part_may_continue(parts[0], c))
+}
+
+pub spec fn part_may_continue(part: Part, c: Char) -> Bool {
+  match part {
+    :literal(_) => false
+    :field(field) => field.may_continue(c)
+    :optional(option) => may_start(option.body, c) or may_continue(option.body, c)
+    :repeated(repetition) => {
+      may_continue(repetition.body, c)
+        or repetition.min == 0 and may_start(repetition.body, c)
+        or repetition.max > max(repetition.min, 1) and may_start_later_item(repetition, c)
+    }
+  }
+}
+
+// A part that can't be empty keeps those before it from being continued.
+pub proof fn only_the_end_continues(parts: [Part], index: Int, c: Char) {
+  require 0 <= index < parts.size, not part_can_be_empty(parts[index])
+
+  claim may_continue(parts, c) == may_continue(parts[index..], c)
+
+  if index > 0 { only_the_end_continues(parts[1..], index - 1, c) }
+}
