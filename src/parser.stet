@@ -5,6 +5,7 @@ import ./chars
 import ./fields { Field }
 import ./lookahead
 import ./parts { Optional, Part, Repeated }
+import ./reading { after, after_items, after_literal, after_value, opens, opens_item }
 import ./values { Entry, Value, Values }
 
 // Why a text couldn't be parsed. `offset` counts the bytes before the part that didn't match, and
@@ -34,6 +35,12 @@ type Reader { size: Size, rest: Str, passed: List<Expected> = [] } where rest.si
 
 // Parses the whole of `text`.
 pub fn parse(parts: [Part], text: Str) -> Values fails Mismatch {
+  claim every expected: Values {
+    if after(parts, expected.entries, text) is some(rest) and rest.size == 0 {
+      succeeds and result == expected
+    }
+  }
+
   var reader = Reader { size: text.size, rest: text }
   values = reader.read_parts(parts)
   if not reader.rest.is_empty() { fail reader.mismatch(:end) }
@@ -41,8 +48,21 @@ pub fn parse(parts: [Part], text: Str) -> Values fails Mismatch {
 }
 
 fn Reader.read_parts(edit self, parts: [Part]) -> Values fails Mismatch {
+  claim every values: Values {
+    if after(parts, values.entries, old @rest) is some(rest) {
+      succeeds and result == values and @rest == rest
+    }
+  }
+
   var entries = List<Entry>()
-  for part in parts {
+  for index, part in parts {
+    invariant every values: Values {
+      if after(parts, values.entries, old @rest) is some(rest) {
+        entries.is_prefix_of(values.entries)
+          and after(parts[index..], values.entries[entries.size..], @rest) == rest
+      }
+    }
+
     match part {
       :literal(text) => @read_literal(text)
       :field(field) => entries.push(Entry { name: field.name, value: @read_field(field) })
@@ -57,10 +77,22 @@ fn Reader.read_parts(edit self, parts: [Part]) -> Values fails Mismatch {
 }
 
 fn Reader.read_literal(edit self, text: Str) fails Mismatch {
+  claim if after_literal(text, old @rest) is some(rest) {
+    succeeds and @rest == rest
+  } else {
+    fails
+  }
+
   @move_to(@rest.strip_prefix(text) else fail @mismatch(:literal(text)))
 }
 
 fn Reader.read_field(edit self, field: Field) -> Value fails Mismatch {
+  claim every value: Value {
+    if after_value(:field(field), value, old @rest) is some(rest) {
+      succeeds and result == value and @rest == rest
+    }
+  }
+
   (value, rest) = field.read(@rest) else fail @mismatch(:field(field))
   if rest.size == @rest.size { @passed.push(:field(field)) }
   @move_to(rest)
@@ -68,12 +100,30 @@ fn Reader.read_field(edit self, field: Field) -> Value fails Mismatch {
 }
 
 fn Reader.read_optional(edit self, option: Optional) -> Value fails Mismatch {
+  claim every value: Value {
+    if after_value(:optional(option), value, old @rest) is some(rest) {
+      succeeds and result == value and @rest == rest
+    }
+  }
+
   :optional(if @enters(option.body) { @read_parts(option.body) } else { none })
 }
 
 fn Reader.read_repeated(edit self, repetition: Repeated) -> Value fails Mismatch {
+  claim every value: Value {
+    if after_value(:repeated(repetition), value, old @rest) is some(rest) {
+      succeeds and result == value and @rest == rest
+    }
+  }
+
   var items = List<Values>()
   while items.size < repetition.max {
+    invariant every value: Value {
+      if value is :repeated(all) and after_items(repetition, all, 0, old @rest) is some(rest) {
+        items.is_prefix_of(all) and after_items(repetition, all, items.size, @rest) == rest
+      }
+    }
+
     separator = if items.is_empty() { "" } else { repetition.separator[..] }
     if items.size >= repetition.min and not @enters_item(separator, repetition.body) { break }
     @read_literal(separator)
@@ -85,6 +135,8 @@ fn Reader.read_repeated(edit self, repetition: Repeated) -> Value fails Mismatch
 
 // Decides from the next character whether an item comes next, after its separator if it has one.
 fn Reader.enters_item(edit self, separator: Str, body: [Part]) -> Bool {
+  claim result == opens_item(separator, body, @rest) and @rest == old @rest
+
   if separator.is_empty() { return @enters(body) }
   if chars.first_char(@rest) == chars.first_char(separator) { return true }
   @passed.push(:literal(separator))
@@ -93,6 +145,8 @@ fn Reader.enters_item(edit self, separator: Str, body: [Part]) -> Bool {
 
 // Decides from the next character whether `parts` come next.
 fn Reader.enters(edit self, parts: [Part]) -> Bool {
+  claim result == opens(parts, @rest) and @rest == old @rest
+
   if chars.first_char(@rest) is some(c) and lookahead.can_start(parts, c) { return true }
   add_beginnings(edit @passed, parts)
   false
