@@ -8,6 +8,7 @@ import ./src/meaning
 import ./src/parser
 import ./src/parts
 import ./src/printer
+import ./src/proofs/round_trip
 import ./src/soundness
 import ./src/values
 
@@ -144,5 +145,19 @@ pub fn Template.parse<Record: Owned, E>(
 
 // Parses the whole of `text`, with no conversion.
 pub fn Template.parse_values(self, text: Str) -> Values fails Mismatch {
+  claim every values: Values {
+    if meaning.fit(@parts, values.entries) and text == meaning.text_of(@parts, values.entries) {
+      succeeds and result == values
+    }
+  } by {
+    if meaning.fit(@parts, values.entries) {
+      round_trip.parts_read_back(@parts, values.entries, [])
+    }
+  }
+
+  claim if succeeds { meaning.fit(@parts, result.entries) }
+  claim terminates
+  claim never panics except ["deep recursion"]
+
   parser.parse(@parts, text)
 }

@@ -148,6 +148,7 @@ pub fn Field.print(self, value: Value) -> Text? {
 // Reads a value from the start of `input`, and returns it with the text that follows it.
 pub fn Field.read(self, input: Str) -> (Value, Str)? {
   from input
+  proved require @has_valid_limits()
 
   claim if result is some((value, _)) { @holds(value) }
   claim if result is some((_, rest)) {
@@ -172,6 +173,8 @@ pub fn Field.read(self, input: Str) -> (Value, Str)? {
 
 // How many bytes at the start of `input` belong to the field.
 fn Field.token_size(self, input: Str) -> Size {
+  proved require @has_valid_limits()
+
   claim @is_token_size(input.bytes, result)
 
   match @format {

@@ -58,3 +58,18 @@ pub spec fn items_text(repetition: Repeated, items: [Values], index: Int) -> [u8
 pub spec fn gap(repetition: Repeated, index: Int) -> [u8] {
   if index == 0 { [] } else { repetition.separator.bytes }
 }
+
+pub proof fn fit_joins(parts: [Part], entries: [Entry], more_parts: [Part], more_entries: [Entry]) {
+  require fit(parts, entries), fit(more_parts, more_entries)
+
+  claim fit(parts + more_parts, entries + more_entries)
+
+  if parts.size > 0 {
+    fit_joins(
+      parts[1..],
+      if parts[0] is :literal(_) { entries } else { entries[1..] },
+      more_parts,
+      more_entries,
+    )
+  }
+}

@@ -3,9 +3,11 @@
 import json
 import ./chars
 import ./fields { Field }
-import ./lookahead
+import ./lookahead { part_can_be_empty }
+import ./meaning { fit, value_fits }
 import ./parts { Optional, Part, Repeated }
 import ./reading { after, after_items, after_literal, after_value, opens, opens_item }
+import ./soundness { is_sound, may_be_empty, part_is_sound }
 import ./values { Entry, Value, Values }
 
 // Why a text couldn't be parsed. `offset` counts the bytes before the part that didn't match, and
@@ -33,8 +35,16 @@ Mismatch is Shown {
 // `passed` has what could have begun at `rest`, but didn't have to. It's only for the Mismatch.
 type Reader { size: Size, rest: Str, passed: List<Expected> = [] } where rest.size <= size
 
+// The parser never goes back, and only stands still at a part that can be empty.
+spec fn moved_on(before: Str, now: Str, may_stay: Bool) -> Bool {
+  now.size < before.size or may_stay and now.size == before.size
+}
+
 // Parses the whole of `text`.
 pub fn parse(parts: [Part], text: Str) -> Values fails Mismatch {
+  proved require is_sound(parts)
+
+  claim if succeeds { fit(parts, result.entries) }
   claim every expected: Values {
     if after(parts, expected.entries, text) is some(rest) and rest.size == 0 {
       succeeds and result == expected
@@ -48,6 +58,12 @@ pub fn parse(parts: [Part], text: Str) -> Values fails Mismatch {
 }
 
 fn Reader.read_parts(edit self, parts: [Part]) -> Values fails Mismatch {
+  proved require is_sound(parts)
+
+  claim if succeeds {
+    fit(parts, result.entries) and moved_on(old @rest, @rest, may_be_empty(parts))
+  }
+
   claim every values: Values {
     if after(parts, values.entries, old @rest) is some(rest) {
       succeeds and result == values and @rest == rest
@@ -56,6 +72,8 @@ fn Reader.read_parts(edit self, parts: [Part]) -> Values fails Mismatch {
 
   var entries = List<Entry>()
   for index, part in parts {
+    invariant fit(parts[..index], entries)
+      and moved_on(old @rest, @rest, may_be_empty(parts[..index]))
     invariant every values: Values {
       if after(parts, values.entries, old @rest) is some(rest) {
         entries.is_prefix_of(values.entries)
@@ -63,6 +81,7 @@ fn Reader.read_parts(edit self, parts: [Part]) -> Values fails Mismatch {
       }
     }
 
+    spec before = entries
     match part {
       :literal(text) => @read_literal(text)
       :field(field) => entries.push(Entry { name: field.name, value: @read_field(field) })
@@ -71,6 +90,8 @@ fn Reader.read_parts(edit self, parts: [Part]) -> Values fails Mismatch {
         entries.push(Entry { name: repetition.name, value: @read_repeated(repetition) })
       }
     }
+
+    proof meaning.fit_joins(parts[..index], before, [part], entries[before.size..])
   }
 
   Values { entries }
@@ -87,6 +108,10 @@ fn Reader.read_literal(edit self, text: Str) fails Mismatch {
 }
 
 fn Reader.read_field(edit self, field: Field) -> Value fails Mismatch {
+  proved require field.has_valid_limits()
+
+  claim if succeeds { value_fits(:field(field), result) }
+  claim if succeeds { moved_on(old @rest, @rest, part_can_be_empty(:field(field))) }
   claim every value: Value {
     if after_value(:field(field), value, old @rest) is some(rest) {
       succeeds and result == value and @rest == rest
@@ -100,6 +125,13 @@ fn Reader.read_field(edit self, field: Field) -> Value fails Mismatch {
 }
 
 fn Reader.read_optional(edit self, option: Optional) -> Value fails Mismatch {
+  proved require part_is_sound(:optional(option))
+
+  claim if succeeds { value_fits(:optional(option), result) }
+  claim if succeeds {
+    moved_on(old @rest, @rest, part_can_be_empty(:optional(option)))
+  }
+
   claim every value: Value {
     if after_value(:optional(option), value, old @rest) is some(rest) {
       succeeds and result == value and @rest == rest
@@ -110,6 +142,13 @@ fn Reader.read_optional(edit self, option: Optional) -> Value fails Mismatch {
 }
 
 fn Reader.read_repeated(edit self, repetition: Repeated) -> Value fails Mismatch {
+  proved require part_is_sound(:repeated(repetition))
+
+  claim if succeeds { value_fits(:repeated(repetition), result) }
+  claim if succeeds {
+    moved_on(old @rest, @rest, part_can_be_empty(:repeated(repetition)))
+  }
+
   claim every value: Value {
     if after_value(:repeated(repetition), value, old @rest) is some(rest) {
       succeeds and result == value and @rest == rest
@@ -118,6 +157,9 @@ fn Reader.read_repeated(edit self, repetition: Repeated) -> Value fails Mismatch
 
   var items = List<Values>()
   while items.size < repetition.max {
+    decreases @rest.size  // The text limits the items, however large `max` is.
+    invariant items.size <= repetition.max and moved_on(old @rest, @rest, items.is_empty())
+    invariant every item in items { fit(repetition.body, item.entries) }
     invariant every value: Value {
       if value is :repeated(all) and after_items(repetition, all, 0, old @rest) is some(rest) {
         items.is_prefix_of(all) and after_items(repetition, all, items.size, @rest) == rest
@@ -154,6 +196,7 @@ fn Reader.enters(edit self, parts: [Part]) -> Bool {
 
 fn Reader.move_to(edit self, rest: Str) {
   from rest
+  proved require rest.size <= @rest.size
 
   if rest.size < @rest.size { @passed.clear() }
   @rest = rest
