@@ -110,6 +110,8 @@ pub Template is Equal
 pub fn Template.new(take parts: List<Part>) -> Template fails Refusal {
   claim succeeds == soundness.is_sound(parts)
   claim if succeeds { result.parts == parts }
+  claim terminates
+  claim never panics except ["deep recursion"]
 
   checker.check_parts(parts, [])
   Template { parts }
@@ -128,6 +130,8 @@ pub fn Template.print<Record, E>(
 pub fn Template.print_values(self, values: Values) -> Text fails Misfit {
   claim succeeds == meaning.fit(@parts, values.entries)
   claim if succeeds { result == meaning.text_of(@parts, values.entries) }
+  claim terminates
+  claim never panics except ["deep recursion"]
 
   var out = ""
   printer.print_parts(edit out, @parts, values)

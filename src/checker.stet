@@ -3,9 +3,7 @@
 import json
 import ./lookahead
 import ./parts { Part, Repeated }
-import ./soundness {
-  clashes, has_distinct_names, is_sound, items_clash, may_be_empty, part_is_sound,
-}
+import ./soundness { clashes, has_distinct_names, is_sound, items_clash, may_start, part_is_sound }
 
 // Points to one part of a template. The path has its index, after those of the parts around it.
 pub data Place { path: List<Int>, description: Text }
@@ -43,6 +41,7 @@ Refusal is Shown {
 // Checks `parts`, which are the body of the part at `outer`, or the whole template if that's empty.
 pub fn check_parts(parts: [Part], outer: [Int]) fails Refusal {
   claim succeeds == is_sound(parts)
+  claim terminates
 
   check_names(parts, outer)
   for index, part in parts { check_part(part, outer + [index]) }
@@ -77,13 +76,17 @@ fn check_part(part: Part, path: [Int]) fails Refusal {
   match part {
     :literal(_) => {}
     :field(field) => if not field.has_valid_limits() { fail :invalid_limits(place(part, path)) }
-    :optional(_) => check_body(part, path)
+    :optional(option) => {
+      check_parts(option.body, path)
+      if lookahead.can_be_empty(option.body) { fail :empty_body(place(part, path)) }
+    }
     :repeated(repetition) => {
       if not (0 <= repetition.min <= repetition.max and repetition.max > 0) {
         fail :invalid_limits(place(part, path))
       }
 
-      check_body(part, path)
+      check_parts(repetition.body, path)
+      if lookahead.can_be_empty(repetition.body) { fail :empty_body(place(part, path)) }
       if clash_between_items(repetition) is some(c) {
         second = Place { path, description: "another item of {part.description()}" }
         fail :clash(Clash { first: continued_place(part, path, c), second, character: c })
@@ -92,16 +95,10 @@ fn check_part(part: Part, path: [Int]) fails Refusal {
   }
 }
 
-fn check_body(part: Part, path: [Int]) fails Refusal {
-  claim succeeds == (is_sound(part.body()) and not may_be_empty(part.body()))
-
-  check_parts(part.body(), path)
-  if lookahead.can_be_empty(part.body()) { fail :empty_body(place(part, path)) }
-}
-
 // A character that could either continue `part` or start the parts after it.
 fn clash_with_following(part: Part, following: [Part]) -> Char? {
   claim (result is not none) == clashes(part, following)
+  claim if result is some(c) { may_start(following, c) }
 
   for c in lookahead.part_continuations(part) {
     if lookahead.can_start(following, c) { return c }
@@ -123,6 +120,9 @@ fn clash_between_items(repetition: Repeated) -> Char? {
 
 // The innermost part that lets `parts[first..]` start with `c`.
 fn start_place(parts: [Part], first: Size, outer: [Int], c: Char) -> Place {
+  proved require first <= parts.size and may_start(parts[first..], c)
+
+  proof soundness.some_part_starts(parts[first..], c)
   skipped = parts[first..].find_where(part => lookahead.part_can_start(part, c))
   index = first + (skipped else panic("one of the parts can start with c"))
   part = parts[index]
@@ -136,6 +136,8 @@ fn start_place(parts: [Part], first: Size, outer: [Int], c: Char) -> Place {
 
 // The innermost part that would take `c` as more of `part`.
 fn continued_place(part: Part, path: [Int], c: Char) -> Place {
+  claim terminates
+
   body = part.body()
   for index, inner in reverse body {
     if lookahead.part_continuations(inner).has(c) {

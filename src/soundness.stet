@@ -99,3 +99,9 @@ pub proof fn only_the_end_continues(parts: [Part], index: Int, c: Char) {
 
   if index > 0 { only_the_end_continues(parts[1..], index - 1, c) }
 }
+
+pub proof fn some_part_starts(parts: [Part], c: Char) {
+  require may_start(parts, c)
+
+  claim any part in parts { part_may_start(part, c) }
+}
