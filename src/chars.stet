@@ -22,8 +22,6 @@ pub proof fn text_has_lead(text: [u8]) {
   require is_utf8(text), text.size > 0
 
   claim lead(text) is not none
-
-  utf8_rest(text)
 }
 
 pub fn first_char(text: Str) -> Char? {

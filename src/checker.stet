@@ -62,8 +62,6 @@ fn check_names(parts: [Part], outer: [Int]) fails Refusal {
       names.has(name) == any j in 0..index { parts[j].name() == name }
     }
 
-    invariant has_distinct_names(parts[..index])
-
     name = part.name() else continue
     if names.has(name) { fail :duplicate_name(place(part, outer + [index])) }
     names.add(name)
@@ -122,12 +120,14 @@ fn clash_between_items(repetition: Repeated) -> Char? {
 fn start_place(parts: [Part], first: Size, outer: [Int], c: Char) -> Place {
   proved require first <= parts.size and may_start(parts[first..], c)
 
-  proof soundness.some_part_starts(parts[first..], c)
+  claim terminates
+
   skipped = parts[first..].find_where(part => lookahead.part_can_start(part, c))
   index = first + (skipped else panic("one of the parts can start with c"))
   part = parts[index]
   path = outer + [index]
   if lookahead.can_start(part.body(), c) {
+    // allow(deep-input): it goes no deeper than the template is nested.
     start_place(part.body(), 0, path, c)
   } else {
     place(part, path)

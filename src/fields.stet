@@ -125,7 +125,6 @@ pub proof fn spelling_is_foreseen(field: Field, value: Value) {
     chars.lead(field.spelling(value)) is some(c) and field.can_start(c)
   }
 
-  spelling_has_shape(field, value)
   if value is :text(text) and text.size > 0 { chars.text_has_lead(text.bytes) }
 }
 

@@ -27,9 +27,7 @@ pub fn part_can_be_empty(part: Part) -> Bool {
 pub fn can_start(parts: [Part], c: Char) -> Bool {
   claim result == may_start(parts, c)
 
-  for index, part in parts {
-    invariant may_start(parts, c) == may_start(parts[index..], c)
-
+  for part in parts {
     if part_can_start(part, c) { return true }
     if not part_can_be_empty(part) { return false }
   }
@@ -83,16 +81,9 @@ pub fn continuations(parts: [Part]) -> List<Char> {
   var found = List<Char>()
   for index, part in reverse parts {
     invariant may_be_empty(parts[index..])
-    invariant every c: Char { found.has(c) == may_continue(parts[index..], c) }
 
     found.append(part_continuations(part))
-    if not part_can_be_empty(part) {
-      prove every c: Char { may_continue(parts, c) == may_continue(parts[index..], c) } by {
-        soundness.only_the_end_continues(parts, index, c)
-      }
-
-      break
-    }
+    if not part_can_be_empty(part) { break }
   }
 
   found

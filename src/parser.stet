@@ -72,8 +72,6 @@ fn Reader.read_parts(edit self, parts: [Part]) -> Values fails Mismatch {
 
   var entries = List<Entry>()
   for index, part in parts {
-    invariant fit(parts[..index], entries)
-      and moved_on(old @rest, @rest, may_be_empty(parts[..index]))
     invariant every values: Values {
       if after(parts, values.entries, old @rest) is some(rest) {
         entries.is_prefix_of(values.entries)
@@ -159,7 +157,6 @@ fn Reader.read_repeated(edit self, repetition: Repeated) -> Value fails Mismatch
   while items.size < repetition.max {
     decreases @rest.size  // The text limits the items, however large `max` is.
     invariant items.size <= repetition.max and moved_on(old @rest, @rest, items.is_empty())
-    invariant every item in items { fit(repetition.body, item.entries) }
     invariant every value: Value {
       if value is :repeated(all) and after_items(repetition, all, 0, old @rest) is some(rest) {
         items.is_prefix_of(all) and after_items(repetition, all, items.size, @rest) == rest

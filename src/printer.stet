@@ -1,7 +1,7 @@
 // Turns values into text.
 
 import ./fields { Field }
-import ./meaning { fit, items_text, text_of, value_fits, value_text }
+import ./meaning { fit, text_of, value_fits, value_text }
 import ./parts { Optional, Part, Repeated }
 import ./values { Entry, Value, Values }
 
@@ -91,10 +91,6 @@ fn print_repeated(edit out: Text, repetition: Repeated, value: Value) fails Misf
   if items.size > repetition.max { fail Misfit { path, problem: :too_many(repetition.max) } }
 
   for index, item in items {
-    invariant every done in items[..index] { fit(repetition.body, done.entries) }
-    invariant out + items_text(repetition, items, index)
-      == old out + items_text(repetition, items, 0)
-
     if index > 0 { out.add(repetition.separator) }
     print_parts(edit out, repetition.body, item) catch e { fail e.inside("{path}[{index}]") }
   }

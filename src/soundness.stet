@@ -90,18 +90,3 @@ pub spec fn part_may_continue(part: Part, c: Char) -> Bool {
     }
   }
 }
-
-// A part that can't be empty keeps those before it from being continued.
-pub proof fn only_the_end_continues(parts: [Part], index: Int, c: Char) {
-  require 0 <= index < parts.size, not part_can_be_empty(parts[index])
-
-  claim may_continue(parts, c) == may_continue(parts[index..], c)
-
-  if index > 0 { only_the_end_continues(parts[1..], index - 1, c) }
-}
-
-pub proof fn some_part_starts(parts: [Part], c: Char) {
-  require may_start(parts, c)
-
-  claim any part in parts { part_may_start(part, c) }
-}

@@ -34,18 +34,6 @@ proof fn fewer_digits(small: Int, large: Int) {
   if small >= 10 { fewer_digits(small / 10, large / 10) }
 }
 
-proof fn number_has_shape(n: Int, width: Int) {
-  spec spelling = zero_padded(n, width)
-  spec sign_size = if n < 0 { 1 } else { 0 }
-
-  claim spelling.size > sign_size and (spelling[0] == '-') == (n < 0)
-  claim every i in sign_size..spelling.size { '0' <= spelling[i] <= '9' }
-  claim spelling.size == max(width, signed_decimal(n).size)
-  claim parsed_int(spelling) == n
-
-  int_reads_back(n, width)
-}
-
 proof fn spelling_has_shape(field: Field, value: Value) {
   require field.has_valid_limits(), field.holds(value)
 
@@ -66,10 +54,7 @@ proof fn spelling_has_shape(field: Field, value: Value) {
       and every byte in spelling { escaped.alphabet.has(byte) }
   }
 
-  if field.format is :int(number) | :digits(number) and value is :int(n) {
-    number_has_shape(n, number.width)
-    if n >= 0 { fewer_digits(n, number.max) }
-  }
+  if field.format is :digits(number) and value is :int(n) { fewer_digits(n, number.max) }
 }
 
 proof fn token_is_spelling(field: Field, value: Value, input: Str, size: Int) {
@@ -77,26 +62,14 @@ proof fn token_is_spelling(field: Field, value: Value, input: Str, size: Int) {
 
   claim if field.after(value, input) is not none { size == field.spelling(value).size }
 
-  if field.after(value, input) is some(rest) {
-    spelling_has_shape(field, value)
-    spec spelling = field.spelling(value)
-    prove input == spelling + rest
-    prove every i in 0..spelling.size { input[i] == spelling[i] }
-    prove if rest.size > 0 { input[spelling.size] == rest[0] }
-    match field.format {
-      :int(_) => { prove size == spelling.size }
-      :digits(_) => { prove size == spelling.size }
-      :word(_) => { prove size == spelling.size }
-      :text(_) => { prove size == spelling.size }
-      :choice(words) => {
-        prove size >= spelling.size
-        prove every longer in words {
-          if input.starts_with(longer) { longer.size <= spelling.size }
-        } by {
-          if value is :text(word) and input.starts_with(longer) and longer.size > word.size {
-            longer_word_continues(word, longer, input)
-          }
-        }
+  if field.after(value, input) is none { return }
+  spelling_has_shape(field, value)
+  if field.format is :choice(words) and value is :text(word) {
+    prove every longer in words {
+      if input.starts_with(longer) { longer.size <= word.size }
+    } by {
+      if input.starts_with(longer) and longer.size > word.size {
+        longer_word_continues(word, longer, input)
       }
     }
   }

@@ -3,14 +3,14 @@
 // The induction is over the template. It allows any text after the printed one, as long as its
 // first character can't continue the parts. Soundness says that this holds inside the template.
 
-import ../chars { lead, lead_is_kept, text_has_lead }
+import ../chars { lead, text_has_lead }
 import ../fields
 import ../lookahead { part_can_be_empty }
 import ../meaning { fit, gap, items_text, text_of, value_fits, value_text }
 import ../parts { Part, Repeated }
 import ../reading { after, after_items, after_value, opens, opens_item }
 import ../soundness {
-  clashes, is_sound, may_be_empty, may_continue, may_start, may_start_later_item, part_is_sound,
+  clashes, is_sound, may_be_empty, may_continue, may_start_later_item, part_is_sound,
   part_may_continue, part_may_start,
 }
 import ../values { Entry, Value, Values }
@@ -22,7 +22,6 @@ pub proof fn parts_read_back(parts: [Part], entries: [Entry], rest: [u8]) {
   claim after(parts, entries, text_of(parts, entries) + rest) == rest
 
   if parts.size == 0 { return }
-  tail_is_sound(parts)
   if parts[0] is :literal(_) {
     parts_read_back(parts[1..], entries, rest)
     return
@@ -31,10 +30,11 @@ pub proof fn parts_read_back(parts: [Part], entries: [Entry], rest: [u8]) {
   following = text_of(parts[1..], entries[1..])
   parts_read_back(parts[1..], entries[1..], rest)
   text_is_foreseen(parts[1..], entries[1..], rest)
+
+  // What comes after the first part either starts the other parts or is `rest`, so it can't
+  // continue the first part.
   prove not clashes(parts[0], parts[1..])
   value_reads_back(parts[0], entries[0].value, following + rest)
-  prove text_of(parts, entries) + rest
-    == value_text(parts[0], entries[0].value) + (following + rest)
 }
 
 proof fn value_reads_back(part: Part, value: Value, rest: [u8]) {
@@ -65,20 +65,10 @@ proof fn items_read_back(repetition: Repeated, items: [Values], index: Int, rest
   if index == items.size { return }
 
   following = items_text(repetition, items, index + 1) + rest
-  item = text_of(repetition.body, items[index].entries)
   items_read_back(repetition, items, index + 1, rest)
   item_is_foreseen(repetition, items, index, rest)
   if index + 1 < items.size { item_is_foreseen(repetition, items, index + 1, rest) }
   parts_read_back(repetition.body, items[index].entries, following)
-  prove items_text(repetition, items, index) + rest == gap(repetition, index) + (item + following)
-}
-
-proof fn tail_is_sound(parts: [Part]) {
-  require is_sound(parts), parts.size > 0
-
-  claim is_sound(parts[1..])
-
-  prove every i in 0..parts.size - 1 { parts[1..][i + 1..] == parts[i + 2..] }
 }
 
 // ## The lookahead allows for every text
@@ -91,21 +81,13 @@ proof fn text_is_foreseen(parts: [Part], entries: [Entry], rest: [u8]) {
   claim if text.size == 0 { may_be_empty(parts) } else { opens(parts, text + rest) }
 
   if parts.size == 0 { return }
-  tail_is_sound(parts)
   if parts[0] is :literal(literal) {
-    following = text_of(parts[1..], entries) + rest
     text_is_foreseen(parts[1..], entries, rest)
-    if literal.size > 0 {
-      text_has_lead(literal.bytes)
-      lead_is_kept(literal.bytes, following)
-    }
-
-    prove text + rest == literal.bytes + following
+    if literal.size > 0 { text_has_lead(literal.bytes) }
   } else {
     following = text_of(parts[1..], entries[1..]) + rest
     text_is_foreseen(parts[1..], entries[1..], rest)
     value_is_foreseen(parts[0], entries[0].value, following)
-    prove text + rest == value_text(parts[0], entries[0].value) + following
   }
 }
 
@@ -120,10 +102,7 @@ proof fn value_is_foreseen(part: Part, value: Value, rest: [u8]) {
     lead(text + rest) is some(c) and part_may_start(part, c)
   }
 
-  if part is :field(field) {
-    fields.spelling_is_foreseen(field, value)
-    if text.size > 0 { lead_is_kept(text, rest) }
-  }
+  if part is :field(field) { fields.spelling_is_foreseen(field, value) }
 
   if part is :optional(option) and value is :optional(some(values)) {
     text_is_foreseen(option.body, values.entries, rest)
@@ -132,7 +111,6 @@ proof fn value_is_foreseen(part: Part, value: Value, rest: [u8]) {
   if part is :repeated(repetition) and value is :repeated(items) and items.size > 0 {
     following = items_text(repetition, items, 1) + rest
     text_is_foreseen(repetition.body, items[0].entries, following)
-    prove text + rest == text_of(repetition.body, items[0].entries) + following
   }
 }
 
@@ -148,11 +126,6 @@ proof fn item_is_foreseen(repetition: Repeated, items: [Values], index: Int, res
   }
 
   following = items_text(repetition, items, index + 1) + rest
-  item = text_of(repetition.body, items[index].entries)
   text_is_foreseen(repetition.body, items[index].entries, following)
-  prove input == gap(repetition, index) + (item + following)
-  if repetition.separator.size > 0 {
-    text_has_lead(repetition.separator.bytes)
-    lead_is_kept(repetition.separator.bytes, item + following)
-  }
+  if repetition.separator.size > 0 { text_has_lead(repetition.separator.bytes) }
 }
