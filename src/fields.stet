@@ -314,6 +314,11 @@ pub fn Field.description(self) -> Text {
   }
 }
 
+// What the field reads. For text, that's less than it holds, since an escape may be malformed.
+pub fn Field.spelling_description(self) -> Text {
+  if @format is :text(_) { "{@description()}, with valid % escapes" } else { @description() }
+}
+
 fn Word.size_words(self) -> Text {
   if @max_size == Int.max_value() { return "{@min_size} or more" }
   if @min_size == @max_size { "{@min_size}" } else { "{@min_size} to {@max_size}" }

@@ -20,7 +20,7 @@ Expected is Shown {
   fn text(self) -> Text {
     match self {
       :literal(text) => json.quote(text)
-      :field(field) => "{field.name} ({field.description()})"
+      :field(field) => "{field.name} ({field.spelling_description()})"
       :end => "the end of the text"
     }
   }

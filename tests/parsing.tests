@@ -1,4 +1,4 @@
-import twoway { Mismatch, NoSuchValue, Template, Values, int, literal }
+import twoway { Mismatch, NoSuchValue, Template, Values, int, literal, text }
 import ./helpers { reprinted }
 
 data Post { user: Int, post: Int }
@@ -24,6 +24,11 @@ test "a mismatch says where it is and what was expected" {
   expect reprinted(route(), "/users/7/posts/0")
     == "at byte 15, expected post (an integer from 1 to 999)"
   expect route().parse_values("/users/7/posts/1/") fails Mismatch { offset: 16, expected: [:end] }
+}
+
+test "a malformed escape is reported at the start of its field" {
+  expect reprinted(Template([literal("/"), text("tag")]), each("/100%", "/a%FFb"))
+    == "at byte 1, expected tag (text that isn't empty, with valid % escapes)"
 }
 
 test "offsets count bytes" {
