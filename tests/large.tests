@@ -1,0 +1,35 @@
+// The package sets no limits, so these only show that large inputs stay quick and off the stack.
+
+import twoway { Mismatch, Template, choice, int, letters, literal, optional, repeated, text, word }
+
+test "a repetition of a million items reads back" {
+  template =
+    Template([repeated("all", [word("letter", letters, 1, 1), optional("loud", [literal("!")])])])
+  line = "ab!".repeat(500_000)
+  values = template.parse_values(line)
+  expect values.repeated("all").size == 1_000_000 and template.print_values(values) == line
+  expect template.parse_values("{line}?") fails Mismatch { offset: 1_500_000, .. }
+}
+
+test "a field of several megabytes reads back, or is refused" {
+  escaped = "%C3%ABx".repeat(1_000_000)
+  template = Template([text("body")])
+  expect template.print_values(template.parse_values(escaped)) == escaped
+  expect Template([int("n")]).parse_values("9".repeat(5_000_000)) fails Mismatch { offset: 0, .. }
+}
+
+test "a template may have many parts, and a choice many words" {
+  wide = Template(List.filled_by(20_000, i => if i % 2 == 0 { int("n{i}") } else { literal("/") }))
+  expect wide.parse_values("7/".repeat(10_000)).int("n19998") == 7
+
+  codes = Template([choice("code", List.filled_by(2000, i => "w{i}")), literal("/")])
+  expect codes.parse_values("w199/").text("code") == "w199"
+}
+
+test "a template may be nested a thousand deep" {
+  var part = int("n")
+  for _ in 0..1000 { part = optional("inner", [literal("("), part, literal(")")]) }
+  template = Template([part])
+  line = "{"(".repeat(1000)}1{")".repeat(1000)}"
+  expect template.print_values(template.parse_values(line)) == line
+}
