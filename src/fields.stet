@@ -22,14 +22,16 @@ data Number { min: Int, max: Int, width: Int }
 data Word { alphabet: AsciiSet, min_size: Int, max_size: Int }
 
 // Text with percent escapes. The alphabet has all that a spelling may hold, so that the end of one
-// can be found without decoding it.
-type Escaped { kept: AsciiSet, alphabet: AsciiSet, may_be_empty: Bool }
-  claim not @kept.has('%')
-  claim every byte: u8 {
-    if @kept.has(byte) or byte is '%' | '0'..='9' | 'A'..='F' { @alphabet.has(byte) }
-  }
+// can be found without decoding it. The rule is a `where`, because as a claim it was proved in this
+// package but not in programs that import it, which then couldn't be released.
+data Escaped { kept: AsciiSet, alphabet: AsciiSet, may_be_empty: Bool }
+  where not kept.has('%') and covers_spellings(alphabet, kept)
 
-Escaped is Equal
+fn covers_spellings(alphabet: AsciiSet, kept: AsciiSet) -> Bool {
+  every byte in u8(0)..128 {
+    alphabet.has(byte) or not (kept.has(byte) or byte is '%' | '0'..='9' | 'A'..='F')
+  }
+}
 
 pub fn int(name: Str, min: Int, max: Int, width: Int) -> Field {
   Field { name, format: :int(Number { min, max, width }) }
