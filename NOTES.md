@@ -4,6 +4,8 @@
 - **What are "the template's field values"?** Here they're named, and a conversion gives them in the
   template's order. Printing refuses any other order, because parsing would then hand back something
   other than what was printed. They're read back by name, in any order.
+- **Where did a parse fail?** Here it's the start of the literal or field that didn't match, and not
+  the first wrong character inside it.
 
 ## Rules that must always hold
 1. Whatever I print, I can parse, and I get the same values back.
@@ -15,3 +17,21 @@
 5. Whatever I parse, I can print again, and only its spelling may change.
 6. Text that doesn't match is refused with where it failed and what was expected there. No text can
    crash the parser or keep it running forever.
+
+## Other rules
+- An integer is read with any number of leading zeros, and `-0` is 0 where negatives are allowed. A
+  `+` is never read. A minus sign counts toward `width`.
+- An escape is read in either case, and even where it wasn't needed. It's printed in upper case.
+  Escapes that don't make valid UTF-8 are refused.
+- Text is compared byte for byte, with no case folding or Unicode normalisation.
+- The whole text has to match. Once the next character has started an option or an item, the parser
+  doesn't go back to try without it.
+- A word stops at its greatest size, and a repetition at its greatest count. What's left over is for
+  the next part to read or refuse.
+- A separator never comes after the last item.
+- The body of an option or a repetition can't be empty, even where a separator would settle it. So
+  `a,,b` can't be a repetition of one field.
+- Names have to differ within one list of parts. Each body has names of its own.
+- An empty literal is allowed, and does nothing.
+- A refusal counts parts from 0, literals included, and `7.0` is the first part inside part 7. It
+  reports only the first fault that's found.
