@@ -80,6 +80,7 @@ pub fn continuations(parts: [Part]) -> List<Char> {
 
   var found = List<Char>()
   for index, part in reverse parts {
+    // A part can only be the last one printed if all those after it can be empty.
     invariant may_be_empty(parts[index..])
 
     found.append(part_continuations(part))
