@@ -1,0 +1,61 @@
+#!/bin/sh
+# Releases and runs programs that import the package, as a user would.
+#
+# An importer proves again the claims that its own code relies on, and it doesn't always find the
+# proofs that were found here. Neither `stet prove deps` nor this package's own release shows that.
+set -eu
+
+package=$PWD
+work=$(mktemp -d)
+trap 'rm -rf "$work"' EXIT
+
+new_importer() {
+  stet new "$work/$1" tool empty >/dev/null
+  cd "$work/$1"
+  stet add "$package" local/twoway >/dev/null
+}
+
+# The README's example prints what its comments say.
+new_importer readme
+sed -n '/^```stet$/,/^```$/p' "$package/README.md" | grep -v '^```' >src/main.stet
+stet release
+out/main >printed
+diff - printed <<'END'
+/users/Zo%C3%AB/posts/42/page/2
+Zoë
+at byte 18, expected "/page/" or the end of the text
+"0" could continue the field major (part 0) or start the field minor (part 1)
+END
+
+# The demo makes every kind of part.
+new_importer demo
+for file in "$package"/demo/*; do
+  sed 's|^import twoway|import local/twoway|' "$file" >"src/${file##*/}"
+done
+stet release
+out/main | grep -Fx '20270106_B07_left%20kidney+dapi+gfp.tiff'
+
+# A program can prove a claim of its own from the package's, for its own record type.
+new_importer law
+cat >src/main.stet <<'END'
+import local/twoway { Template, Values, int, literal }
+
+pub data Point { x: Int, y: Int }
+
+fn point_values(point: Point) -> Values { Values().with_int("x", point.x).with_int("y", point.y) }
+
+fn point_from(values: Values) -> Point { Point { x: values.int("x"), y: values.int("y") } }
+
+pub proof fn points_come_back(template: Template, point: Point) {
+  claim if template.print(point, point_values) returns text {
+    template.parse(text, point_from) == point
+  }
+}
+
+fn main() {
+  template = Template([int("x"), literal(","), int("y")])
+  Console.print(template.print(template.parse("03,4", point_from), point_values))
+}
+END
+stet release
+test "$(out/main)" = 3,4
