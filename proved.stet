@@ -17,8 +17,7 @@ pub proof fn parsing_recovers_records<Record: Owned + Equal>(
   require from_values(to_values(record)) == record
 
   claim if template.print(record, to_values) returns text {
-    template.parse_values(text) == to_values(record)
-      and if template.parse(text, from_values) returns parsed { parsed == record }
+    template.parse_values(text) == to_values(record) and template.parse(text, from_values) == record
   }
 }
 

@@ -123,6 +123,15 @@ pub fn Template.print<Record, E>(
   record: Record,
   to_values: fn(Record) -> Values fails E,
 ) -> Text fails Misfit | E {
+  claim if to_values(record) returns values {
+    succeeds == meaning.fit(@parts, values.entries)
+      and if succeeds { result == meaning.text_of(@parts, values.entries) }
+  }
+
+  // These two hold only if they're true of the conversion.
+  claim terminates
+  claim never panics except ["deep recursion"]
+
   @print_values(to_values(record))
 }
 
@@ -144,6 +153,16 @@ pub fn Template.parse<Record: Owned, E>(
   text: Str,
   from_values: fn(Values) -> Record fails E,
 ) -> Record fails Mismatch | E {
+  claim if @parse_values(text) returns values {
+    if from_values(values) returns record { succeeds and identical(result, record) }
+  } else {
+    fails
+  }
+
+  // As in `print`, these two hold only if they're true of the conversion.
+  claim terminates
+  claim never panics except ["deep recursion"]
+
   from_values(@parse_values(text))
 }
 

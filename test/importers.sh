@@ -59,3 +59,32 @@ fn main() {
 END
 stet release
 test "$(out/main)" = 3,4
+
+# The package's claims don't stop a conversion from printing, panicking or looping.
+new_importer unruly
+cat >src/main.stet <<'END'
+import local/twoway { Template, Values, int }
+
+fn steps_to_one(start: Int) -> Int {
+  if start < 1 { panic("there's no way to 1") }
+  var n = start, steps = 0
+  while n != 1 {
+    n = if n % 2 == 0 { n / 2 } else { 3 * n + 1 }
+    steps += 1
+  }
+
+  steps
+}
+
+fn main() {
+  template = Template([int("n")])
+  steps = template.parse("6", values => {
+    Console.print("converting")
+    steps_to_one(values.int("n"))
+  })
+
+  Console.print(template.print(steps, n => Values().with_int("n", steps_to_one(n))))
+}
+END
+stet release
+test "$(out/main | tail -n 1)" = 3
