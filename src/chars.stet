@@ -11,6 +11,8 @@ pub spec fn lead(bytes: [u8]) -> Char? {
   if bytes.size > 0 and utf8_whole(bytes, 0) { Char.of(u32(utf8_point(bytes, 0))) } else { none }
 }
 
+pub spec fn is_in(c: Char, set: AsciiSet) -> Bool { Int(c) < 128 and set.has(u8(Int(c))) }
+
 // Adding to a text doesn't change its first character.
 pub proof fn lead_is_kept(text: [u8], rest: [u8]) {
   require lead(text) is not none
@@ -33,7 +35,7 @@ pub fn first_char(text: Str) -> Char? {
 }
 
 pub fn members(set: AsciiSet) -> List<Char> {
-  claim every c: Char { result.has(c) == is_member(c, set) }
+  claim every c: Char { result.has(c) == is_in(c, set) }
 
   var found = List<Char>()
   for byte in u8(0)..128 {
@@ -43,7 +45,11 @@ pub fn members(set: AsciiSet) -> List<Char> {
   found
 }
 
-pub fn is_member(c: Char, set: AsciiSet) -> Bool { Int(c) < 128 and set.has(u8(Int(c))) }
+pub fn is_member(c: Char, set: AsciiSet) -> Bool {
+  claim result == is_in(c, set)
+
+  Int(c) < 128 and set.has(u8(Int(c)))
+}
 
 // Writes a set for a message, with ranges for letters and digits, as in "-0-9A-F".
 pub fn describe(set: AsciiSet) -> Text {

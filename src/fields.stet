@@ -57,6 +57,8 @@ pub fn choice(name: Str, take words: List<Text>) -> Field { Field { name, format
 
 // Whether the field's limits make sense: some value meets them, and all that do can be spelled.
 pub fn Field.has_valid_limits(self) -> Bool {
+  claim result == @is_sound()
+
   match @format {
     :int(number) => number.min <= number.max and number.width >= 0
     :digits(number) => 0 <= number.min <= number.max and "{number.max}".size <= number.width
@@ -67,6 +69,21 @@ pub fn Field.has_valid_limits(self) -> Bool {
 }
 
 // ## What the claims mean
+//
+// These call none of the code that they judge, so that a slip there can't change them too.
+
+// Whether a template may have this field.
+pub spec fn Field.is_sound(self) -> Bool {
+  match @format {
+    :int(number) => number.min <= number.max and number.width >= 0
+    :digits(number) => {
+      0 <= number.min <= number.max and signed_decimal(number.max).size <= number.width
+    }
+    :word(word) => 0 <= word.min_size <= word.max_size and word.alphabet != ascii_set("")
+    :text(_) => true
+    :choice(words) => words.size > 0
+  }
+}
 
 // Whether the value fits the field.
 pub spec fn Field.holds(self, value: Value) -> Bool {
@@ -92,13 +109,33 @@ pub spec fn Field.spelling(self, value: Value) -> [u8] {
   }
 }
 
+// Whether the empty text is a spelling.
+pub spec fn Field.may_be_empty(self) -> Bool {
+  match @format {
+    :int(_) | :digits(_) => false
+    :word(word) => word.min_size <= 0
+    :text(escaped) => escaped.may_be_empty
+    :choice(words) => any word in words { word.size == 0 }
+  }
+}
+
+// Whether a spelling may start with `c`.
+pub spec fn Field.may_start(self, c: Char) -> Bool {
+  match @format {
+    :int(number) | :digits(number) => c.is_digit() or c == '-' and number.min < 0
+    :word(word) => chars.is_in(c, word.alphabet)
+    :text(escaped) => chars.is_in(c, escaped.alphabet)
+    :choice(words) => any word in words { chars.lead(word) == c }
+  }
+}
+
 // Whether `c`, coming right after a whole spelling, could be read as more of the field.
 pub spec fn Field.may_continue(self, c: Char) -> Bool {
   match @format {
     :int(_) => c.is_digit()
     :digits(_) => false
-    :word(word) => word.min_size != word.max_size and chars.is_member(c, word.alphabet)
-    :text(escaped) => chars.is_member(c, escaped.alphabet)
+    :word(word) => word.min_size != word.max_size and chars.is_in(c, word.alphabet)
+    :text(escaped) => chars.is_in(c, escaped.alphabet)
     :choice(words) => any word in words {
       any longer in words {
         longer.starts_with(word) and chars.lead(longer.bytes[word.size..]) == c
@@ -109,22 +146,20 @@ pub spec fn Field.may_continue(self, c: Char) -> Bool {
 
 // What's left of `input`, if it starts with the value's spelling and can't be read any further.
 pub spec fn Field.after(self, value: Value, input: [u8]) -> [u8]? {
-  if not (@has_valid_limits() and @holds(value) and input.starts_with(@spelling(value))) {
-    return none
-  }
+  if not (@is_sound() and @holds(value) and input.starts_with(@spelling(value))) { return none }
 
   rest = input[@spelling(value).size..]
   if chars.lead(rest) is some(c) and @may_continue(c) { none } else { rest }
 }
 
-// `can_start` and `can_be_empty` allow for every spelling.
+// `may_start` and `may_be_empty` allow for every spelling.
 pub proof fn spelling_is_foreseen(field: Field, value: Value) {
-  require field.has_valid_limits(), field.holds(value)
+  require field.is_sound(), field.holds(value)
 
   claim if field.spelling(value).size == 0 {
-    field.can_be_empty()
+    field.may_be_empty()
   } else {
-    chars.lead(field.spelling(value)) is some(c) and field.can_start(c)
+    chars.lead(field.spelling(value)) is some(c) and field.may_start(c)
   }
 
   if value is :text(text) and text.size > 0 { chars.text_has_lead(text.bytes) }
@@ -149,11 +184,11 @@ pub fn Field.print(self, value: Value) -> Text? {
 // Reads a value from the start of `input`, and returns it with the text that follows it.
 pub fn Field.read(self, input: Str) -> (Value, Str)? {
   from input
-  proved require @has_valid_limits()
+  proved require @is_sound()
 
   claim if result is some((value, _)) { @holds(value) }
   claim if result is some((_, rest)) {
-    rest.size <= input.size and (rest.size < input.size or @can_be_empty())
+    rest.size <= input.size and (rest.size < input.size or @may_be_empty())
   }
 
   claim every value: Value {
@@ -174,7 +209,7 @@ pub fn Field.read(self, input: Str) -> (Value, Str)? {
 
 // How many bytes at the start of `input` belong to the field.
 fn Field.token_size(self, input: Str) -> Size {
-  proved require @has_valid_limits()
+  proved require @is_sound()
 
   claim @is_token_size(input.bytes, result)
 
@@ -191,11 +226,11 @@ fn Field.token_size(self, input: Str) -> Size {
 }
 
 fn Field.decode(self, token: Str) -> Value? {
-  claim if result is some(value) { @holds(value) and (token.size > 0 or @can_be_empty()) }
+  claim if result is some(value) { @holds(value) and (token.size > 0 or @may_be_empty()) }
   claim every value: Value {
-    if @has_valid_limits() and @holds(value) and token == @spelling(value) { result == value }
+    if @is_sound() and @holds(value) and token == @spelling(value) { result == value }
   } by {
-    if @has_valid_limits() and @holds(value) { spelling_has_shape(self, value) }
+    if @is_sound() and @holds(value) { spelling_has_shape(self, value) }
   }
 
   match @format {
@@ -247,6 +282,8 @@ fn longest_match(input: Str, words: [Text]) -> Size {
 // ## Looking ahead
 
 pub fn Field.can_be_empty(self) -> Bool {
+  claim result == @may_be_empty()
+
   match @format {
     :int(_) | :digits(_) => false
     :word(word) => word.min_size <= 0
@@ -257,6 +294,8 @@ pub fn Field.can_be_empty(self) -> Bool {
 
 // Whether a spelling of the field can start with `c`.
 pub fn Field.can_start(self, c: Char) -> Bool {
+  claim result == @may_start(c)
+
   match @format {
     :int(number) | :digits(number) => c.is_digit() or c == '-' and number.min < 0
     :word(word) => chars.is_member(c, word.alphabet)
@@ -267,7 +306,7 @@ pub fn Field.can_start(self, c: Char) -> Bool {
 
 // All the characters that a spelling of the field can start with.
 pub fn Field.starts(self) -> List<Char> {
-  claim every c: Char { result.has(c) == @can_start(c) }
+  claim every c: Char { result.has(c) == @may_start(c) }
 
   match @format {
     :int(number) | :digits(number) => {

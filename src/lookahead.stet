@@ -4,7 +4,8 @@
 import ./chars
 import ./parts { Part, Repeated }
 import ./soundness {
-  may_be_empty, may_continue, may_start, may_start_later_item, part_may_continue, part_may_start,
+  may_be_empty, may_continue, may_start, may_start_later_item, part_may_be_empty, part_may_continue,
+  part_may_start,
 }
 
 pub fn can_be_empty(parts: [Part]) -> Bool {
@@ -14,6 +15,8 @@ pub fn can_be_empty(parts: [Part]) -> Bool {
 }
 
 pub fn part_can_be_empty(part: Part) -> Bool {
+  claim result == part_may_be_empty(part)
+
   match part {
     :literal(text) => text.is_empty()
     :field(field) => field.can_be_empty()

@@ -3,11 +3,11 @@
 import json
 import ./chars
 import ./fields { Field }
-import ./lookahead { part_can_be_empty }
+import ./lookahead
 import ./meaning { fit, value_fits }
 import ./parts { Optional, Part, Repeated }
 import ./reading { after, after_items, after_literal, after_value, opens, opens_item }
-import ./soundness { is_sound, may_be_empty, part_is_sound }
+import ./soundness { is_sound, may_be_empty, part_is_sound, part_may_be_empty }
 import ./values { Entry, Value, Values }
 
 // Why a text couldn't be parsed. `offset` counts the bytes before the part that didn't match, and
@@ -106,10 +106,10 @@ fn Reader.read_literal(edit self, text: Str) fails Mismatch {
 }
 
 fn Reader.read_field(edit self, field: Field) -> Value fails Mismatch {
-  proved require field.has_valid_limits()
+  proved require field.is_sound()
 
   claim if succeeds { value_fits(:field(field), result) }
-  claim if succeeds { moved_on(old @rest, @rest, part_can_be_empty(:field(field))) }
+  claim if succeeds { moved_on(old @rest, @rest, part_may_be_empty(:field(field))) }
   claim every value: Value {
     if after_value(:field(field), value, old @rest) is some(rest) {
       succeeds and result == value and @rest == rest
@@ -127,7 +127,7 @@ fn Reader.read_optional(edit self, option: Optional) -> Value fails Mismatch {
 
   claim if succeeds { value_fits(:optional(option), result) }
   claim if succeeds {
-    moved_on(old @rest, @rest, part_can_be_empty(:optional(option)))
+    moved_on(old @rest, @rest, part_may_be_empty(:optional(option)))
   }
 
   claim every value: Value {
@@ -144,7 +144,7 @@ fn Reader.read_repeated(edit self, repetition: Repeated) -> Value fails Mismatch
 
   claim if succeeds { value_fits(:repeated(repetition), result) }
   claim if succeeds {
-    moved_on(old @rest, @rest, part_can_be_empty(:repeated(repetition)))
+    moved_on(old @rest, @rest, part_may_be_empty(:repeated(repetition)))
   }
 
   claim every value: Value {

@@ -1,8 +1,8 @@
 // The rule that a template has to meet. The checker claims to accept just the templates that meet
-// it, and none of this is compiled.
+// it, and none of this is compiled. It mustn't call the checker's code, or a slip there would
+// change the rule too.
 
 import ./chars { lead }
-import ./lookahead { part_can_be_empty }
 import ./parts { Part, Repeated }
 
 // No character can both continue a part and start what follows it, at any depth.
@@ -15,7 +15,7 @@ pub spec fn is_sound(parts: [Part]) -> Bool {
 pub spec fn part_is_sound(part: Part) -> Bool {
   match part {
     :literal(_) => true
-    :field(field) => field.has_valid_limits()
+    :field(field) => field.is_sound()
     :optional(option) => is_sound(option.body) and not may_be_empty(option.body)
     :repeated(repetition) => {
       0 <= repetition.min <= repetition.max
@@ -46,19 +46,28 @@ pub spec fn has_distinct_names(parts: [Part]) -> Bool {
 }
 
 pub spec fn may_be_empty(parts: [Part]) -> Bool {
-  every part in parts { part_can_be_empty(part) }
+  every part in parts { part_may_be_empty(part) }
+}
+
+pub spec fn part_may_be_empty(part: Part) -> Bool {
+  match part {
+    :literal(text) => text.size == 0
+    :field(field) => field.may_be_empty()
+    :optional(_) => true
+    :repeated(repetition) => repetition.min == 0
+  }
 }
 
 // Whether a text of the parts may start with `c`.
 pub spec fn may_start(parts: [Part], c: Char) -> Bool {
   parts.size > 0
-    and (part_may_start(parts[0], c) or part_can_be_empty(parts[0]) and may_start(parts[1..], c))
+    and (part_may_start(parts[0], c) or part_may_be_empty(parts[0]) and may_start(parts[1..], c))
 }
 
 pub spec fn part_may_start(part: Part, c: Char) -> Bool {
   match part {
     :literal(text) => lead(text) == c
-    :field(field) => field.can_start(c)
+    :field(field) => field.may_start(c)
     :optional(option) => may_start(option.body, c)
     :repeated(repetition) => may_start(repetition.body, c)
   }

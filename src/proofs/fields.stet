@@ -35,7 +35,7 @@ proof fn fewer_digits(small: Int, large: Int) {
 }
 
 proof fn spelling_has_shape(field: Field, value: Value) {
-  require field.has_valid_limits(), field.holds(value)
+  require field.is_sound(), field.holds(value)
 
   spec spelling = field.spelling(value)
 

@@ -5,13 +5,12 @@
 
 import ../chars { lead, text_has_lead }
 import ../fields
-import ../lookahead { part_can_be_empty }
 import ../meaning { fit, gap, items_text, text_of, value_fits, value_text }
 import ../parts { Part, Repeated }
 import ../reading { after, after_items, after_value, opens, opens_item }
 import ../soundness {
   clashes, is_sound, may_be_empty, may_continue, may_start_later_item, part_is_sound,
-  part_may_continue, part_may_start,
+  part_may_be_empty, part_may_continue, part_may_start,
 }
 import ../values { Entry, Value, Values }
 
@@ -97,7 +96,7 @@ proof fn value_is_foreseen(part: Part, value: Value, rest: [u8]) {
   spec text = value_text(part, value)
 
   claim if text.size == 0 {
-    part_can_be_empty(part)
+    part_may_be_empty(part)
   } else {
     lead(text + rest) is some(c) and part_may_start(part, c)
   }
