@@ -99,7 +99,30 @@ pub spec fn Field.holds(self, value: Value) -> Bool {
   }
 }
 
-// How a value that fits is written.
+// Whether `token` is one of the ways to write the value.
+pub spec fn Field.spells(self, value: Value, token: [u8]) -> Bool {
+  @holds(value) and match (@format, value) {
+    (:int(number), :int(n)) => {
+      sign_size = if number.min < 0 and token.starts_with("-") { 1 } else { 0 }
+      are_digits(token[sign_size..]) and parsed_int(token) == n
+    }
+    (:digits(number), :int(n)) => {
+      token.size == number.width and are_digits(token) and parsed_int(token) == n
+    }
+    (:text(escaped), :text(text)) => {
+      (every byte in token { escaped.alphabet.has(byte) })
+        and token.percent_decoded(false) == some(text.bytes)
+    }
+    (_, :text(text)) => token == text.bytes
+    else => false
+  }
+}
+
+pub spec fn are_digits(bytes: [u8]) -> Bool {
+  every byte in bytes { '0' <= byte <= '9' }
+}
+
+// The one way that a value is printed.
 pub spec fn Field.spelling(self, value: Value) -> [u8] {
   match (@format, value) {
     (:int(number) | :digits(number), :int(n)) => zero_padded(n, number.width)
@@ -144,25 +167,10 @@ pub spec fn Field.may_continue(self, c: Char) -> Bool {
   }
 }
 
-// What's left of `input`, if it starts with the value's spelling and can't be read any further.
+// What's left of `input`, if all that the field takes from its start spells the value.
 pub spec fn Field.after(self, value: Value, input: [u8]) -> [u8]? {
-  if not (@is_sound() and @holds(value) and input.starts_with(@spelling(value))) { return none }
-
-  rest = input[@spelling(value).size..]
-  if chars.lead(rest) is some(c) and @may_continue(c) { none } else { rest }
-}
-
-// `may_start` and `may_be_empty` allow for every spelling.
-pub proof fn spelling_is_foreseen(field: Field, value: Value) {
-  require field.is_sound(), field.holds(value)
-
-  claim if field.spelling(value).size == 0 {
-    field.may_be_empty()
-  } else {
-    chars.lead(field.spelling(value)) is some(c) and field.may_start(c)
-  }
-
-  if value is :text(text) and text.size > 0 { chars.text_has_lead(text.bytes) }
+  size = @reach(input)
+  if @spells(value, input[..size]) { input[size..] } else { none }
 }
 
 // ## Printing and reading
@@ -186,7 +194,7 @@ pub fn Field.read(self, input: Str) -> (Value, Str)? {
   from input
   proved require @is_sound()
 
-  claim if result is some((value, _)) { @holds(value) }
+  claim if result is some((value, rest)) { @holds(value) and @after(value, input) == rest }
   claim if result is some((_, rest)) {
     rest.size <= input.size and (rest.size < input.size or @may_be_empty())
   }
@@ -198,12 +206,6 @@ pub fn Field.read(self, input: Str) -> (Value, Str)? {
   }
 
   size = @token_size(input)
-  prove every value: Value {
-    if @after(value, input) is not none { size == @spelling(value).size }
-  } by {
-    token_is_spelling(self, value, input, size)
-  }
-
   (try @decode(input[..size]), input[size..])
 }
 
@@ -211,7 +213,7 @@ pub fn Field.read(self, input: Str) -> (Value, Str)? {
 fn Field.token_size(self, input: Str) -> Size {
   proved require @is_sound()
 
-  claim @is_token_size(input.bytes, result)
+  claim result == @reach(input.bytes) and @has_token_shape(input.bytes[..result])
 
   match @format {
     :int(number) => {
@@ -227,10 +229,9 @@ fn Field.token_size(self, input: Str) -> Size {
 
 fn Field.decode(self, token: Str) -> Value? {
   claim if result is some(value) { @holds(value) and (token.size > 0 or @may_be_empty()) }
+  claim if @has_token_shape(token) and result is some(value) { @spells(value, token) }
   claim every value: Value {
-    if @is_sound() and @holds(value) and token == @spelling(value) { result == value }
-  } by {
-    if @is_sound() and @holds(value) { spelling_has_shape(self, value) }
+    if @spells(value, token) { result == value }
   }
 
   match @format {
@@ -265,11 +266,7 @@ fn run_size(input: Str, chars: AsciiSet, limit: Int) -> Size {
 
 // The size of the longest word that `input` starts with, or 0 if there's none.
 fn longest_match(input: Str, words: [Text]) -> Size {
-  claim every word in words {
-    if input.starts_with(word) { word.size <= result }
-  }
-
-  claim result == 0 or any word in words { input.starts_with(word) and word.size == result }
+  claim result == longest_word(input, words)
 
   var longest: Size = 0
   for word in words {

@@ -1,29 +1,56 @@
-// Why a field reads back what it printed.
+// Why a field reads back each of its spellings.
 
 part of fields
 
-// Whether the field's token is the first `size` bytes of `input`.
-spec fn Field.is_token_size(self, input: [u8], size: Int) -> Bool {
+// How many bytes the field takes from the start of `input`, whether or not they spell a value.
+spec fn Field.reach(self, input: [u8]) -> Int {
+  claim 0 <= result <= input.size
+
   match @format {
     :int(number) => {
       sign_size = if number.min < 0 and input.starts_with("-") { 1 } else { 0 }
-      size == input.skip(sign_size, decimal_digits)
+      sign_size + run(input[sign_size..], decimal_digits, input.size)
     }
-    :digits(number) => is_run(input, decimal_digits, number.width, size)
-    :word(word) => is_run(input, word.alphabet, word.max_size, size)
-    :text(escaped) => size == input.skip(0, escaped.alphabet)
-    :choice(words) => {
-      (every word in words {
-        if input.starts_with(word) { word.size <= size }
-      }) and (size == 0 or any word in words { input.starts_with(word) and word.size == size })
-    }
+    :digits(number) => run(input, decimal_digits, number.width)
+    :word(word) => run(input, word.alphabet, word.max_size)
+    :text(escaped) => run(input, escaped.alphabet, input.size)
+    :choice(words) => longest_word(input, words)
   }
 }
 
-spec fn is_run(input: [u8], alphabet: AsciiSet, limit: Int, size: Int) -> Bool {
-  0 <= size <= min(limit, input.size)
-    and (every i in 0..size { alphabet.has(input[i]) })
-    and (size == limit or size == input.size or not alphabet.has(input[size]))
+spec fn run(input: [u8], alphabet: AsciiSet, limit: Int) -> Int {
+  claim 0 <= result <= min(max(limit, 0), input.size)
+  claim every i in 0..result { alphabet.has(input[i]) }
+  claim result >= limit or result == input.size or not alphabet.has(input[result])
+
+  if limit <= 0 or input.size == 0 or not alphabet.has(input[0]) { return 0 }
+  1 + run(input[1..], alphabet, limit - 1)
+}
+
+spec fn longest_word(input: [u8], words: [Text]) -> Int {
+  claim 0 <= result <= input.size
+  claim every word in words {
+    if input.starts_with(word) { word.size <= result }
+  }
+
+  claim result == 0 or any word in words { input.starts_with(word) and word.size == result }
+
+  last = words.last() else return 0
+  max(
+    longest_word(input, words[..words.size - 1]),
+    if input.starts_with(last) { last.size } else { 0 },
+  )
+}
+
+// What `decode` doesn't have to test, since `token_size` takes no other characters.
+spec fn Field.has_token_shape(self, token: [u8]) -> Bool {
+  match @format {
+    :int(number) =>
+      are_digits(token[if number.min < 0 and token.starts_with("-") { 1 } else { 0 }..])
+    :digits(_) => are_digits(token)
+    :text(escaped) => every byte in token { escaped.alphabet.has(byte) }
+    :word(_) | :choice(_) => true
+  }
 }
 
 proof fn fewer_digits(small: Int, large: Int) {
@@ -34,36 +61,35 @@ proof fn fewer_digits(small: Int, large: Int) {
   if small >= 10 { fewer_digits(small / 10, large / 10) }
 }
 
-proof fn spelling_has_shape(field: Field, value: Value) {
+// What's printed is one of the value's spellings.
+pub proof fn printed_is_spelling(field: Field, value: Value) {
   require field.is_sound(), field.holds(value)
 
-  spec spelling = field.spelling(value)
-
-  claim if field.format is :int(_) | :digits(_) and value is :int(n) {
-    spec sign_size = if n < 0 { 1 } else { 0 }
-    spelling.size > sign_size
-      and (spelling[0] == '-') == (n < 0)
-      and parsed_int(spelling) == n
-      and every i in sign_size..spelling.size { '0' <= spelling[i] <= '9' }
-  }
-
-  claim if field.format is :digits(number) { spelling.size == number.width }
-  claim if field.format is :text(escaped) and value is :text(text) {
-    spelling.percent_decoded(false) == some(text.bytes)
-      and (spelling.size == 0) == (text.size == 0)
-      and every byte in spelling { escaped.alphabet.has(byte) }
-  }
+  claim field.spells(value, field.spelling(value))
 
   if field.format is :digits(number) and value is :int(n) { fewer_digits(n, number.max) }
 }
 
-proof fn token_is_spelling(field: Field, value: Value, input: Str, size: Int) {
-  require field.is_token_size(input, size)
+// `may_start` and `may_be_empty` allow for every spelling.
+pub proof fn spelling_is_foreseen(field: Field, value: Value, token: [u8]) {
+  require field.is_sound(), field.spells(value, token)
 
-  claim if field.after(value, input) is not none { size == field.spelling(value).size }
+  claim if token.size == 0 {
+    field.may_be_empty()
+  } else {
+    chars.lead(token) is some(c) and field.may_start(c)
+  }
 
-  if field.after(value, input) is none { return }
-  spelling_has_shape(field, value)
+  if value is :text(text) and text.size > 0 { chars.text_has_lead(text.bytes) }
+}
+
+pub proof fn spelling_reads_back(field: Field, value: Value, token: [u8], rest: [u8]) {
+  require field.is_sound(), field.spells(value, token)
+  require not (chars.lead(rest) is some(c) and field.may_continue(c))
+
+  claim field.after(value, token + rest) == rest
+
+  input = token + rest
   if field.format is :choice(words) and value is :text(word) {
     prove every longer in words {
       if input.starts_with(longer) { longer.size <= word.size }
@@ -73,18 +99,20 @@ proof fn token_is_spelling(field: Field, value: Value, input: Str, size: Int) {
       }
     }
   }
+
+  prove field.reach(input) == token.size
+  prove input[..token.size] == token
 }
 
-proof fn longer_word_continues(word: Str, longer: Str, input: Str) {
+proof fn longer_word_continues(word: Str, longer: Str, input: [u8]) {
   require input.starts_with(word), input.starts_with(longer), word.size < longer.size
 
   claim longer.starts_with(word)
-  claim chars.lead(longer.bytes[word.size..]) is some(c)
-    and chars.lead(input.bytes[word.size..]) == c
+  claim chars.lead(longer.bytes[word.size..]) is some(c) and chars.lead(input[word.size..]) == c
 
   utf8_match(longer.bytes, word.bytes, 0)
   utf8_chars_cut(longer.bytes, word.size)
   chars.text_has_lead(longer.bytes[word.size..])
-  chars.lead_is_kept(longer.bytes[word.size..], input.bytes[longer.size..])
-  prove input.bytes[word.size..] == longer.bytes[word.size..] + input.bytes[longer.size..]
+  chars.lead_is_kept(longer.bytes[word.size..], input[longer.size..])
+  prove input[word.size..] == longer.bytes[word.size..] + input[longer.size..]
 }

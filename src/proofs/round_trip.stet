@@ -42,6 +42,11 @@ proof fn value_reads_back(part: Part, value: Value, rest: [u8]) {
 
   claim after_value(part, value, value_text(part, value) + rest) == rest
 
+  if part is :field(field) {
+    fields.printed_is_spelling(field, value)
+    fields.spelling_reads_back(field, value, field.spelling(value), rest)
+  }
+
   if part is :optional(option) and value is :optional(some(values)) {
     text_is_foreseen(option.body, values.entries, rest)
     parts_read_back(option.body, values.entries, rest)
@@ -101,7 +106,10 @@ proof fn value_is_foreseen(part: Part, value: Value, rest: [u8]) {
     lead(text + rest) is some(c) and part_may_start(part, c)
   }
 
-  if part is :field(field) { fields.spelling_is_foreseen(field, value) }
+  if part is :field(field) {
+    fields.printed_is_spelling(field, value)
+    fields.spelling_is_foreseen(field, value, text)
+  }
 
   if part is :optional(option) and value is :optional(some(values)) {
     text_is_foreseen(option.body, values.entries, rest)
