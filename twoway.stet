@@ -8,6 +8,7 @@ import ./src/meaning
 import ./src/parser
 import ./src/parts
 import ./src/printer
+import ./src/proofs/printing
 import ./src/proofs/round_trip
 import ./src/soundness
 import ./src/values
@@ -139,6 +140,10 @@ pub fn Template.print<Record, E>(
 pub fn Template.print_values(self, values: Values) -> Text fails Misfit {
   claim succeeds == meaning.fit(@parts, values.entries)
   claim if succeeds { result == meaning.text_of(@parts, values.entries) }
+  claim if succeeds { meaning.spells(@parts, values.entries, result) } by {
+    printing.text_is_spelling(@parts, values.entries)
+  }
+
   claim terminates
   claim never panics except ["deep recursion"]
 
@@ -169,12 +174,10 @@ pub fn Template.parse<Record: Owned, E>(
 // Parses the whole of `text`, with no conversion.
 pub fn Template.parse_values(self, text: Str) -> Values fails Mismatch {
   claim every values: Values {
-    if meaning.fit(@parts, values.entries) and text == meaning.text_of(@parts, values.entries) {
-      succeeds and result == values
-    }
+    if meaning.spells(@parts, values.entries, text) { succeeds and result == values }
   } by {
-    if meaning.fit(@parts, values.entries) {
-      round_trip.parts_read_back(@parts, values.entries, [])
+    if meaning.spells(@parts, values.entries, text) {
+      round_trip.parts_read_back(@parts, values.entries, text, [])
     }
   }
 

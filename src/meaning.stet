@@ -54,6 +54,42 @@ pub spec fn items_text(repetition: Repeated, items: [Values], index: Int) -> [u8
     + items_text(repetition, items, index + 1)
 }
 
+// Whether `text` is one of the ways to write the entries: it can be cut into a piece for each part,
+// and each piece spells that part's value. This says nothing of how a parser would find the cuts.
+pub spec fn spells(parts: [Part], entries: [Entry], text: [u8]) -> Bool {
+  if parts.size == 0 { return entries.size == 0 and text.size == 0 }
+  if parts[0] is :literal(literal) {
+    return text.starts_with(literal) and spells(parts[1..], entries, text[literal.size..])
+  }
+
+  entries.size > 0 and parts[0].name() == entries[0].name and any cut in 0..=text.size {
+    spells_value(parts[0], entries[0].value, text[..cut])
+      and spells(parts[1..], entries[1..], text[cut..])
+  }
+}
+
+pub spec fn spells_value(part: Part, value: Value, text: [u8]) -> Bool {
+  match (part, value) {
+    (:field(field), _) => field.spells(value, text)
+    (:optional(_), :optional(none)) => text.size == 0
+    (:optional(option), :optional(some(values))) => spells(option.body, values.entries, text)
+    (:repeated(repetition), :repeated(items)) => {
+      repetition.min <= items.size <= repetition.max and spells_items(repetition, items, 0, text)
+    }
+    else => false
+  }
+}
+
+// For the items that are left, of which the first is at `index` in the repetition.
+pub spec fn spells_items(repetition: Repeated, items: [Values], index: Int, text: [u8]) -> Bool {
+  if items.size == 0 { return text.size == 0 }
+  start = gap(repetition, index).size
+  text.starts_with(gap(repetition, index)) and any cut in start..=text.size {
+    spells(repetition.body, items[0].entries, text[start..cut])
+      and spells_items(repetition, items[1..], index + 1, text[cut..])
+  }
+}
+
 // What comes before the item at `index`.
 pub spec fn gap(repetition: Repeated, index: Int) -> [u8] {
   if index == 0 { [] } else { repetition.separator.bytes }

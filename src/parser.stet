@@ -159,7 +159,8 @@ fn Reader.read_repeated(edit self, repetition: Repeated) -> Value fails Mismatch
     invariant items.size <= repetition.max and moved_on(old @rest, @rest, items.is_empty())
     invariant every value: Value {
       if value is :repeated(all) and after_items(repetition, all, 0, old @rest) is some(rest) {
-        items.is_prefix_of(all) and after_items(repetition, all, items.size, @rest) == rest
+        items.is_prefix_of(all)
+          and after_items(repetition, all[items.size..], items.size, @rest) == rest
       }
     }
 

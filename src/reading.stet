@@ -37,18 +37,17 @@ pub spec fn after_value(part: Part, value: Value, input: [u8]) -> [u8]? {
   }
 }
 
-// For the items from `index` on.
+// For the items that are left, of which the first is at `index` in the repetition.
 pub spec fn after_items(repetition: Repeated, items: [Values], index: Int, input: [u8]) -> [u8]? {
-  if not 0 <= index <= items.size { return none }
-  if takes_item(repetition, index, input) != (index < items.size) { return none }
-  if index == items.size { return input }
+  if takes_item(repetition, index, input) != (items.size > 0) { return none }
+  if items.size == 0 { return input }
 
   item_input = try after_literal(gap(repetition, index), input)
   after_items(
     repetition,
-    items,
+    items[1..],
     index + 1,
-    try after(repetition.body, items[index].entries, item_input),
+    try after(repetition.body, items[0].entries, item_input),
   )
 }
 

@@ -1,11 +1,11 @@
-// Why the text of a sound template reads as the values that it was printed from.
+// Why each spelling of some values reads as those values, if the template is sound.
 //
-// The induction is over the template. It allows any text after the printed one, as long as its
-// first character can't continue the parts. Soundness says that this holds inside the template.
+// The induction is over the template. It allows any text after the spelling, as long as its first
+// character can't continue the parts. Soundness says that this holds inside the template.
 
 import ../chars { lead, text_has_lead }
 import ../fields
-import ../meaning { fit, gap, items_text, text_of, value_fits, value_text }
+import ../meaning { gap, spells, spells_items, spells_value }
 import ../parts { Part, Repeated }
 import ../reading { after, after_items, after_value, opens, opens_item }
 import ../soundness {
@@ -14,91 +14,101 @@ import ../soundness {
 }
 import ../values { Entry, Value, Values }
 
-pub proof fn parts_read_back(parts: [Part], entries: [Entry], rest: [u8]) {
-  require is_sound(parts), fit(parts, entries)
+pub proof fn parts_read_back(parts: [Part], entries: [Entry], text: [u8], rest: [u8]) {
+  require is_sound(parts), spells(parts, entries, text)
   require not (lead(rest) is some(c) and may_continue(parts, c))
 
-  claim after(parts, entries, text_of(parts, entries) + rest) == rest
+  claim after(parts, entries, text + rest) == rest
 
   if parts.size == 0 { return }
-  if parts[0] is :literal(_) {
-    parts_read_back(parts[1..], entries, rest)
+  if parts[0] is :literal(literal) {
+    parts_read_back(parts[1..], entries, text[literal.size..], rest)
+    prove (text + rest)[literal.size..] == text[literal.size..] + rest
     return
   }
 
-  following = text_of(parts[1..], entries[1..])
-  parts_read_back(parts[1..], entries[1..], rest)
-  text_is_foreseen(parts[1..], entries[1..], rest)
+  cut = first_cut(parts, entries, text)
+  parts_read_back(parts[1..], entries[1..], text[cut..], rest)
+  text_is_foreseen(parts[1..], entries[1..], text[cut..], rest)
 
   // What comes after the first part either starts the other parts or is `rest`, so it can't
   // continue the first part.
   prove not clashes(parts[0], parts[1..])
-  value_reads_back(parts[0], entries[0].value, following + rest)
+  value_reads_back(parts[0], entries[0].value, text[..cut], text[cut..] + rest)
+  prove text + rest == text[..cut] + (text[cut..] + rest)
 }
 
-proof fn value_reads_back(part: Part, value: Value, rest: [u8]) {
-  require part_is_sound(part), value_fits(part, value)
+proof fn value_reads_back(part: Part, value: Value, text: [u8], rest: [u8]) {
+  require part_is_sound(part), spells_value(part, value, text)
   require not (lead(rest) is some(c) and part_may_continue(part, c))
 
-  claim after_value(part, value, value_text(part, value) + rest) == rest
+  claim after_value(part, value, text + rest) == rest
 
-  if part is :field(field) {
-    fields.printed_is_spelling(field, value)
-    fields.spelling_reads_back(field, value, field.spelling(value), rest)
-  }
+  if part is :field(field) { fields.spelling_reads_back(field, value, text, rest) }
 
   if part is :optional(option) and value is :optional(some(values)) {
-    text_is_foreseen(option.body, values.entries, rest)
-    parts_read_back(option.body, values.entries, rest)
+    text_is_foreseen(option.body, values.entries, text, rest)
+    parts_read_back(option.body, values.entries, text, rest)
   }
 
   if part is :repeated(repetition) and value is :repeated(items) {
-    items_read_back(repetition, items, 0, rest)
+    items_read_back(repetition, items, 0, text, rest)
   }
 }
 
-proof fn items_read_back(repetition: Repeated, items: [Values], index: Int, rest: [u8]) {
-  require part_is_sound(:repeated(repetition)), 0 <= index <= items.size
-  require repetition.min <= items.size <= repetition.max
-  require every item in items { fit(repetition.body, item.entries) }
+proof fn items_read_back(
+  repetition: Repeated,
+  items: [Values],
+  index: Int,
+  text: [u8],
+  rest: [u8],
+) {
+  require part_is_sound(:repeated(repetition)), index >= 0
+  require repetition.min <= index + items.size <= repetition.max
+  require spells_items(repetition, items, index, text)
   require not (lead(rest) is some(c) and part_may_continue(:repeated(repetition), c))
 
-  claim after_items(repetition, items, index, items_text(repetition, items, index) + rest) == rest
+  claim after_items(repetition, items, index, text + rest) == rest
 
   if repetition.separator.size > 0 { text_has_lead(repetition.separator.bytes) }
-  if index == items.size { return }
+  if items.size == 0 { return }
 
-  following = items_text(repetition, items, index + 1) + rest
-  items_read_back(repetition, items, index + 1, rest)
-  item_is_foreseen(repetition, items, index, rest)
-  if index + 1 < items.size { item_is_foreseen(repetition, items, index + 1, rest) }
-  parts_read_back(repetition.body, items[index].entries, following)
+  start = gap(repetition, index).size
+  cut = item_cut(repetition, items, index, text)
+  items_read_back(repetition, items[1..], index + 1, text[cut..], rest)
+  item_is_foreseen(repetition, items, index, text, rest)
+  if items.size > 1 {
+    item_is_foreseen(repetition, items[1..], index + 1, text[cut..], rest)
+  }
+
+  parts_read_back(repetition.body, items[0].entries, text[start..cut], text[cut..] + rest)
+  prove (text + rest)[start..] == text[start..cut] + (text[cut..] + rest)
 }
 
-// ## The lookahead allows for every text
+// ## The lookahead allows for every spelling
 
-proof fn text_is_foreseen(parts: [Part], entries: [Entry], rest: [u8]) {
-  require is_sound(parts), fit(parts, entries)
-
-  spec text = text_of(parts, entries)
+proof fn text_is_foreseen(parts: [Part], entries: [Entry], text: [u8], rest: [u8]) {
+  require is_sound(parts), spells(parts, entries, text)
 
   claim if text.size == 0 { may_be_empty(parts) } else { opens(parts, text + rest) }
 
   if parts.size == 0 { return }
   if parts[0] is :literal(literal) {
-    text_is_foreseen(parts[1..], entries, rest)
-    if literal.size > 0 { text_has_lead(literal.bytes) }
+    text_is_foreseen(parts[1..], entries, text[literal.size..], rest)
+    if literal.size > 0 {
+      text_has_lead(literal.bytes)
+      prove text + rest == literal.bytes + (text[literal.size..] + rest)
+    }
   } else {
-    following = text_of(parts[1..], entries[1..]) + rest
-    text_is_foreseen(parts[1..], entries[1..], rest)
-    value_is_foreseen(parts[0], entries[0].value, following)
+    cut = first_cut(parts, entries, text)
+    text_is_foreseen(parts[1..], entries[1..], text[cut..], rest)
+    value_is_foreseen(parts[0], entries[0].value, text[..cut], text[cut..] + rest)
+    prove text + rest == text[..cut] + (text[cut..] + rest)
   }
 }
 
-proof fn value_is_foreseen(part: Part, value: Value, rest: [u8]) {
-  require part_is_sound(part), value_fits(part, value)
-
-  spec text = value_text(part, value)
+proof fn value_is_foreseen(part: Part, value: Value, text: [u8], rest: [u8]) {
+  require part_is_sound(part), spells_value(part, value, text)
 
   claim if text.size == 0 {
     part_may_be_empty(part)
@@ -106,33 +116,75 @@ proof fn value_is_foreseen(part: Part, value: Value, rest: [u8]) {
     lead(text + rest) is some(c) and part_may_start(part, c)
   }
 
-  if part is :field(field) {
-    fields.printed_is_spelling(field, value)
-    fields.spelling_is_foreseen(field, value, text)
-  }
+  if part is :field(field) { fields.spelling_is_foreseen(field, value, text) }
 
   if part is :optional(option) and value is :optional(some(values)) {
-    text_is_foreseen(option.body, values.entries, rest)
+    text_is_foreseen(option.body, values.entries, text, rest)
   }
 
   if part is :repeated(repetition) and value is :repeated(items) and items.size > 0 {
-    following = items_text(repetition, items, 1) + rest
-    text_is_foreseen(repetition.body, items[0].entries, following)
+    cut = item_cut(repetition, items, 0, text)
+    text_is_foreseen(repetition.body, items[0].entries, text[..cut], text[cut..] + rest)
+    prove text + rest == text[..cut] + (text[cut..] + rest)
   }
 }
 
-proof fn item_is_foreseen(repetition: Repeated, items: [Values], index: Int, rest: [u8]) {
-  require part_is_sound(:repeated(repetition)), 0 <= index < items.size
-  require fit(repetition.body, items[index].entries)
+proof fn item_is_foreseen(
+  repetition: Repeated,
+  items: [Values],
+  index: Int,
+  text: [u8],
+  rest: [u8],
+) {
+  require part_is_sound(:repeated(repetition)), index >= 0, items.size > 0
+  require spells_items(repetition, items, index, text)
 
-  spec input = items_text(repetition, items, index) + rest
-
-  claim opens_item(gap(repetition, index), repetition.body, input)
+  claim opens_item(gap(repetition, index), repetition.body, text + rest)
   claim if index > 0 {
-    lead(input) is some(c) and may_start_later_item(repetition, c)
+    lead(text + rest) is some(c) and may_start_later_item(repetition, c)
   }
 
-  following = items_text(repetition, items, index + 1) + rest
-  text_is_foreseen(repetition.body, items[index].entries, following)
+  start = gap(repetition, index).size
+  cut = item_cut(repetition, items, index, text)
+  text_is_foreseen(repetition.body, items[0].entries, text[start..cut], text[cut..] + rest)
   if repetition.separator.size > 0 { text_has_lead(repetition.separator.bytes) }
+  prove text + rest == gap(repetition, index) + (text[start..cut] + (text[cut..] + rest))
+}
+
+// ## The cuts that a spelling is known to have
+
+// Where the first part's text ends.
+spec fn first_cut(parts: [Part], entries: [Entry], text: [u8]) -> Int {
+  opaque
+
+  require parts.size > 0 and parts[0] is not :literal(_), spells(parts, entries, text)
+
+  claim 0 <= result <= text.size
+    and spells_value(parts[0], entries[0].value, text[..result])
+    and spells(parts[1..], entries[1..], text[result..])
+
+  range_list(0, text.size + 1).first_where(cut => {
+    spells_value(parts[0], entries[0].value, text[..cut])
+      and spells(parts[1..], entries[1..], text[cut..])
+  }) else 0
+}
+
+// Where the text of the item at `index` ends.
+spec fn item_cut(repetition: Repeated, items: [Values], index: Int, text: [u8]) -> Int {
+  opaque
+
+  require index >= 0, items.size > 0, spells_items(repetition, items, index, text)
+
+  spec start = gap(repetition, index).size
+
+  claim start <= result <= text.size
+    and spells(repetition.body, items[0].entries, text[start..result])
+    and spells_items(repetition, items[1..], index + 1, text[result..])
+
+  first = gap(repetition, index).size
+  range_list(0, text.size + 1).first_where(cut => {
+    first <= cut
+      and spells(repetition.body, items[0].entries, text[first..cut])
+      and spells_items(repetition, items[1..], index + 1, text[cut..])
+  }) else 0
 }
