@@ -1,5 +1,6 @@
 // The laws that relate several calls. This file is only here for its proofs.
 
+import ./src/meaning { spells }
 import ./twoway { Template, Values }
 
 // Whatever is printed parses, and gives back the same values.
@@ -34,4 +35,19 @@ pub proof fn reprinting_keeps_values(template: Template, text: Str) {
   claim if template.parse_values(text) returns values {
     template.parse_values(template.print_values(values)) == values
   }
+}
+
+// Reprinting only changes the spelling: the old text and the new one both spell what was parsed.
+pub proof fn reprinting_only_respells(template: Template, text: Str) {
+  claim if template.parse_values(text) returns values {
+    spells(template.parts, values.entries, text)
+      and spells(template.parts, values.entries, template.print_values(values))
+  }
+}
+
+// However a text is cut into pieces, an accepted template gives it at most one meaning.
+pub proof fn no_text_is_ambiguous(template: Template, text: Str, a: Values, b: Values) {
+  require spells(template.parts, a.entries, text), spells(template.parts, b.entries, text)
+
+  claim template.parse_values(text) == a and a == b
 }

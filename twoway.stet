@@ -8,6 +8,7 @@ import ./src/meaning
 import ./src/parser
 import ./src/parts
 import ./src/printer
+import ./src/proofs/parsing
 import ./src/proofs/printing
 import ./src/proofs/round_trip
 import ./src/soundness
@@ -182,6 +183,10 @@ pub fn Template.parse_values(self, text: Str) -> Values fails Mismatch {
   }
 
   claim if succeeds { meaning.fit(@parts, result.entries) }
+  claim if succeeds { meaning.spells(@parts, result.entries, text) } by {
+    parsing.read_is_spelling(@parts, result.entries, text, [])
+  }
+
   claim terminates
   claim never panics except ["deep recursion"]
 

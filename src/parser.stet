@@ -45,6 +45,10 @@ pub fn parse(parts: [Part], text: Str) -> Values fails Mismatch {
   proved require is_sound(parts)
 
   claim if succeeds { fit(parts, result.entries) }
+  claim if succeeds {
+    after(parts, result.entries, text) is some(rest) and rest.size == 0
+  }
+
   claim every expected: Values {
     if after(parts, expected.entries, text) is some(rest) and rest.size == 0 {
       succeeds and result == expected
@@ -64,6 +68,7 @@ fn Reader.read_parts(edit self, parts: [Part]) -> Values fails Mismatch {
     fit(parts, result.entries) and moved_on(old @rest, @rest, may_be_empty(parts))
   }
 
+  claim if succeeds { after(parts, result.entries, old @rest) == @rest.bytes }
   claim every values: Values {
     if after(parts, values.entries, old @rest) is some(rest) {
       succeeds and result == values and @rest == rest
@@ -72,6 +77,7 @@ fn Reader.read_parts(edit self, parts: [Part]) -> Values fails Mismatch {
 
   var entries = List<Entry>()
   for index, part in parts {
+    invariant after(parts[..index], entries, old @rest) == @rest.bytes
     invariant every values: Values {
       if after(parts, values.entries, old @rest) is some(rest) {
         entries.is_prefix_of(values.entries)
@@ -90,6 +96,7 @@ fn Reader.read_parts(edit self, parts: [Part]) -> Values fails Mismatch {
     }
 
     proof meaning.fit_joins(parts[..index], before, [part], entries[before.size..])
+    proof reading.after_joins(parts[..index], before, [part], entries[before.size..], old @rest)
   }
 
   Values { entries }
@@ -110,6 +117,7 @@ fn Reader.read_field(edit self, field: Field) -> Value fails Mismatch {
 
   claim if succeeds { value_fits(:field(field), result) }
   claim if succeeds { moved_on(old @rest, @rest, part_may_be_empty(:field(field))) }
+  claim if succeeds { after_value(:field(field), result, old @rest) == @rest.bytes }
   claim every value: Value {
     if after_value(:field(field), value, old @rest) is some(rest) {
       succeeds and result == value and @rest == rest
@@ -130,6 +138,10 @@ fn Reader.read_optional(edit self, option: Optional) -> Value fails Mismatch {
     moved_on(old @rest, @rest, part_may_be_empty(:optional(option)))
   }
 
+  claim if succeeds {
+    after_value(:optional(option), result, old @rest) == @rest.bytes
+  }
+
   claim every value: Value {
     if after_value(:optional(option), value, old @rest) is some(rest) {
       succeeds and result == value and @rest == rest
@@ -147,6 +159,10 @@ fn Reader.read_repeated(edit self, repetition: Repeated) -> Value fails Mismatch
     moved_on(old @rest, @rest, part_may_be_empty(:repeated(repetition)))
   }
 
+  claim if succeeds {
+    after_value(:repeated(repetition), result, old @rest) == @rest.bytes
+  }
+
   claim every value: Value {
     if after_value(:repeated(repetition), value, old @rest) is some(rest) {
       succeeds and result == value and @rest == rest
@@ -157,6 +173,13 @@ fn Reader.read_repeated(edit self, repetition: Repeated) -> Value fails Mismatch
   while items.size < repetition.max {
     decreases @rest.size  // The text limits the items, however large `max` is.
     invariant items.size <= repetition.max and moved_on(old @rest, @rest, items.is_empty())
+    invariant every all: List<Values> {
+      if items.is_prefix_of(all) {
+        after_items(repetition, all, 0, old @rest)
+          == after_items(repetition, all[items.size..], items.size, @rest)
+      }
+    }
+
     invariant every value: Value {
       if value is :repeated(all) and after_items(repetition, all, 0, old @rest) is some(rest) {
         items.is_prefix_of(all)

@@ -63,3 +63,25 @@ pub spec fn opens_item(separator: [u8], body: [Part], input: [u8]) -> Bool {
 pub spec fn opens(parts: [Part], input: [u8]) -> Bool {
   lead(input) is some(c) and may_start(parts, c)
 }
+
+pub proof fn after_joins(
+  parts: [Part],
+  entries: [Entry],
+  more_parts: [Part],
+  more_entries: [Entry],
+  input: [u8],
+) {
+  claim if after(parts, entries, input) is some(rest) {
+    after(parts + more_parts, entries + more_entries, input)
+      == after(more_parts, more_entries, rest)
+  }
+
+  if parts.size == 0 { return }
+  if parts[0] is :literal(text) {
+    rest = after_literal(text, input) else return
+    after_joins(parts[1..], entries, more_parts, more_entries, rest)
+  } else if entries.size > 0 {
+    rest = after_value(parts[0], entries[0].value, input) else return
+    after_joins(parts[1..], entries[1..], more_parts, more_entries, rest)
+  }
+}
