@@ -83,6 +83,50 @@ pub proof fn spelling_is_foreseen(field: Field, value: Value, token: [u8]) {
   if value is :text(text) and text.size > 0 { chars.text_has_lead(text.bytes) }
 }
 
+// A field that's said to start with more than it does would get good templates refused. The check
+// is cautious only about the first digit of a number, and about a word that's always empty.
+pub proof fn start_has_spelling(field: Field, c: Char) {
+  require field.is_sound(), field.may_start(c)
+  require not (field.format is :int(_) | :digits(_) and c.is_digit())
+  require if field.format is :word(word) { word.max_size > 0 and word.min_size <= 1 << 40 }
+
+  claim any value: Value {
+    any token: List<u8> { field.spells(value, token) and chars.lead(token) == c }
+  }
+
+  match field.format {
+    :int(number) | :digits(number) => {
+      starts_with_example(field, :int(number.min), signed_decimal(number.min), c)
+    }
+    :word(word) => {
+      token = repeated_byte(u8(Int(c)), max(word.min_size, 1))
+      starts_with_example(field, :text(token), token, c)
+    }
+    :text(_) => if c == '%' {
+      starts_with_example(field, :text("%"), "%25", c)
+    } else {
+      starts_with_example(field, :text("{c}"), "{c}", c)
+    }
+    :choice(words) => if words.first_where(word => chars.lead(word) == c) is some(word) {
+      starts_with_example(field, :text(word), word, c)
+    }
+  }
+}
+
+pub proof fn empty_has_spelling(field: Field) {
+  require field.is_sound(), field.may_be_empty()
+
+  claim field.spells(:text(""), [])
+}
+
+proof fn starts_with_example(field: Field, example: Value, text: [u8], c: Char) {
+  require field.spells(example, text), chars.lead(text) == c, text.size <= 1 << 48
+
+  claim any value: Value {
+    any token: List<u8> { field.spells(value, token) and chars.lead(token) == c }
+  }
+}
+
 pub proof fn spelling_reads_back(field: Field, value: Value, token: [u8], rest: [u8]) {
   require field.is_sound(), field.spells(value, token)
   require not (chars.lead(rest) is some(c) and field.may_continue(c))
