@@ -1,7 +1,8 @@
-// The laws that relate several calls. This file is only here for its proofs.
+// The laws that relate several calls, and what the arguments of a part mean. This file is only here
+// for its proofs.
 
 import ./src/meaning { spells }
-import ./twoway { Template, Values }
+import ./twoway { Template, Value, Values }
 
 // Whatever is printed parses, and gives back the same values.
 pub proof fn parsing_recovers_values(template: Template, values: Values) {
@@ -51,3 +52,69 @@ pub proof fn no_text_is_ambiguous(template: Template, text: Str, a: Values, b: V
 
   claim template.parse_values(text) == a and a == b
 }
+
+// ## Each field holds what its arguments say
+
+pub proof fn int_holds_its_range(name: Str, min: Int, max: Int, width: Int, value: Value) {
+  claim twoway.int(name, min, max, width) is :field(field)
+    and field.name == name
+    and field.holds(value) == (value is :int(n) and min <= n <= max)
+    and if value is :int(n) { field.spelling(value) == zero_padded(n, width) }
+}
+
+pub proof fn digits_hold_what_fits(name: Str, width: Int, min: Int, max: Int?, value: Value) {
+  require width >= 0
+
+  claim twoway.digits(name, width, min, max) is :field(field)
+    and field.name == name
+    and field.holds(value) == (value is :int(n) and min <= n <= (max else Int(10).power(width) - 1))
+    and if field.is_sound() and field.holds(value) { field.spelling(value).size == width }
+
+  if width >= 19 { power_grows_with_exponent(10, 19, width) }
+}
+
+pub proof fn word_holds_its_alphabet(
+  name: Str,
+  alphabet: AsciiSet,
+  min_size: Int,
+  max_size: Int,
+  value: Value,
+) {
+  claim twoway.word(name, alphabet, min_size, max_size) is :field(field)
+    and field.name == name
+    and field.holds(value)
+      == (value is :text(text)
+        and min_size <= text.size <= max_size
+        and every byte in text.bytes { alphabet.has(byte) })
+}
+
+pub proof fn text_holds_any_text(name: Str, keep: AsciiSet, may_be_empty: Bool, value: Value) {
+  claim twoway.text(name, keep, may_be_empty) is :field(field)
+    and field.name == name
+    and field.is_sound()
+    and field.holds(value) == (value is :text(text) and (may_be_empty or text.size > 0))
+}
+
+// So a value can't put a slash in a path or a file name, unless slashes are kept.
+pub proof fn text_escapes_all_but_what_it_keeps(name: Str, keep: AsciiSet, text: Text) {
+  claim twoway.text(name, keep, true) is :field(field)
+    and (every byte in field.spelling(:text(text)) {
+      is_alphanumeric(byte) or keep.has(byte) or byte == '%'
+    })
+    and if every byte in text.bytes { is_alphanumeric(byte) or keep.has(byte) and byte != '%' } {
+      field.spelling(:text(text)) == text.bytes
+    }
+}
+
+pub proof fn choice_holds_its_words(name: Str, words: List<Text>, value: Value) {
+  claim twoway.choice(name, words) is :field(field)
+    and field.name == name
+    and field.holds(value) == (value is :text(text) and words.has(text))
+}
+
+pub proof fn alphabets_match_their_names(byte: u8) {
+  claim twoway.letters.has(byte) == (byte is 'A'..='Z' | 'a'..='z')
+  claim twoway.letters_and_digits.has(byte) == is_alphanumeric(byte)
+}
+
+spec fn is_alphanumeric(byte: u8) -> Bool { byte is '0'..='9' | 'A'..='Z' | 'a'..='z' }
