@@ -26,19 +26,29 @@ pub fn Values.new() -> Values { Values { entries: [] } }
 
 // Adds the value of a field that holds an integer.
 pub fn Values.with_int(take self, name: Str, number: Int) -> Values {
+  claim result.is_extension(old self, name, :int(number))
+
   @and_then(name, :int(number))
 }
 
 // Adds the value of a field that holds text.
-pub fn Values.with_text(take self, name: Str, text: Str) -> Values { @and_then(name, :text(text)) }
+pub fn Values.with_text(take self, name: Str, text: Str) -> Values {
+  claim result.is_extension(old self, name, :text(text))
+
+  @and_then(name, :text(text))
+}
 
 // Adds the values inside an option, or none to leave the option out.
 pub fn Values.with_optional(take self, name: Str, take inner: Values?) -> Values {
+  claim result.is_extension(old self, name, :optional(old inner))
+
   @and_then(name, :optional(inner))
 }
 
 // Adds the values of each item of a repetition.
 pub fn Values.with_repeated(take self, name: Str, take items: List<Values>) -> Values {
+  claim result.is_extension(old self, name, :repeated(old items))
+
   @and_then(name, :repeated(items))
 }
 
@@ -48,12 +58,16 @@ fn Values.and_then(take self, name: Str, take value: Value) -> Values {
 }
 
 pub fn Values.int(self, name: Str) -> Int fails NoSuchValue {
+  claim if @named(name) is some(:int(held)) { succeeds and result == held } else { fails }
+
   some(:int(number)) = @get(name) else fail NoSuchValue { name, kind: :int }
   number
 }
 
 pub fn Values.text(self, name: Str) -> Str fails NoSuchValue {
   from self
+
+  claim if @named(name) is some(:text(held)) { succeeds and result == held } else { fails }
 
   some(:text(text)) = @get(name) else fail NoSuchValue { name, kind: :text }
   text
@@ -63,6 +77,8 @@ pub fn Values.text(self, name: Str) -> Str fails NoSuchValue {
 pub fn Values.optional(self, name: Str) -> read Values? fails NoSuchValue {
   from self
 
+  claim if @named(name) is some(:optional(held)) { succeeds and result == held } else { fails }
+
   some(:optional(inner)) = @get(name) else fail NoSuchValue { name, kind: :optional }
   inner
 }
@@ -70,6 +86,8 @@ pub fn Values.optional(self, name: Str) -> read Values? fails NoSuchValue {
 // Returns the values of each item of a repetition.
 pub fn Values.repeated(self, name: Str) -> [Values] fails NoSuchValue {
   from self
+
+  claim if @named(name) is some(:repeated(held)) { succeeds and result == held } else { fails }
 
   some(:repeated(items)) = @get(name) else fail NoSuchValue { name, kind: :repeated }
   items
@@ -79,4 +97,16 @@ fn Values.get(self, name: Str) -> read Value? {
   from self
 
   (try @entries.first_where(entry => entry.name == name)).value
+}
+
+// ## What the claims mean
+
+// Whether these are the values in `before`, and then one more.
+spec fn Values.is_extension(self, before: Values, name: Str, value: Value) -> Bool {
+  @entries == before.entries + [Entry { name, value }]
+}
+
+// The value of the first entry that has this name.
+spec fn Values.named(self, name: Str) -> Value? {
+  @entries[try @entries.find_where(entry => entry.name == name)].value
 }
