@@ -3,7 +3,8 @@
 import random
 import twoway { Entry, Template, Value, Values }
 import ./shapes {
-  Shape, characters, damaged, field_value, parts_of, random_shapes, random_text, random_values,
+  Shape, characters, damaged, field_value, is_kept, parts_of, random_shapes, random_text,
+  random_values,
 }
 
 // ## The model
@@ -42,6 +43,7 @@ fn value_readings(shape: Shape, text: Str, start: Int) -> List<(Value, Int)> {
     :repeated(body, separator, min, max) => {
       var lists: List<(List<Values>, Int)> = [([], start)]
       for count in 0..=max {
+        if lists.is_empty() { break }
         if count >= min {
           found.append(lists.map(((items, end)) => (Value.repeated(items), end)))
         }
@@ -55,6 +57,29 @@ fn value_readings(shape: Shape, text: Str, start: Int) -> List<(Value, Int)> {
   }
 
   found
+}
+
+// The text for values that fit.
+fn text_of(shapes: [Shape], values: Values) -> Text {
+  List
+    .filled_by(shapes.size, index => {
+      name = "p{index}"
+      match shapes[index] {
+        :literal(text) => text
+        :field(:int(_, _, width) | :digits(width, _, _)) => values.int(name).zero_pad(width)
+        :field(:text(keep, _)) => {
+          values.text(name).bytes
+            .map(c => if is_kept(c, keep) { "{Char(c)}" } else { "%{Int(c).hex(2).upper_ascii()}" })
+            .join("")
+        }
+        :field(:word(_, _, _) | :choice(_)) => copy values.text(name)
+        :optional(body) => values.optional(name).map(inner => text_of(body, inner)) else ""
+        :repeated(body, separator, _, _) => {
+          values.repeated(name).map(item => text_of(body, item)).join(separator)
+        }
+      }
+    })
+    .join("")
 }
 
 // ## The comparison
@@ -86,6 +111,7 @@ test "an accepted template reads each text in at most one way, and the parser fi
     for _ in 0..8 {
       values = random_values(edit rng, shapes)
       text = template.print_values(values)
+      expect text == text_of(shapes, values)
       expect template.parse_values(text) == values
       expect_agreement(template, shapes, text)
       expect_agreement(template, shapes, damaged(edit rng, text))

@@ -6,7 +6,10 @@ import twoway { Entry, Part, Value, Values }
 
 pub const characters: List<Text> = ["a", "0", "1", "-", "%", "µ", "°"]
 
-// The model's own description of a part, since it can't look inside a Field.
+const unlimited = Int.max_value()
+
+// The model's own description of a part, since it can't look inside a Field. Each case holds the
+// arguments of the function that makes the part.
 pub type Shape =
   | literal(Text)
   | field(FieldShape)
@@ -15,9 +18,9 @@ pub type Shape =
 
 pub type FieldShape =
   | int(Int, Int, Int)
-  | digits(Int)
+  | digits(Int, Int, Int?)
   | word(Text, Int, Int)
-  | text(Bool)
+  | text(Text, Bool)
   | choice(List<Text>)
 
 pub fn parts_of(shapes: [Shape]) -> List<Part> {
@@ -26,11 +29,13 @@ pub fn parts_of(shapes: [Shape]) -> List<Part> {
     match shapes[index] {
       :literal(text) => twoway.literal(text)
       :field(:int(min, max, width)) => twoway.int(name, min, max, width)
-      :field(:digits(width)) => twoway.digits(name, width)
+      :field(:digits(width, min, max)) => twoway.digits(name, width, min, max)
       :field(:word(alphabet, min, max)) => {
         twoway.word(name, ascii_set_where(c => alphabet.has(c)), min, max)
       }
-      :field(:text(may_be_empty)) => twoway.text(name, may_be_empty: may_be_empty)
+      :field(:text(keep, may_be_empty)) => {
+        twoway.text(name, ascii_set_where(c => keep.has(c)), may_be_empty)
+      }
       :field(:choice(words)) => twoway.choice(name, words)
       :optional(body) => twoway.optional(name, parts_of(body))
       :repeated(body, separator, min, max) => {
@@ -46,27 +51,51 @@ pub fn field_value(shape: FieldShape, text: Str) -> Value? {
     :int(min, max, _) => {
       text.to_int() is some(n) and min <= n <= max and (min < 0 or not text.has('-'))
     }
-    :digits(width) => text.size == width and text.bytes.all(c => c.is_digit())
+    :digits(width, min, max) => {
+      text.size == width
+        and text.bytes.all(c => c.is_digit())
+        and text.to_int() is some(n)
+        and min <= n <= (max else n)
+    }
     :word(alphabet, min, max) => min <= text.size <= max and text.bytes.all(c => alphabet.has(c))
-    :text(may_be_empty) => {
-      (may_be_empty or text != "")
-        and text.bytes.all(c => c.is_letter() or c.is_digit() or c == '%')
+    :text(keep, may_be_empty) => {
+      (may_be_empty or text != "") and text.bytes.all(c => is_kept(c, keep) or c == '%')
     }
     :choice(words) => words.any(word => word == text)
   }
 
   if not is_spelling { return none }
   match shape {
-    :int(_, _, _) | :digits(_) => :int(try text.to_int())
-    :text(_) => :text(try text.percent_decode())
+    :int(_, _, _) | :digits(_, _, _) => :int(try text.to_int())
+    :text(_, _) => :text(try text.percent_decode())
     :word(_, _, _) | :choice(_) => :text(text)
   }
+}
+
+// Whether a text field writes the byte as it is.
+pub fn is_kept(c: u8, keep: Str) -> Bool {
+  c.is_letter() or c.is_digit() or keep.has(c) and c != '%'
 }
 
 // ## Random templates, values and texts
 
 pub fn random_text(edit rng: Rng, from: [Text], min: Int, max: Int) -> Text {
-  List.filled_by(min + rng.below(max - min + 1), _ => from[rng.below(from.size)]).join("")
+  List.filled_by(random_count(edit rng, min, max), _ => from[rng.below(from.size)]).join("")
+}
+
+fn rarely(edit rng: Rng, unusual: [Int], usual: Int) -> Int {
+  if rng.below(4) == 0 { unusual[rng.below(unusual.size)] } else { usual }
+}
+
+// A number near one end of the range, or near zero.
+fn random_int(edit rng: Rng, min: Int, max: Int) -> Int {
+  n = i128([min, max, 0][rng.below(3)]) + rng.below(25) - 12
+  if n < min { min } else if n > max { max } else { Int(n) }
+}
+
+// A size or a count that's small, even if its limit isn't.
+fn random_count(edit rng: Rng, least: Int, most: Int) -> Int {
+  least + rng.below(min(most - least, 4) + 1)
 }
 
 pub fn random_shapes(edit rng: Rng, depth: Int) -> List<Shape> {
@@ -75,15 +104,27 @@ pub fn random_shapes(edit rng: Rng, depth: Int) -> List<Shape> {
     high = low + rng.below(3)
     match rng.below(if depth == 0 { 8 } else { 14 }) {
       0..=2 => Shape.literal(random_text(edit rng, characters, 0, 2))
-      3 => :field(:int(low * 10 - 10, high * 10, rng.below(3)))
-      4 => :field(:digits(low + 1))
-      5 => :field(:word(random_text(edit rng, characters[..5], 1, 2), low, high))
-      6 => :field(:text(low == 0))
+      3 => {
+        least = rarely(edit rng, [Int.min_value(), -1, 1], low * 10 - 10)
+        most = rarely(edit rng, [unlimited, -1], high * 10)
+        :field(:int(least, most, rarely(edit rng, [21], rng.below(3))))
+      }
+      4 => {
+        width = rarely(edit rng, [17, 18, 19, 20], low + 1)
+        least = rarely(edit rng, [1, 9], 0)
+        :field(:digits(width, least, if rng.below(3) == 0 { high * 5 } else { none }))
+      }
+      5 => {
+        alphabet = random_text(edit rng, characters[..5], 1, 2)
+        :field(:word(alphabet, low, rarely(edit rng, [unlimited], high)))
+      }
+      6 => :field(:text(random_text(edit rng, characters[..5], 0, 2), low == 0))
       7 => :field(:choice(List.filled_by(low + 1, _ => random_text(edit rng, characters, 0, 2))))
       8..=10 => :optional(random_shapes(edit rng, depth - 1))
       else => {
         separator = random_text(edit rng, characters, 0, 2)
-        :repeated(random_shapes(edit rng, depth - 1), separator, low, high)
+        most = rarely(edit rng, [unlimited], high)
+        :repeated(random_shapes(edit rng, depth - 1), separator, low, most)
       }
     }
   })
@@ -94,12 +135,14 @@ pub fn random_values(edit rng: Rng, shapes: [Shape]) -> Values {
   for index, shape in shapes {
     value: Value = match shape {
       :literal(_) => continue
-      :field(:int(min, max, _)) => :int(min + rng.below(max - min + 1))
-      :field(:digits(width)) => :int(rng.below(Int(10).pow(width)))
+      :field(:int(min, max, _)) => :int(random_int(edit rng, min, max))
+      :field(:digits(width, min, max)) => {
+        :int(random_int(edit rng, min, max else "9".repeat(width).to_int() else unlimited))
+      }
       :field(:word(alphabet, min, max)) => {
         :text(random_text(edit rng, alphabet.char_list().map(c => "{c}"), min, max))
       }
-      :field(:text(may_be_empty)) => {
+      :field(:text(_, may_be_empty)) => {
         :text(random_text(edit rng, characters, if may_be_empty { 0 } else { 1 }, 2))
       }
       :field(:choice(words)) => :text(words[rng.below(words.size)])
@@ -108,7 +151,7 @@ pub fn random_values(edit rng: Rng, shapes: [Shape]) -> Values {
       }
       :repeated(body, _, min, max) => {
         :repeated(
-          List.filled_by(min + rng.below(max - min + 1), _ => random_values(edit rng, body))
+          List.filled_by(random_count(edit rng, min, max), _ => random_values(edit rng, body))
         )
       }
     }
