@@ -68,6 +68,11 @@ test "a clash is found across an option, and into and out of one" {
     == `"s" could continue the field a (part 1.0) or start the literal "s" (part 1.1)`
 }
 
+test "a clash doesn't blame a field that's closed off inside the option" {
+  expect verdict([optional("x", [int("a"), literal("x")]), int("b")])
+    == `"0" could continue the option x (part 0) or start the field b (part 1)`
+}
+
 test "an option's body can't be empty" {
   expect verdict([optional("x", each([], [literal("")], [optional("y", [literal("y")])]))])
     == "the option x (part 0) has a body that can be empty"
@@ -77,4 +82,6 @@ test "an option's body has names of its own" {
   expect verdict([int("n"), optional("x", [literal("x"), int("n")])]) == "accepted"
   expect verdict([int("n"), optional("n", [literal("x")])])
     == "the option n (part 1) has the same name as a part before it"
+  expect verdict([literal("/"), optional("x", [int("n"), literal("x"), int("n")])])
+    == "the field n (part 1.2) has the same name as a part before it"
 }

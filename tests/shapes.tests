@@ -77,6 +77,28 @@ pub fn is_kept(c: u8, keep: Str) -> Bool {
   c.is_letter() or c.is_digit() or keep.has(c) and c != '%'
 }
 
+pub fn can_be_empty(shape: Shape) -> Bool {
+  match shape {
+    :literal(text) => text == ""
+    :field(field) => field_value(field, "") is not none
+    :optional(_) => true
+    :repeated(_, _, min, _) => min == 0
+  }
+}
+
+// Whether a literal or a field counts as starting with `c`.
+pub fn can_start(shape: Shape, c: Char) -> Bool {
+  match shape {
+    :literal(text) => text.starts_with("{c}")
+    :field(:int(min, _, _)) => c.is_digit() or c == '-' and min < 0
+    :field(:digits(_, _, _)) => c.is_digit()
+    :field(:word(alphabet, _, _)) => alphabet.contains("{c}")
+    :field(:text(keep, _)) => c == '%' or Int(c) < 128 and is_kept(u8(Int(c)), keep)
+    :field(:choice(words)) => words.any(word => word.starts_with("{c}"))
+    :optional(_) | :repeated(_, _, _, _) => panic("it starts as its body does")
+  }
+}
+
 // ## Random templates, values and texts
 
 pub fn random_text(edit rng: Rng, from: [Text], min: Int, max: Int) -> Text {
