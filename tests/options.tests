@@ -1,4 +1,4 @@
-import twoway { Template, Values, int, letters, literal, optional, text, word }
+import twoway { Template, Values, int, letters, literal, optional, repeated, text, word }
 import ./helpers { printed, reprinted, verdict }
 
 fn listing() -> Template {
@@ -45,6 +45,21 @@ test "a mismatch lists the options that were passed over there, and no earlier o
 test "a mismatch lists a field that was read as empty" {
   expect reprinted(Template([text("query", may_be_empty: true), literal(".")]), "!")
     == `at byte 0, expected query (text, with valid % escapes) or "."`
+}
+
+test "a mismatch lists all that an option could begin with" {
+  template = Template([
+    optional("size", [
+      optional("about", [literal("~")]),
+      repeated("signs", [literal("+")]),
+      word("unit", letters, min_size: 0),
+      int("n"),
+      literal(";"),
+    ]),
+  ])
+
+  expect reprinted(template, "!")
+    == `at byte 0, expected "~" or "+" or unit (0 or more of "A-Za-z") or n (an integer from 0 up) or the end of the text`
 }
 
 test "once an option has started, it has to finish" {

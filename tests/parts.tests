@@ -1,8 +1,8 @@
 // What the functions that make parts do with their arguments.
 
 import twoway {
-  Repeated, Template, Values, digits, int, letters, letters_and_digits, literal, repeated, text,
-  word,
+  Repeated, Template, Values, digits, int, letters, letters_and_digits, literal, optional, repeated,
+  text, word,
 }
 import ./helpers { printed, reprinted, verdict }
 
@@ -34,7 +34,7 @@ test "the two alphabets differ only in digits" {
 }
 
 test "an integer only clashes over a minus sign if it can be negative" {
-  dash = twoway.optional("dash", [literal("-")])
+  dash = optional("dash", [literal("-")])
   expect verdict([dash, each(int("n"), digits("n", 2))]) == "accepted"
   expect verdict([dash, int("n", min: -1)])
     == `"-" could continue the option dash (part 0) or start the field n (part 1)`
