@@ -2,7 +2,7 @@
 // for its proofs.
 
 import ./src/meaning { spells }
-import ./twoway { Template, Value, Values }
+import ./twoway { Optional, Part, Repeated, Template, Value, Values }
 
 // Whatever is printed parses, and gives back the same values.
 pub proof fn parsing_recovers_values(template: Template, values: Values) {
@@ -53,7 +53,20 @@ pub proof fn no_text_is_ambiguous(template: Template, text: Str, a: Values, b: V
   claim template.parse_values(text) == a and a == b
 }
 
-// ## Each field holds what its arguments say
+// ## Each part means what its arguments say
+
+pub proof fn parts_keep_their_arguments(
+  name: Text,
+  text: Text,
+  body: List<Part>,
+  min: Int,
+  max: Int,
+) {
+  claim twoway.literal(text) == :literal(text)
+  claim twoway.optional(name, body) == :optional(Optional { name, body })
+  claim twoway.repeated(name, body, text, min, max)
+    == :repeated(Repeated { name, body, separator: text, min, max })
+}
 
 pub proof fn int_holds_its_range(name: Str, min: Int, max: Int, width: Int, value: Value) {
   claim twoway.int(name, min, max, width) is :field(field)
@@ -96,14 +109,34 @@ pub proof fn text_holds_any_text(name: Str, keep: AsciiSet, may_be_empty: Bool, 
 }
 
 // So a value can't put a slash in a path or a file name, unless slashes are kept.
-pub proof fn text_escapes_all_but_what_it_keeps(name: Str, keep: AsciiSet, text: Text) {
-  claim twoway.text(name, keep, true) is :field(field)
+pub proof fn text_escapes_all_but_what_it_keeps(
+  name: Str,
+  keep: AsciiSet,
+  may_be_empty: Bool,
+  text: Text,
+) {
+  claim twoway.text(name, keep, may_be_empty) is :field(field)
     and (every byte in field.spelling(:text(text)) {
       is_alphanumeric(byte) or keep.has(byte) or byte == '%'
     })
     and if every byte in text.bytes { is_alphanumeric(byte) or keep.has(byte) and byte != '%' } {
       field.spelling(:text(text)) == text.bytes
     }
+}
+
+// Nor is any other character read as part of the text.
+pub proof fn text_reads_only_what_it_keeps(
+  name: Str,
+  keep: AsciiSet,
+  may_be_empty: Bool,
+  text: Text,
+  token: [u8],
+) {
+  claim twoway.text(name, keep, may_be_empty) is :field(field)
+    and field.spells(:text(text), token)
+      == (field.holds(:text(text))
+        and token.percent_decoded(false) == some(text.bytes)
+        and every byte in token { is_alphanumeric(byte) or keep.has(byte) or byte == '%' })
 }
 
 pub proof fn choice_holds_its_words(name: Str, words: List<Text>, value: Value) {
