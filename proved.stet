@@ -82,8 +82,6 @@ pub proof fn digits_hold_what_fits(name: Str, width: Int, min: Int, max: Int?, v
     and field.name == name
     and field.holds(value) == (value is :int(n) and min <= n <= (max else Int(10).power(width) - 1))
     and if field.is_sound() and field.holds(value) { field.spelling(value).size == width }
-
-  if width >= 19 { power_grows_with_exponent(10, 19, width) }
 }
 
 pub proof fn word_holds_its_alphabet(

@@ -144,8 +144,8 @@ pub proof fn spelling_reads_back(field: Field, value: Value, token: [u8], rest: 
     }
   }
 
+  // Nothing in `rest` can continue the field, so it stops just where the spelling does.
   prove field.reach(input) == token.size
-  prove input[..token.size] == token
 }
 
 proof fn longer_word_continues(word: Str, longer: Str, input: [u8]) {
@@ -155,8 +155,4 @@ proof fn longer_word_continues(word: Str, longer: Str, input: [u8]) {
   claim chars.lead(longer.bytes[word.size..]) is some(c) and chars.lead(input[word.size..]) == c
 
   utf8_match(longer.bytes, word.bytes, 0)
-  utf8_chars_cut(longer.bytes, word.size)
-  chars.text_has_lead(longer.bytes[word.size..])
-  chars.lead_is_kept(longer.bytes[word.size..], input[longer.size..])
-  prove input[word.size..] == longer.bytes[word.size..] + input[longer.size..]
 }

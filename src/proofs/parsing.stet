@@ -15,20 +15,12 @@ pub proof fn read_is_spelling(parts: [Part], entries: [Entry], input: [u8], rest
   if parts.size == 0 { return }
   if parts[0] is :literal(literal) {
     read_is_spelling(parts[1..], entries, input[literal.size..], rest)
-    prove input[..input.size - rest.size][literal.size..]
-      == input[literal.size..][..input.size - literal.size - rest.size]
     return
   }
 
   following = after_value(parts[0], entries[0].value, input) else return
   value_read_is_spelling(parts[0], entries[0].value, input, following)
   read_is_spelling(parts[1..], entries[1..], following, rest)
-  text = input[..input.size - rest.size]
-  cut = input.size - following.size
-  prove text[..cut] == input[..cut]
-  prove text[cut..] == following[..following.size - rest.size]
-  prove spells_value(parts[0], entries[0].value, text[..cut])
-  prove spells(parts[1..], entries[1..], text[cut..])
 }
 
 proof fn value_read_is_spelling(part: Part, value: Value, input: [u8], rest: [u8]) {
@@ -69,10 +61,6 @@ proof fn items_read_are_spelling(
   read_is_spelling(repetition.body, items[0].entries, item_input, following)
   items_read_are_spelling(repetition, items[1..], index + 1, following, rest)
   text = input[..input.size - rest.size]
-  start = gap(repetition, index).size
   cut = input.size - following.size
-  prove text[start..cut] == item_input[..item_input.size - following.size]
   prove text[cut..] == following[..following.size - rest.size]
-  prove spells(repetition.body, items[0].entries, text[start..cut])
-  prove spells_items(repetition, items[1..], index + 1, text[cut..])
 }

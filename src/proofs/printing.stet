@@ -21,10 +21,11 @@ pub proof fn text_is_spelling(parts: [Part], entries: [Entry]) {
 
   value_text_is_spelling(parts[0], entries[0].value)
   text_is_spelling(parts[1..], entries[1..])
+
+  // The cut that `spells` asks for is where the first part's text ends.
   text = text_of(parts, entries)
   cut = value_text(parts[0], entries[0].value).size
   prove spells_value(parts[0], entries[0].value, text[..cut])
-  prove spells(parts[1..], entries[1..], text[cut..])
 }
 
 proof fn value_text_is_spelling(part: Part, value: Value) {
@@ -51,9 +52,4 @@ proof fn items_text_is_spelling(repetition: Repeated, items: [Values], index: In
   if index == items.size { return }
   text_is_spelling(repetition.body, items[index].entries)
   items_text_is_spelling(repetition, items, index + 1)
-  text = items_text(repetition, items, index)
-  start = gap(repetition, index).size
-  cut = start + text_of(repetition.body, items[index].entries).size
-  prove spells(repetition.body, items[index].entries, text[start..cut])
-  prove spells_items(repetition, items[index..][1..], index + 1, text[cut..])
 }

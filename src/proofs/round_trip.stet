@@ -23,7 +23,6 @@ pub proof fn parts_read_back(parts: [Part], entries: [Entry], text: [u8], rest: 
   if parts.size == 0 { return }
   if parts[0] is :literal(literal) {
     parts_read_back(parts[1..], entries, text[literal.size..], rest)
-    prove (text + rest)[literal.size..] == text[literal.size..] + rest
     return
   }
 
@@ -35,7 +34,6 @@ pub proof fn parts_read_back(parts: [Part], entries: [Entry], text: [u8], rest: 
   // continue the first part.
   prove not clashes(parts[0], parts[1..])
   value_reads_back(parts[0], entries[0].value, text[..cut], text[cut..] + rest)
-  prove text + rest == text[..cut] + (text[cut..] + rest)
 }
 
 proof fn value_reads_back(part: Part, value: Value, text: [u8], rest: [u8]) {
@@ -82,7 +80,6 @@ proof fn items_read_back(
   }
 
   parts_read_back(repetition.body, items[0].entries, text[start..cut], text[cut..] + rest)
-  prove (text + rest)[start..] == text[start..cut] + (text[cut..] + rest)
 }
 
 // ## The lookahead allows for every spelling
@@ -95,15 +92,11 @@ proof fn text_is_foreseen(parts: [Part], entries: [Entry], text: [u8], rest: [u8
   if parts.size == 0 { return }
   if parts[0] is :literal(literal) {
     text_is_foreseen(parts[1..], entries, text[literal.size..], rest)
-    if literal.size > 0 {
-      text_has_lead(literal.bytes)
-      prove text + rest == literal.bytes + (text[literal.size..] + rest)
-    }
+    if literal.size > 0 { text_has_lead(literal.bytes) }
   } else {
     cut = first_cut(parts, entries, text)
     text_is_foreseen(parts[1..], entries[1..], text[cut..], rest)
     value_is_foreseen(parts[0], entries[0].value, text[..cut], text[cut..] + rest)
-    prove text + rest == text[..cut] + (text[cut..] + rest)
   }
 }
 
@@ -125,7 +118,6 @@ proof fn value_is_foreseen(part: Part, value: Value, text: [u8], rest: [u8]) {
   if part is :repeated(repetition) and value is :repeated(items) and items.size > 0 {
     cut = item_cut(repetition, items, 0, text)
     text_is_foreseen(repetition.body, items[0].entries, text[..cut], text[cut..] + rest)
-    prove text + rest == text[..cut] + (text[cut..] + rest)
   }
 }
 
@@ -148,7 +140,6 @@ proof fn item_is_foreseen(
   cut = item_cut(repetition, items, index, text)
   text_is_foreseen(repetition.body, items[0].entries, text[start..cut], text[cut..] + rest)
   if repetition.separator.size > 0 { text_has_lead(repetition.separator.bytes) }
-  prove text + rest == gap(repetition, index) + (text[start..cut] + (text[cut..] + rest))
 }
 
 // ## The cuts that a spelling is known to have
