@@ -28,6 +28,10 @@
   doesn't go back to try without it.
 - A word stops at its greatest size, and a repetition at its greatest count. What's left over is for
   the next part to read or refuse.
+- A mismatch lists what was looked for in the template's order. If the next character starts one of
+  those parts, the list ends with the part that then failed.
+- In looking for a clash, any digit counts as starting a number, whatever its range, and a minus
+  sign only if `min` is negative. A word's alphabet counts even if `max_size` is 0.
 - A separator never comes after the last item.
 - The body of an option or a repetition can't be empty, even where a separator would settle it. So
   `a,,b` can't be a repetition of one field.

@@ -84,25 +84,46 @@ reading, such as an optional `_run1` before `_final`. To mend a clash, put a lit
 parts, fix the first one's size, or move the shared character out in front of both.
 
 ## What's proved
-These hold for every template that's accepted. The laws are in proved.stet, and the rest are claims
-in twoway.stet.
+The laws are in proved.stet, and most of the rest are claims in twoway.stet. A *spelling* of some
+values is their printed text, or that text with other leading zeros, a minus before zero, or other
+escapes. `spells` in src/meaning.stet defines it.
+
+For every template that's accepted:
 - Printed text always parses, and gives back the same values. So different values never print alike.
 - Printing succeeds exactly when the values have the template's names, in order, and each fits its
   part.
-- Whatever parses can be printed again, and the new text has the same values.
-- Construction accepts exactly the templates that meet the rule in src/soundness.stet.
-- `Template(parts)`, `print_values` and `parse_values` always end, and never panic unless memory runs
-  out, or a template is nested deeply enough to fill the stack. A text can't make them go deeper
-  than the template does.
+- A text parses exactly when it's a spelling of some values, and the parser returns those values. No
+  text is a spelling of two different sets of values.
+- Whatever parses can be printed again, and the old text and the new one spell the same values.
+- If your conversions undo each other, `parse` succeeds on a printed record and returns that record.
+  That's proved with Int standing in for the record's type. test/importers.sh shows how a program
+  proves it for its own type.
+- `print_values` and `parse_values` always end, and never panic unless memory runs out, or the
+  template is nested deeply enough to fill the stack. So does `Template(parts)`, for any parts.
+  `print` and `parse` only add a call to your conversion, which may do anything.
 
-`print` and `parse` only add a call to your conversion. That a record comes back, if the conversions
-undo each other, is proved with Int standing in for the record's type.
+For building templates and values:
+- Construction accepts exactly the templates that meet the rule in src/soundness.stet.
+- Where that rule says that a field may be empty or start with a character, one of its spellings
+  does. This leaves out a number's first digit, and a word whose `max_size` is 0 or whose `min_size`
+  is over 2^40.
+- Each kind of field holds just the values that its arguments allow, and the other parts keep their
+  arguments as they're given. `text` escapes all but letters, digits and `keep`, and reads no other
+  character unescaped. `letters` and `letters_and_digits` have what their names say.
+- The `with_` methods of Values add just their value, at the end. The others return the first value
+  of that name, and fail if there's none or it's of another kind.
 
 ## What's only tested
-- That the parser refuses every text that isn't a spelling of some values, and accepts the other
-  spellings, such as leading zeros. It's compared with a slow matcher that tries every reading, on
-  random templates.
-- What a failure says: its places, paths, offsets and wording.
-- The functions that make parts from their arguments, and the methods of Values. That `text` sets
-  up its escaping soundly is also checked on every call.
-- That large inputs stay quick, up to a million items or several megabytes in one field.
+The first three are compared with models, on thousands of random templates.
+- Which fault a `Refusal` reports, and the parts and the character that it points to.
+- That the rest of the rule refuses no more templates than it's meant to.
+- A `Mismatch`'s offset, and its list of what was expected.
+- A `Misfit`'s path and problem, the wording of every failure, and the defaults of arguments.
+- That large inputs stay quick, up to a million items or several megabytes in one field, and that a
+  template may be nested a thousand deep.
+- That a program which imports the package can be released, since it proves some of these claims
+  again. test/importers.sh releases four, and one is the example above.
+
+## What's checked at run time
+Each call of `text` checks that its escaping is set up soundly, and would panic if it weren't. The
+proofs about text fields rely on that check.
