@@ -1,5 +1,6 @@
 // The package sets no limits, so these only show that large inputs stay quick and off the stack.
 
+import tasks
 import twoway { Mismatch, Template, choice, int, letters, literal, optional, repeated, text, word }
 
 test "a repetition of a million items reads back" {
@@ -32,4 +33,18 @@ test "a template may be nested a thousand deep" {
   template = Template([part])
   line = "{"(".repeat(1000)}1{")".repeat(1000)}"
   expect template.print_values(template.parse_values(line)) == line
+}
+
+test "a failure doesn't hold its own copy of a choice's words" {
+  template = Template([choice("gene", List.filled_by(2000, i => "GENE{i}")), literal(".tif")])
+  kept = tasks.isolated(limits: tasks.Limits { memory: 2 << 20 }, () => {
+    var skipped = List<Mismatch>()
+    for i in 0..500 {
+      _ = template.parse_values("notes{i}.txt") catch e { skipped.push(e) }
+    }
+
+    skipped.size
+  })
+
+  expect kept == 500
 }
