@@ -30,6 +30,8 @@
   the next part to read or refuse.
 - A mismatch lists what was looked for in the template's order. If the next character starts one of
   those parts, the list ends with the part that then failed.
+- A failure names a field and describes it. For a choice, it lists about 500 bytes of the words, and
+  then says how many there are.
 - In looking for a clash, any digit counts as starting a number, whatever its range, and a minus
   sign only if `min` is negative. A word's alphabet counts even if `max_size` is 0.
 - A separator never comes after the last item.

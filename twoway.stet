@@ -39,6 +39,9 @@ pub type Problem = printer.Problem
 pub type Mismatch = parser.Mismatch
 pub type Expected = parser.Expected
 
+// What a Misfit or a Mismatch says of a field.
+pub type FieldSummary = fields.FieldSummary
+
 // ## Parts
 
 // Alphabets for `word`. They have only ASCII characters.

@@ -341,6 +341,13 @@ fn extensions(word: Str, words: [Text]) -> List<Char> {
 
 // ## Messages
 
+// What a failure says of a field. It can't hold the field itself, since that would copy all of a
+// choice's words.
+pub data FieldSummary { name: Text, description: Text }
+
+// About how many bytes of a message a choice's words may take.
+const max_listing_size = 500
+
 // What the field holds, as in "an integer from 1 to 12".
 pub fn Field.description(self) -> Text {
   match @format {
@@ -348,13 +355,24 @@ pub fn Field.description(self) -> Text {
     :digits(number) => "{number.width.with_noun("digit", "digits")}{number.range_words()}"
     :word(word) => "{word.size_words()} of {json.quote(chars.describe(word.alphabet))}"
     :text(escaped) => if escaped.may_be_empty { "text" } else { "text that isn't empty" }
-    :choice(words) => "one of {words.map(word => json.quote(word)).join(", ")}"
+    :choice(words) => "one of {listing(words)}"
   }
 }
 
 // What the field reads. For text, that's less than it holds, since an escape may be malformed.
 pub fn Field.spelling_description(self) -> Text {
   if @format is :text(_) { "{@description()}, with valid % escapes" } else { @description() }
+}
+
+fn listing(words: [Text]) -> Text {
+  var out = ""
+  for index, word in words {
+    if index > 0 { out.add(", ") }
+    if out.size + word.size > max_listing_size { return "{out}... ({words.size} in all)" }
+    out.add(json.quote(word))
+  }
+
+  out
 }
 
 fn Word.size_words(self) -> Text {

@@ -105,6 +105,14 @@ test "a choice holds only its words, and needs at least one" {
   expect not choice("unit", []).has_valid_limits()
 }
 
+test "a long choice is described by its first words, and how many it has" {
+  long = "x".repeat(490)
+  expect choice("c", ["a", long]).description() == "one of \"a\", \"{long}\""
+  expect choice("c", ["a", long, "bb", "c"]).description()
+    == "one of \"a\", \"{long}\", ... (4 in all)"
+  expect choice("c", List.filled(100_000, each("", "word"))).description().size < 600
+}
+
 test "a choice reads its longest word, whatever their order" {
   kind = each(choice("kind", ["", "tif", "tiff"]), choice("kind", ["tiff", "tif", ""]))
   expect kind.read("tiff") == (:text("tiff"), "") and kind.read("tif.") == (:text("tif"), ".")

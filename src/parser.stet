@@ -2,7 +2,7 @@
 
 import json
 import ./chars
-import ./fields { Field }
+import ./fields { Field, FieldSummary }
 import ./lookahead
 import ./meaning { fit, value_fits }
 import ./parts { Optional, Part, Repeated }
@@ -14,13 +14,13 @@ import ./values { Entry, Value, Values }
 // `expected` has all that the parser looked for there.
 pub data Mismatch { offset: Size, expected: List<Expected> }
 
-pub type Expected = literal(Text) | field(Field) | end
+pub type Expected = literal(Text) | field(FieldSummary) | end
 
 Expected is Shown {
   fn text(self) -> Text {
     match self {
       :literal(text) => json.quote(text)
-      :field(field) => "{field.name} ({field.spelling_description()})"
+      :field(field) => "{field.name} ({field.description})"
       :end => "the end of the text"
     }
   }
@@ -32,8 +32,22 @@ Mismatch is Shown {
   }
 }
 
+// What the parser looks for. It borrows from the template, so that a text that matches costs no
+// copies.
+type Sought = literal(Str) | field(read Field) | end
+
+fn Sought.expected(self) -> Expected {
+  match self {
+    :literal(text) => :literal(text)
+    :field(field) => {
+      :field(FieldSummary { name: field.name, description: field.spelling_description() })
+    }
+    :end => :end
+  }
+}
+
 // `passed` has what could have begun at `rest`, but didn't have to. It's only for the Mismatch.
-type Reader { size: Size, rest: Str, passed: List<Expected> = [] } where rest.size <= size
+type Reader { size: Size, rest: Str, passed: List<Sought> = [] } where rest.size <= size
 
 // The parser never goes back, and only stands still at a part that can be empty.
 spec fn moved_on(before: Str, now: Str, may_stay: Bool) -> Bool {
@@ -62,6 +76,8 @@ pub fn parse(parts: [Part], text: Str) -> Values fails Mismatch {
 }
 
 fn Reader.read_parts(edit self, parts: [Part]) -> Values fails Mismatch {
+  from parts
+
   proved require is_sound(parts)
 
   claim if succeeds {
@@ -113,6 +129,8 @@ fn Reader.read_literal(edit self, text: Str) fails Mismatch {
 }
 
 fn Reader.read_field(edit self, field: Field) -> Value fails Mismatch {
+  from field
+
   proved require field.is_sound()
 
   claim if succeeds { value_fits(:field(field), result) }
@@ -131,6 +149,8 @@ fn Reader.read_field(edit self, field: Field) -> Value fails Mismatch {
 }
 
 fn Reader.read_optional(edit self, option: Optional) -> Value fails Mismatch {
+  from option
+
   proved require part_is_sound(:optional(option))
 
   claim if succeeds { value_fits(:optional(option), result) }
@@ -152,6 +172,8 @@ fn Reader.read_optional(edit self, option: Optional) -> Value fails Mismatch {
 }
 
 fn Reader.read_repeated(edit self, repetition: Repeated) -> Value fails Mismatch {
+  from repetition
+
   proved require part_is_sound(:repeated(repetition))
 
   claim if succeeds { value_fits(:repeated(repetition), result) }
@@ -198,6 +220,8 @@ fn Reader.read_repeated(edit self, repetition: Repeated) -> Value fails Mismatch
 
 // Decides from the next character whether an item comes next, after its separator if it has one.
 fn Reader.enters_item(edit self, separator: Str, body: [Part]) -> Bool {
+  from separator, body
+
   claim result == opens_item(separator, body, @rest) and @rest == old @rest
 
   if separator.is_empty() { return @enters(body) }
@@ -208,6 +232,8 @@ fn Reader.enters_item(edit self, separator: Str, body: [Part]) -> Bool {
 
 // Decides from the next character whether `parts` come next.
 fn Reader.enters(edit self, parts: [Part]) -> Bool {
+  from parts
+
   claim result == opens(parts, @rest) and @rest == old @rest
 
   if chars.first_char(@rest) is some(c) and lookahead.can_start(parts, c) { return true }
@@ -223,17 +249,20 @@ fn Reader.move_to(edit self, rest: Str) {
   @rest = rest
 }
 
-fn Reader.mismatch(self, take needed: Expected) -> Mismatch {
-  Mismatch { offset: @size - @rest.size, expected: @passed + [needed] }
+fn Reader.mismatch(self, needed: Sought) -> Mismatch {
+  expected = @passed.map(sought => sought.expected()) + [needed.expected()]
+  Mismatch { offset: @size - @rest.size, expected }
 }
 
 // Adds each literal and field that a text of `parts` could begin with.
-fn add_beginnings(edit expected: List<Expected>, parts: [Part]) {
+fn add_beginnings(edit passed: List<Sought>, parts: [Part]) {
+  from parts
+
   for part in parts {
     match part {
-      :literal(text) => if not text.is_empty() { expected.push(:literal(text)) }
-      :field(field) => expected.push(:field(field))
-      :optional(_) | :repeated(_) => add_beginnings(edit expected, part.body())
+      :literal(text) => if not text.is_empty() { passed.push(:literal(text)) }
+      :field(field) => passed.push(:field(field))
+      :optional(_) | :repeated(_) => add_beginnings(edit passed, part.body())
     }
 
     if not lookahead.part_can_be_empty(part) { return }

@@ -1,6 +1,6 @@
 // Turns values into text.
 
-import ./fields { Field }
+import ./fields { Field, FieldSummary }
 import ./meaning { fit, text_of, value_fits, value_text }
 import ./parts { Optional, Part, Repeated }
 import ./values { Entry, Value, Values }
@@ -9,10 +9,10 @@ import ./values { Entry, Value, Values }
 pub data Misfit { path: Text, problem: Problem }
 
 pub type Problem =
-  | missing          // The values ended before this one.
-  | misplaced(Text)  // An entry with this other name came in its place.
-  | extra            // The template has no part left for it.
-  | unfit(Field)     // It's not one of the values that the field holds.
+  | missing              // The values ended before this one.
+  | misplaced(Text)      // An entry with this other name came in its place.
+  | extra                // The template has no part left for it.
+  | unfit(FieldSummary)  // It's not one of the values that the field holds.
   | not_an_option
   | not_a_repetition
   | too_few(Int)   // A repetition has fewer items than this.
@@ -24,7 +24,7 @@ Misfit is Shown {
       :missing => "{@path} has no value"
       :misplaced(found) => "{@path} comes next in the template, but the next value is {found}"
       :extra => "{@path} has a value, but no part is left for it"
-      :unfit(field) => "{@path} must be {field.description()}"
+      :unfit(field) => "{@path} must be {field.description}"
       :not_an_option => "{@path} must be an option"
       :not_a_repetition => "{@path} must be a repetition"
       :too_few(min) => "{@path} must have at least {min.with_noun("item", "items")}"
@@ -68,7 +68,12 @@ fn first_value(entries: [Entry], name: Str) -> read Value fails Misfit {
 }
 
 fn print_field(edit out: Text, field: Field, value: Value) fails Misfit {
-  out.add(field.print(value) else fail Misfit { path: field.name, problem: :unfit(field) })
+  text = field.print(value) else {
+    summary = FieldSummary { name: field.name, description: field.description() }
+    fail Misfit { path: field.name, problem: :unfit(summary) }
+  }
+
+  out.add(text)
 }
 
 fn print_optional(edit out: Text, option: Optional, value: Value) fails Misfit {

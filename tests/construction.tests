@@ -1,5 +1,6 @@
+import tasks
 import twoway { Clash, Part, Place, Template, choice, digits, int, letters, literal, text, word }
-import ./helpers { verdict }
+import ./helpers { reprinted, verdict }
 
 test "a name is used only once" {
   expect verdict([int("id"), literal("/"), digits("id", 2)])
@@ -15,6 +16,15 @@ test "templates are plain data" {
   parts: List<Part> = [literal("/"), int("id")]
   expect Template(parts).parts == parts
   expect Template(parts) == Template(parts) and Template(parts) != Template([])
+}
+
+const formats = Template([choice("format", ["png", "tif"])]) catch _ { panic("it has no clash") }
+
+test "a template with a choice can be a constant or a key, and tasks can use it at once" {
+  expect Set.of([formats]).has(Template([choice("format", ["png", "tif"])]))
+  expect formats != Template([choice("format", ["png", "gif"])])
+  expect tasks.map(["png", "gif", "tif"], name => reprinted(formats, name))
+    == ["png", `at byte 0, expected format (one of "png", "tif")`, "tif"]
 }
 
 test "a clash points to both parts, and to a character that they share" {

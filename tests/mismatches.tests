@@ -2,7 +2,7 @@
 // that may come next, and then tries the first that could take the next character.
 
 import random
-import twoway { Expected, Mismatch, Part, Template }
+import twoway { Expected, FieldSummary, Mismatch, Part, Template }
 import ./shapes {
   FieldShape, Shape, can_be_empty, can_start, characters, damaged, field_value, is_kept, parts_of,
   random_shapes, random_text, random_values,
@@ -17,7 +17,10 @@ data Step { shape: Shape?, expected: Expected, rest: List<Node> }
 fn nodes_of(shapes: [Shape], parts: [Part]) -> List<Node> {
   List.filled_by(shapes.size, index => match (shapes[index], parts[index]) {
     (:literal(text), _) => literal_node(text)
-    (:field(shape), :field(field)) => :leaf(:field(shape), :field(field))
+    (:field(shape), :field(field)) => {
+      summary = FieldSummary { name: field.name, description: field.spelling_description() }
+      :leaf(:field(shape), :field(summary))
+    }
     (:optional(body), part) => :optional(nodes_of(body, part.body()))
     (:repeated(body, separator, min, max), part) => {
       :repeated(nodes_of(body, part.body()), separator, min, max)
