@@ -48,3 +48,12 @@ test "a failure doesn't hold its own copy of a choice's words" {
 
   expect kept == 500
 }
+
+test "a template with a choice of 100,000 words is built quickly" {
+  gene = choice("gene", List.filled_by(100_000, i => "GENE{i}"))
+  template = tasks.isolated(limits: tasks.Limits { cpu: :total(5s) }, () => {
+    Template([int("n"), optional("tags", [literal("_"), repeated("genes", [gene], "+", min: 1)])])
+  })
+
+  expect template.print_values(template.parse_values("7_GENE99999+GENE9")) == "7_GENE99999+GENE9"
+}
