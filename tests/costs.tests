@@ -4,6 +4,7 @@
 import random
 import tasks { Limits }
 import twoway { Template, Values }
+import ./helpers { verdict }
 import ./shapes { Shape, damaged, parts_of, random_shapes, random_values }
 
 // The same shapes, with `extra` added to each choice.
@@ -41,4 +42,24 @@ test "printing and parsing need no memory for a choice's words, whether or not t
   }
 
   expect tried > 100
+}
+
+test "building or refusing a template takes work in proportion to its choices' words" {
+  // Each word lengthens the first by a different character, so a check that tried every pair of
+  // words, or every such character with every word, would be far over the limit.
+  var catalogue: List<Text> = ["§"]
+  for code in u32(0x4E00)..0x5E00 { catalogue.push("§{try Char.of(code)}") }
+
+  var rng = random.new(9), accepted = 0, refused = 0
+  for _ in 0..1000 {
+    shapes = random_shapes(edit rng, 2)
+    if not has_choice(shapes) { continue }
+    parts = parts_of(with_words(shapes, catalogue))
+    is_accepted =
+      tasks.isolated(limits: Limits { cpu: :total(100ms) }, () => { verdict(parts) == "accepted" })
+
+    if is_accepted { accepted += 1 } else { refused += 1 }
+  }
+
+  expect accepted > 50 and refused > 50
 }
