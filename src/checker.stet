@@ -98,11 +98,9 @@ fn clash_with_following(part: Part, following: [Part]) -> Char? {
   claim (result is not none) == clashes(part, following)
   claim if result is some(c) { may_start(following, c) }
 
-  for c in lookahead.part_continuations(part) {
-    if lookahead.can_start(following, c) { return c }
-  }
-
-  none
+  continuations = lookahead.part_continuations(part)
+  if continuations.is_empty() { return none }  // This saves a walk over all that may be left out.
+  first_shared(continuations, lookahead.starts(following))
 }
 
 // A character that could either continue one item or start the next.
@@ -110,8 +108,19 @@ fn clash_between_items(repetition: Repeated) -> Char? {
   claim (result is not none) == items_clash(repetition)
 
   if repetition.max == 1 { return none }
-  starts = lookahead.later_item_starts(repetition)
-  lookahead.continuations(repetition.body).first_where(c => starts.has(c))
+  first_shared(lookahead.continuations(repetition.body), lookahead.later_item_starts(repetition))
+}
+
+// Either list may have a character for each word of a large choice.
+fn first_shared(continuations: [Char], starts: [Char]) -> Char? {
+  claim if result is some(c) {
+    continuations.has(c) and starts.has(c)
+  } else {
+    every c: Char { not (continuations.has(c) and starts.has(c)) }
+  }
+
+  known = Set.of(starts)
+  continuations.first_where(c => known.has(c))
 }
 
 // ## Pointing to a clash

@@ -324,19 +324,51 @@ pub fn Field.continuations(self) -> List<Char> {
     :digits(_) => []
     :word(word) => if word.min_size == word.max_size { [] } else { chars.members(word.alphabet) }
     :text(escaped) => chars.members(escaped.alphabet)
-    :choice(words) => words.flat_map(word => extensions(word, words))
+    :choice(words) => extensions(words)
   }
 }
 
-// The characters that come after `word` in the longer words that start with it.
-fn extensions(word: Str, words: [Text]) -> List<Char> {
+// The characters that come after a word in the longer words that start with it. There may be too
+// many words to try every pair, so it looks up each beginning that's the size of some word.
+fn extensions(words: [Text]) -> List<Char> {
   claim every c: Char {
-    result.has(c) == any longer in words {
-      longer.starts_with(word) and chars.lead(longer.bytes[word.size..]) == c
+    result.has(c) == any word in words {
+      any longer in words {
+        longer.starts_with(word) and chars.lead(longer.bytes[word.size..]) == c
+      }
     }
   }
 
-  words.filter_map(longer => chars.first_char(try longer.strip_prefix(word)))
+  known = Set.of(words)
+  sizes = Set.of(words.map(word => word.size)).into_list()
+  var found = List<Char>()
+  for index, longer in words {
+    invariant every c: Char {
+      found.has(c) == any earlier in words[..index] { follows_a_word(c, earlier, known) }
+    }
+
+    found.append(chars_after_words(longer, known, sizes))
+  }
+
+  found
+}
+
+fn chars_after_words(longer: Str, words: Set<Text>, sizes: [Int]) -> List<Char> {
+  proved require every word: Text {
+    if words.has(word) { sizes.has(word.size) }
+  }
+
+  claim every c: Char { result.has(c) == follows_a_word(c, longer, words) }
+
+  sizes.filter_map(size => {
+    if words.has(try longer.slice(0, size)) { chars.first_char(longer[size..]) } else { none }
+  })
+}
+
+spec fn follows_a_word(c: Char, longer: Str, words: Set<Text>) -> Bool {
+  any word: Text {
+    words.has(word) and longer.starts_with(word) and chars.lead(longer.bytes[word.size..]) == c
+  }
 }
 
 // ## Messages
