@@ -109,7 +109,8 @@ For building templates and values:
   is over 2^40.
 - Each kind of field holds just the values that its arguments allow, and the other parts keep their
   arguments as they're given. `text` escapes all but letters, digits and `keep`, and reads no other
-  character unescaped. `letters` and `letters_and_digits` have what their names say.
+  character unescaped. Making a `text` part never panics.
+- `letters` and `letters_and_digits` have what their names say.
 - The `with_` methods of Values add just their value, at the end. The others return the first value
   of that name, and fail if there's none or it's of another kind.
 
@@ -123,7 +124,3 @@ The first three are compared with models, on thousands of random templates.
   template may be nested a thousand deep.
 - That a program which imports the package can be released, since it proves some of these claims
   again. test/importers.sh releases four, and one is the example above.
-
-## What's checked at run time
-Each call of `text` checks that its escaping is set up soundly, and would panic if it weren't. The
-proofs about text fields rely on that check.

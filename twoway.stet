@@ -79,6 +79,8 @@ pub fn word(
 //
 // Careful: if `keep` has a dot, the value ".." is printed as it is, which matters in a path.
 pub fn text(name: Str, keep: AsciiSet = ascii_set(""), may_be_empty: Bool = false) -> Part {
+  claim never panics  // So the `where` on its escaping always holds.
+
   :field(fields.text(name, keep, may_be_empty))
 }
 

@@ -35,7 +35,7 @@ done
 stet release
 out/main | grep -Fx '20270106_B07_left%20kidney+dapi+gfp.tiff'
 
-# A program can prove a claim of its own from the package's, for its own record type.
+# A program can prove claims of its own from the package's, even for its own record type.
 new_importer law
 cat >src/main.stet <<'END'
 import local/twoway { Template, Values, int, literal }
@@ -52,13 +52,22 @@ pub proof fn points_come_back(template: Template, point: Point) {
   }
 }
 
+pub fn respelled(name: Str, path: Str) -> Text {
+  claim never panics except ["deep recursion"]
+
+  template = Template([literal("/"), twoway.text(name)])
+  template.print_values(template.parse_values(path))
+}
+
 fn main() {
   template = Template([int("x"), literal(","), int("y")])
   Console.print(template.print(template.parse("03,4", point_from), point_values))
+  Console.print(respelled("page", "/%61"))
 }
 END
 stet release
-test "$(out/main)" = 3,4
+test "$(out/main)" = "3,4
+/a"
 
 # The package's claims don't stop a conversion from printing, panicking or looping.
 new_importer unruly
