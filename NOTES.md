@@ -6,6 +6,10 @@
   other than what was printed. They're read back by name, in any order.
 - **Where did a parse fail?** Here it's the start of the literal or field that didn't match, and not
   the first wrong character inside it.
+- **Does "plain data" mean that a template can be saved?** Here it has no JSON or bytes.
+- **Should a router's `text` refuse `.` and `..`?** Here it holds any text, and the caller checks.
+
+REVIEWS.md has a case for each of these, and three smaller questions.
 
 ## Rules that must always hold
 1. Whatever I print, I can parse, and I get the same values back.

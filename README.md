@@ -50,7 +50,8 @@ fn main() {
 demo/ has a longer program, whose lab instrument uses every kind of part.
 
 ## Parts
-Parts and templates are plain data, which you can store, copy and compare.
+Parts and templates are plain data, which you can copy, compare, and keep in a record or a constant.
+They can't be saved as JSON or bytes.
 
 | Part | Its text | Its value |
 |-|-|-|
@@ -66,8 +67,12 @@ Parts and templates are plain data, which you can store, copy and compare.
 The last column names the method of Values that reads the value. The one that adds it begins with
 `with_`. `print_values` and `parse_values` work on Values directly, with no conversion.
 
-If `keep` has a dot, the value `..` is printed as it is, so check for that before you use it as a
-segment of a path.
+`text` holds any text, so check it where it's used in a path. The values `.` and `..` move a link to
+another page even when they're escaped, since browsers read `%2E` as a dot. And a parsed value may
+have any character, as `%2E%2E%2Fetc` gives `../etc`.
+
+Each time that a `choice` is read or left out, all its words are tried. That takes about 35 µs for
+20,000 words. For a list much longer than that, read a `word` and look it up yourself.
 
 ## Failures
 | Call | Fails with | Which says |
@@ -100,10 +105,13 @@ For every template that's accepted:
   proves it for its own type.
 - `print_values` and `parse_values` always end, and never panic unless memory runs out, or the
   template is nested deeply enough to fill the stack. So does `Template(parts)`, for any parts.
-  `print` and `parse` only add a call to your conversion, which may do anything.
+  `print` and `parse` only add a call to your conversion, which may do anything. Since nesting has
+  no limit, a program that says `must not panic` can't call these.
 
 For building templates and values:
-- Construction accepts exactly the templates that meet the rule in src/soundness.stet.
+- Construction accepts exactly the templates that meet the rule in src/soundness.stet: no character
+  can both continue a part and start what follows it, no body can be empty, names differ, and limits
+  can be met.
 - Where that rule says that a field may be empty or start with a character, one of its spellings
   does. This leaves out a number's first digit, and a word whose `max_size` is 0 or whose `min_size`
   is over 2^40.
@@ -122,5 +130,7 @@ The first three are compared with models, on thousands of random templates.
 - A `Misfit`'s path and problem, the wording of every failure, and the defaults of arguments.
 - That large inputs stay quick, up to a million items or several megabytes in one field, and that a
   template may be nested a thousand deep.
+- That a choice of 100,000 words is checked quickly, and that printing, parsing and their failures
+  don't copy all of a choice's words.
 - That a program which imports the package can be released, since it proves some of these claims
   again. test/importers.sh releases four, and one is the example above.

@@ -6,7 +6,7 @@ Int, odd choices, conversions that fail, count their calls or use another templa
 constant and as a key, each gap that README.md and NOTES.md name, and each size that a caller can
 raise. No text was printed or parsed wrongly.
 
-### Bugs
+### Bugs, both fixed
 Both need a `choice` with many words, such as a catalogue of genes. Here they're `GENE0`, `GENE1`
 and so on.
 1. **Each failure holds a copy of the choice's words.** With 20,000 words and then `.tif`, keeping
@@ -26,8 +26,8 @@ and so on.
   written as JSON or bytes, and a caller can't read a field's kind or limits to save it by hand. The
   spec's "plain data" may mean that. Adding it would fix a format for good.
 - **Should `text` read characters that it would have escaped?** With the default `keep`,
-  `/users/mary.ann/posts` and `/users/Zoë/posts` are refused, and clients do send the first. Reading
-  them would make more templates clash.
+  `/users/mary.ann/posts` and `/users/Zoë/posts` are refused, and clients do send the first.
+  Reading them would make more templates clash.
 - **Should a repetition with a separator allow empty items?** `a,,b` is refused as a repetition of
   one field, though with `min: 1` the next character settles it. A first field and then a repetition
   of `,` and a field does read it.
@@ -40,4 +40,4 @@ and so on.
   check, and 10,000 deep took 94 s.
 
 The other named gaps did no harm. The check is cautious about a number's first digit and about a
-word of size 0, which the spec allows.
+word of size 0, which the spec allows. The run-time check in `text` is now proved never to fail.

@@ -77,7 +77,8 @@ pub fn word(
 // Any text. ASCII letters, digits and the characters in `keep` are written as they are, and every
 // other byte as an escape such as %2F. A % is always escaped.
 //
-// Careful: if `keep` has a dot, the value ".." is printed as it is, which matters in a path.
+// Careful: in a path, the value ".." means the folder above, and to a browser so does %2E%2E. A
+// parsed value may have any character, including a slash.
 pub fn text(name: Str, keep: AsciiSet = ascii_set(""), may_be_empty: Bool = false) -> Part {
   claim never panics  // So the `where` on its escaping always holds.
 
@@ -92,8 +93,8 @@ pub fn choice(name: Str, take words: List<Text>) -> Part { :field(fields.choice(
 pub fn optional(name: Str, take body: List<Part>) -> Part { :optional(Optional { name, body }) }
 
 // From `min` to `max` items of the same parts, with `separator` between each two. Each item has
-// values of its own, and its text can't be empty. If the two counts are equal, the separator may
-// also follow the last item.
+// values of its own, and its text can't be empty. The last item has no separator after it, but
+// if the two counts are equal, the next part may start as the separator does.
 pub fn repeated(
   name: Str,
   take body: List<Part>,
