@@ -1,15 +1,7 @@
 # Notes
 
 ## Open questions
-- **What are "the template's field values"?** Here they're named, and a conversion gives them in the
-  template's order. Printing refuses any other order, because parsing would then hand back something
-  other than what was printed. They're read back by name, in any order.
-- **Where did a parse fail?** Here it's the start of the literal or field that didn't match, and not
-  the first wrong character inside it.
-- **Does "plain data" mean that a template can be saved?** Here it has no JSON or bytes.
-- **Should a router's `text` refuse `.` and `..`?** Here it holds any text, and the caller checks.
-
-REVIEWS.md has a case for each of these, and three smaller questions.
+None.
 
 ## Rules that must always hold
 1. Whatever I print, I can parse, and I get the same values back.
@@ -21,8 +13,24 @@ REVIEWS.md has a case for each of these, and three smaller questions.
 5. Whatever I parse, I can print again, and only its spelling may change.
 6. Text that doesn't match is refused with where it failed and what was expected there. No text can
    crash the parser or keep it running forever.
+7. A segment that I print or parse is never empty, `.` or `..`, and never has a slash, a backslash or
+   a NUL. Every other text prints and reads back.
 
 ## Other rules
+- Values are given in the template's order, and printing refuses any other. They're read back by
+  name, in any order.
+- A Mismatch points to the start of the literal or field that failed, and not to the first wrong
+  character inside it.
+- "Plain data" means that a template holds no functions, and can be copied, compared and kept. It
+  needn't be saved as JSON or bytes.
+- Templates are written by the programmer and get no limits. Only texts and values may come from
+  strangers.
+- `text` holds any text, even `.` and `..`. It reads unescaped only letters, digits and what it keeps.
+- A segment is escaped, read and checked for clashes as `text` is, but a slash, a backslash or a NUL
+  among the characters to keep is ignored, as `%` is.
+- A segment's escapes are undone once, and rule 7 applies to the value that results. A value that
+  breaks it is a Misfit, or however it's spelled, a Mismatch at the start of the field. Both messages
+  say what a segment may not be.
 - An integer is read with any number of leading zeros, and `-0` is 0 where negatives are allowed. A
   `+` is never read. A minus sign counts toward `width`.
 - An escape is read in either case, and even where it wasn't needed. It's printed in upper case.
@@ -39,8 +47,8 @@ REVIEWS.md has a case for each of these, and three smaller questions.
 - In looking for a clash, any digit counts as starting a number, whatever its range, and a minus
   sign only if `min` is negative. A word's alphabet counts even if `max_size` is 0.
 - A separator never comes after the last item.
-- The body of an option or a repetition can't be empty, even where a separator would settle it. So
-  `a,,b` can't be a repetition of one field.
+- An item of a repetition can't be empty, even where a separator would settle it, and nor can the
+  body of an option. So `a,,b` can't be a repetition of one field.
 - Names have to differ within one list of parts. Each body has names of its own.
 - An empty literal is allowed, and does nothing.
 - A refusal counts parts from 0, literals included, and `7.0` is the first part inside part 7. It

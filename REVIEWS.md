@@ -18,6 +18,7 @@ and so on.
    took 70 s. That's a megabyte of words, so it should take a fraction of a second.
 
 ### For the owner to decide
+The owner has since settled all of these, and NOTES.md has the rules.
 - **Should `text` be able to refuse `.` and `..`?** A route prints the author `..` as
   `/users/%2E%2E/posts`, which `url.resolve` takes to `/posts`, as browsers do. No escaping helps.
   And `%2E%2E%2Fetc` parses as `../etc`. Refusing them would protect a router, but `text` would no
