@@ -1,4 +1,4 @@
-import twoway { Part, Template, Values }
+import twoway { Misfit, Part, Template, Values }
 
 // Each of these returns what a user would be told.
 
@@ -9,6 +9,11 @@ pub fn verdict(parts: List<Part>) -> Text {
 
 pub fn printed(template: Template, values: Values) -> Text {
   template.print_values(values) catch e { "{e}" }
+}
+
+pub fn misfit(template: Template, values: Values) -> Misfit? {
+  _ = template.print_values(values) catch e { return e }
+  none
 }
 
 // Parses the text and prints it again.

@@ -1,5 +1,8 @@
-import twoway { Template, Values, digits, int, literal }
-import ./helpers { printed }
+import twoway {
+  FieldSummary, Misfit, Template, Values, choice, digits, int, letters, literal, optional, text,
+  word,
+}
+import ./helpers { misfit, printed }
 
 data Issue { year: Int, number: Int }
 
@@ -20,6 +23,31 @@ test "a value that doesn't fit is refused, and named" {
     == "number must be an integer from 1 to 53"
   expect printed(issue_template(), Values().with_text("year", "2027"))
     == "year must be 4 digits from 0 to 9999"
+}
+
+test "a misfit has the whole path, and its summary has the field's own name" {
+  template = Template([optional("paging", [literal("/page/"), int("page", 1, 99)])])
+  summary = FieldSummary { name: "page", description: "an integer from 1 to 99" }
+  expect misfit(template, Values().with_optional("paging", Values().with_int("page", 0)))
+    == Misfit { path: "paging.page", problem: :unfit(summary) }
+}
+
+test "a misfit doesn't ask for escapes in a value" {
+  expect printed(Template([text("author")]), Values().with_text("author", ""))
+    == "author must be text that isn't empty"
+}
+
+test "a misfit names and describes every kind of field" {
+  (part, description) = each(
+    (int("x", 1, 9), "an integer from 1 to 9"),
+    (digits("x", 2), "2 digits from 0 to 99"),
+    (word("x", letters), `1 or more of "A-Za-z"`),
+    (text("x", may_be_empty: true), "text"),
+    (choice("x", ["a", "b"]), `one of "a", "b"`),
+  )
+
+  expect misfit(Template([part]), Values().with_optional("x", none))
+    == Misfit { path: "x", problem: :unfit(FieldSummary { name: "x", description }) }
 }
 
 test "values that are missing, out of order or left over are refused" {
