@@ -78,11 +78,22 @@ pub fn word(
 // other byte as an escape such as %2F. A % is always escaped.
 //
 // Careful: in a path, the value ".." means the folder above, and to a browser so does %2E%2E. A
-// parsed value may have any character, including a slash.
+// parsed value may have any character, including a slash. Use `segment` there.
 pub fn text(name: Str, keep: AsciiSet = ascii_set(""), may_be_empty: Bool = false) -> Part {
   claim never panics  // So the `where` on its escaping always holds.
 
   :field(fields.text(name, keep, may_be_empty))
+}
+
+// One segment of a path, which can't leave its folder: any text but the empty text, "." and "..",
+// with no slash, backslash or NUL. It's written as `text` is, but those three are ignored in
+// `keep`. Escapes are undone once, and the rule applies to the value that results.
+//
+// It knows nothing of the names that a system reserves, such as CON.
+pub fn segment(name: Str, keep: AsciiSet = ascii_set("")) -> Part {
+  claim never panics  // As for `text`.
+
+  :field(fields.segment(name, keep))
 }
 
 // Text that's one of `words`. If one word starts with another, the longer one is read.

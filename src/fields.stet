@@ -9,6 +9,9 @@ import ./values { Value }
 const decimal_digits = ascii_set("0123456789")
 const digits_and_minus = ascii_set("-0123456789")
 
+// A slash or a backslash starts another segment of a path, and a NUL cuts the path short.
+const segment_breaks = ascii_set_where(c => c is '/' | '\\' | 0)
+
 // A named place in a template that holds one integer or one text.
 pub type Field { pub readonly name: Text, format: Format }
 
@@ -24,8 +27,11 @@ data Word { alphabet: AsciiSet, min_size: Int, max_size: Int }
 // Text with percent escapes. The alphabet has all that a spelling may hold, so that the end of one
 // can be found without decoding it. The rule is a `where`, because as a claim it was proved in this
 // package but not in programs that import it, which then couldn't be released.
-data Escaped { kept: AsciiSet, alphabet: AsciiSet, may_be_empty: Bool }
+data Escaped { kept: AsciiSet, alphabet: AsciiSet, allowed: Texts }
   where not kept.has('%') and covers_spellings(alphabet, kept)
+
+// Which texts a field with escapes holds.
+type Texts = all | nonempty | segments
 
 fn covers_spellings(alphabet: AsciiSet, kept: AsciiSet) -> Bool {
   every byte in u8(0)..128 {
@@ -48,9 +54,18 @@ pub fn word(name: Str, alphabet: AsciiSet, min_size: Int, max_size: Int) -> Fiel
 }
 
 pub fn text(name: Str, keep: AsciiSet, may_be_empty: Bool) -> Field {
+  Field { name, format: :text(Escaped(keep, if may_be_empty { :all } else { :nonempty })) }
+}
+
+pub fn segment(name: Str, keep: AsciiSet) -> Field {
+  safe_to_keep = ascii_set_where(c => keep.has(c) and not segment_breaks.has(c))
+  Field { name, format: :text(Escaped(safe_to_keep, :segments)) }
+}
+
+fn Escaped.new(keep: AsciiSet, allowed: Texts) -> Escaped {
   kept = ascii_set_where(c => c.is_letter() or c.is_digit() or keep.has(c) and c != '%')
   alphabet = ascii_set_where(c => kept.has(c) or c == '%')
-  Field { name, format: :text(Escaped { kept, alphabet, may_be_empty }) }
+  Escaped { kept, alphabet, allowed }
 }
 
 pub fn choice(name: Str, take words: List<Text>) -> Field { Field { name, format: :choice(words) } }
@@ -94,9 +109,20 @@ pub spec fn Field.holds(self, value: Value) -> Bool {
         and word.min_size <= text.size <= word.max_size
         and every byte in text.bytes { word.alphabet.has(byte) }
     }
-    :text(escaped) => value is :text(text) and (escaped.may_be_empty or text.size > 0)
+    :text(escaped) => value is :text(text) and match escaped.allowed {
+      :all => true
+      :nonempty => text.size > 0
+      :segments => is_segment(text.bytes)
+    }
     :choice(words) => value is :text(text) and words.has(text)
   }
+}
+
+spec fn is_segment(text: [u8]) -> Bool {
+  text.size > 0
+    and text != "."
+    and text != ".."
+    and every byte in text { byte is not '/' | '\\' | 0 }
 }
 
 // Whether `token` is one of the ways to write the value.
@@ -137,7 +163,7 @@ pub spec fn Field.may_be_empty(self) -> Bool {
   match @format {
     :int(_) | :digits(_) => false
     :word(word) => word.min_size <= 0
-    :text(escaped) => escaped.may_be_empty
+    :text(escaped) => escaped.allowed is :all
     :choice(words) => any word in words { word.size == 0 }
   }
 }
@@ -257,7 +283,13 @@ fn Word.has(self, text: Str) -> Bool {
   @min_size <= text.size <= @max_size and text.bytes.all(byte => @alphabet.has(byte))
 }
 
-fn Escaped.has(self, text: Str) -> Bool { @may_be_empty or not text.is_empty() }
+fn Escaped.has(self, text: Str) -> Bool {
+  match @allowed {
+    :all => true
+    :nonempty => not text.is_empty()
+    :segments => text is not "" | "." | ".." and text.find_in(segment_breaks) is none
+  }
+}
 
 // How many of the first `limit` bytes of `input` are in `chars`, before one that isn't.
 fn run_size(input: Str, chars: AsciiSet, limit: Int) -> Size {
@@ -284,7 +316,7 @@ pub fn Field.can_be_empty(self) -> Bool {
   match @format {
     :int(_) | :digits(_) => false
     :word(word) => word.min_size <= 0
-    :text(escaped) => escaped.may_be_empty
+    :text(escaped) => escaped.allowed is :all
     :choice(words) => words.any(word => word.is_empty())
   }
 }
@@ -386,7 +418,11 @@ pub fn Field.description(self) -> Text {
     :int(number) => "an integer{number.range_words()}"
     :digits(number) => "{number.width.with_noun("digit", "digits")}{number.range_words()}"
     :word(word) => "{word.size_words()} of {json.quote(chars.describe(word.alphabet))}"
-    :text(escaped) => if escaped.may_be_empty { "text" } else { "text that isn't empty" }
+    :text(escaped) => match escaped.allowed {
+      :all => "text"
+      :nonempty => "text that isn't empty"
+      :segments => `a segment that isn't empty, "." or ".." and has no slash, backslash or NUL`
+    }
     :choice(words) => "one of {listing(words)}"
   }
 }

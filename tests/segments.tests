@@ -1,0 +1,66 @@
+// A segment is text that can't leave its folder.
+
+import twoway { FieldSummary, Misfit, Mismatch, Template, Values, literal, repeated, segment, text }
+import ./helpers { misfit, printed, reprinted, verdict }
+
+const rule = `a segment that isn't empty, "." or ".." and has no slash, backslash or NUL`
+
+const posts = Template([literal("/users/"), segment("author", ascii_set(".-_")), literal("/posts")])
+const files = Template([literal("/files/"), repeated("path", [segment("name", ".")], "/", min: 1)])
+
+fn author(name: Str) -> Values { Values().with_text("author", name) }
+
+fn path(names: [Str]) -> Values {
+  Values().with_repeated("path", names.map(name => Values().with_text("name", name)))
+}
+
+test "a segment is escaped as text is, and reads back" {
+  (name, spelling) = each(
+    ("mary.ann", "mary.ann"),
+    ("Zoë", "Zo%C3%AB"),
+    ("...", "..."),
+    (".env", ".env"),
+    ("%2E%2E", "%252E%252E"),
+    ("CON", "CON"),
+  )
+
+  expect posts.print_values(author(name)) == "/users/{spelling}/posts"
+  expect posts.parse_values("/users/{spelling}/posts") == author(name)
+}
+
+test "a value that isn't a segment is a misfit, which gives the rule" {
+  values = author(each(".", "..", "", "AC/DC", `a\b`, "a\0"))
+  summary = FieldSummary { name: "author", description: rule }
+  expect misfit(posts, values) == Misfit { path: "author", problem: :unfit(summary) }
+  expect printed(posts, values) == "author must be {rule}"
+}
+
+test "however it's spelled, it's a mismatch at the start of the field, which gives the rule" {
+  spelling = each("..", "%2e%2E", ".%2E", "%2Fetc", "a%5Cb", "a%00", ".", "", "%C0%AF")
+  expect reprinted(posts, "/users/{spelling}/posts")
+    == "at byte 7, expected author ({rule}, with valid % escapes)"
+}
+
+test "each item of a path is a segment" {
+  expect files.parse_values("/files/docs/a.txt") == path(["docs", "a.txt"])
+  expect files.parse_values("/files/docs/../x") fails Mismatch { offset: 12, .. }
+  expect files.parse_values("/files/a/..%2F..%2Fsecret") fails Mismatch { offset: 9, .. }
+  expect printed(files, path(["docs", ".."])) == "path[1].name must be {rule}"
+}
+
+test "a segment clashes over what it keeps" {
+  expect verdict([segment("name", "."), literal(".tif")])
+    == `"." could continue the field name (part 0) or start the literal ".tif" (part 1)`
+}
+
+test "a slash, a backslash, a NUL or a % is never kept" {
+  expect Template([segment("author", "/"), literal("/posts")]).parse_values("a/posts")
+    == author("a")
+  expect segment("name", ascii_set("/\\\0%.")) == segment("name", ".")
+}
+
+test "text still holds what a segment doesn't" {
+  template = Template([text("author")])
+  expect template.print_values(author("..")) == "%2E%2E"
+  expect template.parse_values("%2E%2E%2Fetc") == author("../etc")
+}
