@@ -1,7 +1,9 @@
 // The package sets no limits, so these only show that large inputs stay quick and off the stack.
 
 import tasks
-import twoway { Mismatch, Template, choice, int, letters, literal, optional, repeated, text, word }
+import twoway {
+  Mismatch, Template, choice, int, letters, literal, optional, repeated, segment, text, word,
+}
 
 test "a repetition of a million items reads back" {
   template =
@@ -17,6 +19,13 @@ test "a field of several megabytes reads back, or is refused" {
   template = Template([text("body")])
   expect template.print_values(template.parse_values(escaped)) == escaped
   expect Template([int("n")]).parse_values("9".repeat(5_000_000)) fails Mismatch { offset: 0, .. }
+}
+
+test "a segment of several megabytes reads back, or is refused for its last character" {
+  escaped = "%C3%AB.".repeat(1_000_000)
+  template = Template([segment("name", ".")])
+  expect template.print_values(template.parse_values(escaped)) == escaped
+  expect template.parse_values("{escaped}%2F") fails Mismatch { offset: 0, .. }
 }
 
 test "a template may have many parts, and a choice many words" {

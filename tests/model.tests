@@ -4,7 +4,7 @@ import random
 import twoway { Entry, Template, Value, Values }
 import ./shapes {
   Shape, characters, damaged, field_value, is_kept, parts_of, random_shapes, random_text,
-  random_values,
+  random_values, segment_keeps,
 }
 
 // ## The model
@@ -67,11 +67,8 @@ fn text_of(shapes: [Shape], values: Values) -> Text {
       match shapes[index] {
         :literal(text) => text
         :field(:int(_, _, width) | :digits(width, _, _)) => values.int(name).zero_pad(width)
-        :field(:text(keep, _)) => {
-          values.text(name).bytes
-            .map(c => if is_kept(c, keep) { "{Char(c)}" } else { "%{Int(c).hex(2).upper_ascii()}" })
-            .join("")
-        }
+        :field(:text(keep, _)) => escaped(values.text(name), c => is_kept(c, keep))
+        :field(:segment(keep)) => escaped(values.text(name), c => segment_keeps(c, keep))
         :field(:word(_, _, _) | :choice(_)) => copy values.text(name)
         :optional(body) => values.optional(name).map(inner => text_of(body, inner)) else ""
         :repeated(body, separator, _, _) => {
@@ -79,6 +76,12 @@ fn text_of(shapes: [Shape], values: Values) -> Text {
         }
       }
     })
+    .join("")
+}
+
+fn escaped(text: Str, keeps: fn(u8) -> Bool) -> Text {
+  text.bytes
+    .map(c => if keeps(c) { "{Char(c)}" } else { "%{Int(c).hex(2).upper_ascii()}" })
     .join("")
 }
 

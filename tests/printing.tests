@@ -1,6 +1,6 @@
 import twoway {
-  FieldSummary, Misfit, Template, Values, choice, digits, int, letters, literal, optional, text,
-  word,
+  FieldSummary, Misfit, Template, Values, choice, digits, int, letters, literal, optional, segment,
+  text, word,
 }
 import ./helpers { misfit, printed }
 
@@ -43,6 +43,7 @@ test "a misfit names and describes every kind of field" {
     (digits("x", 2), "2 digits from 0 to 99"),
     (word("x", letters), `1 or more of "A-Za-z"`),
     (text("x", may_be_empty: true), "text"),
+    (segment("x"), `a segment that isn't empty, "." or ".." and has no slash, backslash or NUL`),
     (choice("x", ["a", "b"]), `one of "a", "b"`),
   )
 

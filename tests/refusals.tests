@@ -4,7 +4,9 @@
 import json
 import random
 import twoway { Clash, Place, Refusal, Template }
-import ./shapes { Shape, can_be_empty, can_start, characters, is_kept, parts_of, random_shapes }
+import ./shapes {
+  Shape, can_be_empty, can_start, characters, is_kept, parts_of, random_shapes, segment_keeps,
+}
 
 fn place(shape: Shape, path: [Int]) -> Place {
   name = "p{path[path.size - 1]}"
@@ -47,6 +49,7 @@ fn hesitates(shape: Shape, c: Char) -> Bool {
     :field(:int(_, _, _)) => c.is_digit()
     :field(:word(alphabet, min, max)) => min < max and alphabet.contains("{c}")
     :field(:text(keep, _)) => c == '%' or Int(c) < 128 and is_kept(u8(Int(c)), keep)
+    :field(:segment(keep)) => c == '%' or Int(c) < 128 and segment_keeps(u8(Int(c)), keep)
     :field(:choice(words)) => words.any(word => words.any(other => other.starts_with("{word}{c}")))
     :optional(body) => begins_with(body, c)
     :repeated(body, separator, min, max) => {

@@ -2,6 +2,7 @@
 
 import twoway { FieldSummary, Misfit, Mismatch, Template, Values, literal, repeated, segment, text }
 import ./helpers { misfit, printed, reprinted, verdict }
+import ./shapes { field_value, is_segment }
 
 const rule = `a segment that isn't empty, "." or ".." and has no slash, backslash or NUL`
 
@@ -57,6 +58,28 @@ test "a slash, a backslash, a NUL or a % is never kept" {
   expect Template([segment("author", "/"), literal("/posts")]).parse_values("a/posts")
     == author("a")
   expect segment("name", ascii_set("/\\\0%.")) == segment("name", ".")
+}
+
+// Every text that's made of up to `count` of the pieces.
+fn all_texts(pieces: [Str], count: Int) -> List<Text> {
+  if count == 0 { return [""] }
+  [""] + all_texts(pieces, count - 1).flat_map(rest => pieces.map(piece => "{piece}{rest}"))
+}
+
+test "every short text is printed and read as the model says, whatever is kept" {
+  keep = each("", ".", "./\\\0%")
+  template = Template([segment("author", ascii_set_where(c => keep.has(c)))])
+  pieces = ["a", "ë", ".", "/", `\`, "\0", "%", "2e", "%2E", "%2f", "%5C", "%00", "%25"]
+  for short in all_texts(pieces, 4) {
+    found: Values? = template.parse_values(short) catch _ { none }
+    expect found.map(values => values.entries[0].value) == field_value(:segment(keep), short)
+
+    if is_segment(short) {
+      expect template.parse_values(template.print_values(author(short))) == author(short)
+    } else {
+      expect template.print_values(author(short)) fails Misfit { path: "author", .. }
+    }
+  }
 }
 
 test "text still holds what a segment doesn't" {

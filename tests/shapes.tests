@@ -4,8 +4,9 @@
 import random { Rng }
 import twoway { Entry, Part, Value, Values }
 
-pub const characters: List<Text> = ["a", "0", "1", "-", "%", "µ", "°"]
+pub const characters: List<Text> = ["a", "0", "1", "-", "%", ".", "/", "µ", "°"]
 
+const ascii_characters = characters.filter(c => c.is_ascii())
 const unlimited = Int.max_value()
 
 // The model's own description of a part, since it can't look inside a Field. Each case holds the
@@ -21,6 +22,7 @@ pub type FieldShape =
   | digits(Int, Int, Int?)
   | word(Text, Int, Int)
   | text(Text, Bool)
+  | segment(Text)
   | choice(List<Text>)
 
 pub fn parts_of(shapes: [Shape]) -> List<Part> {
@@ -36,6 +38,7 @@ pub fn parts_of(shapes: [Shape]) -> List<Part> {
       :field(:text(keep, may_be_empty)) => {
         twoway.text(name, ascii_set_where(c => keep.has(c)), may_be_empty)
       }
+      :field(:segment(keep)) => twoway.segment(name, ascii_set_where(c => keep.has(c)))
       :field(:choice(words)) => twoway.choice(name, words)
       :optional(body) => twoway.optional(name, parts_of(body))
       :repeated(body, separator, min, max) => {
@@ -61,13 +64,17 @@ pub fn field_value(shape: FieldShape, text: Str) -> Value? {
     :text(keep, may_be_empty) => {
       (may_be_empty or text != "") and text.bytes.all(c => is_kept(c, keep) or c == '%')
     }
+    :segment(keep) => {
+      text.bytes.all(c => segment_keeps(c, keep) or c == '%')
+        and is_segment(try text.percent_decode())
+    }
     :choice(words) => words.any(word => word == text)
   }
 
   if not is_spelling { return none }
   match shape {
     :int(_, _, _) | :digits(_, _, _) => :int(try text.to_int())
-    :text(_, _) => :text(try text.percent_decode())
+    :text(_, _) | :segment(_) => :text(try text.percent_decode())
     :word(_, _, _) | :choice(_) => :text(text)
   }
 }
@@ -75,6 +82,12 @@ pub fn field_value(shape: FieldShape, text: Str) -> Value? {
 // Whether a text field writes the byte as it is.
 pub fn is_kept(c: u8, keep: Str) -> Bool {
   c.is_letter() or c.is_digit() or keep.has(c) and c != '%'
+}
+
+pub fn segment_keeps(c: u8, keep: Str) -> Bool { is_kept(c, keep) and not "/\\\0".has(c) }
+
+pub fn is_segment(text: Str) -> Bool {
+  not (["", ".", ".."].has(text) or text.has('/') or text.has('\\') or text.has(0))
 }
 
 pub fn can_be_empty(shape: Shape) -> Bool {
@@ -94,6 +107,7 @@ pub fn can_start(shape: Shape, c: Char) -> Bool {
     :field(:digits(_, _, _)) => c.is_digit()
     :field(:word(alphabet, _, _)) => alphabet.contains("{c}")
     :field(:text(keep, _)) => c == '%' or Int(c) < 128 and is_kept(u8(Int(c)), keep)
+    :field(:segment(keep)) => c == '%' or Int(c) < 128 and segment_keeps(u8(Int(c)), keep)
     :field(:choice(words)) => words.any(word => word.starts_with("{c}"))
     :optional(_) | :repeated(_, _, _, _) => panic("it starts as its body does")
   }
@@ -120,11 +134,19 @@ fn random_count(edit rng: Rng, least: Int, most: Int) -> Int {
   least + rng.below(min(most - least, 4) + 1)
 }
 
+// It has many dots, so that a little damage often makes it "." or "..".
+fn random_segment(edit rng: Rng) -> Text {
+  loop {
+    text = random_text(edit rng, characters + [".", "."], 1, 3)
+    if is_segment(text) { return text }
+  }
+}
+
 pub fn random_shapes(edit rng: Rng, depth: Int) -> List<Shape> {
   List.filled_by(1 + rng.below(3), _ => {
     low = rng.below(3)
     high = low + rng.below(3)
-    match rng.below(if depth == 0 { 8 } else { 14 }) {
+    match rng.below(if depth == 0 { 9 } else { 15 }) {
       0..=2 => Shape.literal(random_text(edit rng, characters, 0, 2))
       3 => {
         least = rarely(edit rng, [Int.min_value(), -1, 1], low * 10 - 10)
@@ -137,12 +159,13 @@ pub fn random_shapes(edit rng: Rng, depth: Int) -> List<Shape> {
         :field(:digits(width, least, if rng.below(3) == 0 { high * 5 } else { none }))
       }
       5 => {
-        alphabet = random_text(edit rng, characters[..5], 1, 2)
+        alphabet = random_text(edit rng, ascii_characters, 1, 2)
         :field(:word(alphabet, low, rarely(edit rng, [unlimited], high)))
       }
-      6 => :field(:text(random_text(edit rng, characters[..5], 0, 2), low == 0))
+      6 => :field(:text(random_text(edit rng, ascii_characters, 0, 2), low == 0))
       7 => :field(:choice(List.filled_by(low + 1, _ => random_text(edit rng, characters, 0, 2))))
-      8..=10 => :optional(random_shapes(edit rng, depth - 1))
+      8 => :field(:segment(random_text(edit rng, ascii_characters, 0, 3)))
+      9..=11 => :optional(random_shapes(edit rng, depth - 1))
       else => {
         separator = random_text(edit rng, characters, 0, 2)
         most = rarely(edit rng, [unlimited], high)
@@ -167,6 +190,7 @@ pub fn random_values(edit rng: Rng, shapes: [Shape]) -> Values {
       :field(:text(_, may_be_empty)) => {
         :text(random_text(edit rng, characters, if may_be_empty { 0 } else { 1 }, 2))
       }
+      :field(:segment(_)) => :text(random_segment(edit rng))
       :field(:choice(words)) => :text(words[rng.below(words.size)])
       :optional(body) => {
         :optional(if rng.below(2) == 0 { none } else { random_values(edit rng, body) })
