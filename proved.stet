@@ -137,6 +137,38 @@ pub proof fn text_reads_only_what_it_keeps(
         and every byte in token { is_alphanumeric(byte) or keep.has(byte) or byte == '%' })
 }
 
+pub proof fn segment_holds_all_other_texts(name: Str, keep: AsciiSet, value: Value) {
+  claim twoway.segment(name, keep) is :field(field)
+    and field.name == name
+    and field.is_sound()
+    and field.holds(value) == (value is :text(text) and stays_in_its_folder(text.bytes))
+}
+
+pub proof fn segment_escapes_all_but_what_it_keeps(name: Str, keep: AsciiSet, text: Text) {
+  claim twoway.segment(name, keep) is :field(field)
+    and (every byte in field.spelling(:text(text)) { segment_keeps(byte, keep) or byte == '%' })
+    and if every byte in text.bytes { segment_keeps(byte, keep) } {
+      field.spelling(:text(text)) == text.bytes
+    }
+}
+
+pub proof fn segment_reads_only_what_it_keeps(name: Str, keep: AsciiSet, text: Text, token: [u8]) {
+  claim twoway.segment(name, keep) is :field(field)
+    and field.spells(:text(text), token)
+      == (field.holds(:text(text))
+        and token.percent_decoded(false) == some(text.bytes)
+        and every byte in token { segment_keeps(byte, keep) or byte == '%' })
+}
+
+// The harm to rule out: neither a segment's value nor its text in the path leads to another folder.
+// All that's printed or parsed is a spelling, so this covers both directions.
+pub proof fn segment_never_leaves_its_folder(name: Str, keep: AsciiSet, value: Value, token: [u8]) {
+  claim twoway.segment(name, keep) is :field(field)
+    and if field.spells(value, token) {
+      value is :text(text) and stays_in_its_folder(text.bytes) and stays_in_its_folder(token)
+    }
+}
+
 pub proof fn choice_holds_its_words(name: Str, words: List<Text>, value: Value) {
   claim twoway.choice(name, words) is :field(field)
     and field.name == name
@@ -149,3 +181,13 @@ pub proof fn alphabets_match_their_names(byte: u8) {
 }
 
 spec fn is_alphanumeric(byte: u8) -> Bool { byte is '0'..='9' | 'A'..='Z' | 'a'..='z' }
+
+spec fn breaks_a_path(byte: u8) -> Bool { byte == '/' or byte == '\\' or byte == 0 }
+
+spec fn segment_keeps(byte: u8, keep: AsciiSet) -> Bool {
+  is_alphanumeric(byte) or keep.has(byte) and byte != '%' and not breaks_a_path(byte)
+}
+
+spec fn stays_in_its_folder(name: [u8]) -> Bool {
+  not name.any(byte => breaks_a_path(byte)) and (name.size > 2 or name.any(byte => byte != '.'))
+}

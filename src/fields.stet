@@ -9,9 +9,6 @@ import ./values { Value }
 const decimal_digits = ascii_set("0123456789")
 const digits_and_minus = ascii_set("-0123456789")
 
-// A slash or a backslash starts another segment of a path, and a NUL cuts the path short.
-const segment_breaks = ascii_set_where(c => c is '/' | '\\' | 0)
-
 // A named place in a template that holds one integer or one text.
 pub type Field { pub readonly name: Text, format: Format }
 
@@ -28,10 +25,15 @@ data Word { alphabet: AsciiSet, min_size: Int, max_size: Int }
 // can be found without decoding it. The rule is a `where`, because as a claim it was proved in this
 // package but not in programs that import it, which then couldn't be released.
 data Escaped { kept: AsciiSet, alphabet: AsciiSet, allowed: Texts }
-  where not kept.has('%') and covers_spellings(alphabet, kept)
+  where not kept.has('%')
+    and covers_spellings(alphabet, kept)
+    and not (allowed is :segments and (alphabet.has('/') or alphabet.has('\\') or alphabet.has(0)))
 
 // Which texts a field with escapes holds.
 type Texts = all | nonempty | segments
+
+// A slash or a backslash starts another segment of a path, and a NUL cuts the path short.
+fn breaks_segment(byte: u8) -> Bool { byte is '/' | '\\' | 0 }
 
 fn covers_spellings(alphabet: AsciiSet, kept: AsciiSet) -> Bool {
   every byte in u8(0)..128 {
@@ -58,12 +60,15 @@ pub fn text(name: Str, keep: AsciiSet, may_be_empty: Bool) -> Field {
 }
 
 pub fn segment(name: Str, keep: AsciiSet) -> Field {
-  safe_to_keep = ascii_set_where(c => keep.has(c) and not segment_breaks.has(c))
-  Field { name, format: :text(Escaped(safe_to_keep, :segments)) }
+  Field { name, format: :text(Escaped(keep, :segments)) }
 }
 
 fn Escaped.new(keep: AsciiSet, allowed: Texts) -> Escaped {
-  kept = ascii_set_where(c => c.is_letter() or c.is_digit() or keep.has(c) and c != '%')
+  kept = ascii_set_where(c => {
+    is_always_escaped = c == '%' or allowed is :segments and breaks_segment(c)
+    c.is_letter() or c.is_digit() or keep.has(c) and not is_always_escaped
+  })
+
   alphabet = ascii_set_where(c => kept.has(c) or c == '%')
   Escaped { kept, alphabet, allowed }
 }
@@ -287,7 +292,7 @@ fn Escaped.has(self, text: Str) -> Bool {
   match @allowed {
     :all => true
     :nonempty => not text.is_empty()
-    :segments => text is not "" | "." | ".." and text.find_in(segment_breaks) is none
+    :segments => text is not "" | "." | ".." and not text.bytes.any(breaks_segment)
   }
 }
 

@@ -27,7 +27,7 @@ at byte 18, expected "/page/" or the end of the text
 "0" could continue the field major (part 0) or start the field minor (part 1)
 END
 
-# The demo makes every kind of part.
+# The demo makes every kind of part but a segment, which the example above has.
 new_importer demo
 for file in "$package"/demo/*; do
   sed 's|^import twoway|import local/twoway|' "$file" >"src/${file##*/}"
@@ -59,15 +59,23 @@ pub fn respelled(name: Str, path: Str) -> Text {
   template.print_values(template.parse_values(path))
 }
 
+pub fn file_name(keep: AsciiSet, path: Str) -> Text {
+  claim never panics except ["deep recursion"]
+
+  Template([literal("/"), twoway.segment("name", keep)]).parse_values(path).text("name")
+}
+
 fn main() {
   template = Template([int("x"), literal(","), int("y")])
   Console.print(template.print(template.parse("03,4", point_from), point_values))
   Console.print(respelled("page", "/%61"))
+  Console.print(file_name(".", "/.%65nv"))
 }
 END
 stet release
 test "$(out/main)" = "3,4
-/a"
+/a
+.env"
 
 # The package's claims don't stop a conversion from printing, panicking or looping.
 new_importer unruly

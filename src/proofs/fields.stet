@@ -105,7 +105,7 @@ pub proof fn start_has_spelling(field: Field, c: Char) {
     :text(_) => if c == '%' {
       starts_with_example(field, :text("%"), "%25", c)
     } else {
-      starts_with_example(field, :text("{c}"), "{c}", c)
+      starts_with_example(field, :text("{c}0"), "{c}0", c)  // A dot alone isn't a segment.
     }
     :choice(words) => if words.first_where(word => chars.lead(word) == c) is some(word) {
       starts_with_example(field, :text(word), word, c)
