@@ -6,7 +6,7 @@ be read in two ways is refused when you build it.
 Add the package with `stet add PATH/TO/THIS/FOLDER local/twoway`, and then:
 
 ```stet
-import local/twoway { Template, Values, int, literal, optional, text }
+import local/twoway { Template, Values, int, literal, optional, segment }
 
 data Post { author: Text, id: Int, page: Int? }
 
@@ -29,7 +29,7 @@ fn post_from(values: Values) -> Post {
 fn main() {
   route = Template([
     literal("/users/"),
-    text("author"),
+    segment("author", keep: ascii_set(".-_")),
     literal("/posts/"),
     int("id"),
     optional("paging", [literal("/page/"), int("page", min: 1)]),
@@ -47,11 +47,14 @@ fn main() {
 }
 ```
 
-demo/ has a longer program, whose lab instrument uses every kind of part.
+demo/ has a longer program, whose lab instrument uses every kind of part but `segment`.
 
 ## Parts
 Parts and templates are plain data, which you can copy, compare, and keep in a record or a constant.
 They can't be saved as JSON or bytes.
+
+Templates are written by the programmer and get no limits, so a huge `width` or very deep nesting can
+use up memory or time. Only texts and values may come from strangers.
 
 | Part | Its text | Its value |
 |-|-|-|
@@ -60,6 +63,7 @@ They can't be saved as JSON or bytes.
 | `digits(name, width, min, max)` | Exactly `width` digits | `int` |
 | `word(name, alphabet, min_size, max_size)` | Characters from an ASCII set, such as `letters`. `min_size` is 1 unless you give one | `text` |
 | `text(name, keep, may_be_empty)` | Any text. All but ASCII letters, digits and `keep` is escaped, as in `%2F` | `text` |
+| `segment(name, keep)` | One segment of a path, escaped as `text` is. A slash, a backslash or a NUL in `keep` is ignored | `text` |
 | `choice(name, words)` | One of the words. The longest that matches is read | `text` |
 | `optional(name, body)` | The body's parts, or nothing | `optional`: the body's Values, or none |
 | `repeated(name, body, separator, min, max)` | The body for each item, with the separator between them | `repeated`: the Values of each item |
@@ -67,9 +71,16 @@ They can't be saved as JSON or bytes.
 The last column names the method of Values that reads the value. The one that adds it begins with
 `with_`. `print_values` and `parse_values` work on Values directly, with no conversion.
 
-`text` holds any text, so check it where it's used in a path. The values `.` and `..` move a link to
-another page even when they're escaped, since browsers read `%2E` as a dot. And a parsed value may
-have any character, as `%2E%2E%2Fetc` gives `../etc`.
+Choose `segment` over `text` for a value that's a step in a URL's path, or that will name a file or
+a folder. It holds any text except the empty text, `.`, `..`, and one that has a slash, a backslash
+or a NUL. Printing one of those is a Misfit, and reading one is a Mismatch, however it's spelled.
+Other names with dots, such as `...` and `.env`, are fine. Escapes are undone once, so `%252E%252E`
+gives the name `%2E%2E`, which you mustn't decode again. A segment knows nothing of the names that a
+system reserves, such as `CON`.
+
+Choose `text` where any text has to get through, as in a query. It doesn't protect a path. The values
+`.` and `..` move a link to another page even when they're escaped, since browsers read `%2E` as a
+dot. And a parsed value may have any character, as `%2E%2E%2Fetc` gives `../etc`.
 
 Each time that a `choice` is read or left out, all its words are tried. That takes about 35 µs for
 20,000 words. For a list much longer than that, read a `word` and look it up yourself.
@@ -117,7 +128,10 @@ For building templates and values:
   is over 2^40.
 - Each kind of field holds just the values that its arguments allow, and the other parts keep their
   arguments as they're given. `text` escapes all but letters, digits and `keep`, and reads no other
-  character unescaped. Making a `text` part never panics.
+  character unescaped. Making a `text` or a `segment` never panics.
+- A segment that's printed or parsed is never empty, `.` or `..`, and never has a slash, a backslash
+  or a NUL. That's true of both its value and its spelling, whatever it's told to keep. It holds every
+  other text. It escapes and reads as `text` does, except that it never keeps those three characters.
 - `letters` and `letters_and_digits` have what their names say.
 - The `with_` methods of Values add just their value, at the end. The others return the first value
   of that name, and fail if there's none or it's of another kind.
