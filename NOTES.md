@@ -1,7 +1,9 @@
 # Notes
 
 ## Open questions
-None.
+- When the next character picks some branches at a fork and the text then fails right there, should
+  the Mismatch list only those? For now it lists every branch at the fork, so `/pots` expects the
+  `ages/` of `/pages/` as well as the `osts` of `/posts`.
 
 ## Rules that must always hold
 1. Whatever I print, I can parse, and I get the same values back.
@@ -15,6 +17,8 @@ None.
    crash the parser or keep it running forever.
 7. A segment that I print or parse is never empty, `.` or `..`, and never has a slash, a backslash or
    a NUL. Every other text prints and reads back.
+8. A text never belongs to two branches. Their order never changes whether my template is accepted,
+   what a text reads as, or what I print.
 
 ## Other rules
 - Values are given in the template's order, and printing refuses any other. They're read back by
@@ -31,6 +35,7 @@ None.
 - A segment's escapes are undone once, and rule 7 applies to the value that results. A value that
   breaks it is a Misfit, or however it's spelled, a Mismatch at the start of the field. Both messages
   say what a segment may not be.
+- An unescaped backslash or NUL simply ends a segment, so the Mismatch comes after the segment.
 - An integer is read with any number of leading zeros, and `-0` is 0 where negatives are allowed. A
   `+` is never read. A minus sign counts toward `width`.
 - An escape is read in either case, and even where it wasn't needed. It's printed in upper case.
@@ -41,7 +46,7 @@ None.
 - A word stops at its greatest size, and a repetition at its greatest count. What's left over is for
   the next part to read or refuse.
 - A mismatch lists what was looked for in the template's order. If the next character starts one of
-  those parts, the list ends with the part that then failed.
+  those parts, the list ends with the part that then failed, unless that's among branches.
 - A failure names a field and describes it. For a choice, it lists about 500 bytes of the words, and
   then says how many there are.
 - In looking for a clash, any digit counts as starting a number, whatever its range, and a minus
@@ -52,4 +57,25 @@ None.
 - Names have to differ within one list of parts. Each body has names of its own.
 - An empty literal is allowed, and does nothing.
 - A refusal counts parts from 0, literals included, and `7.0` is the first part inside part 7. It
-  reports only the first fault that's found.
+  reports only the first fault that's found. Branches are counted too, so `7.2.0` is the first part
+  of branch 2 of part 7.
+
+### Alternatives
+- There's at least one branch, and their names differ. Each follows the rules for an option's body.
+- Two branches share a beginning of the same literal characters, however they're divided, and of
+  fields of the same kind and settings, whatever their names. They fork at the first difference, and
+  at any option, repetition or inner alternatives.
+- Two choices have the same settings only if their words are in the same order. A character in `keep`
+  that changes nothing, or a `max` that `digits` would have had anyway, isn't a difference.
+- At a fork, no character may start what's left of both branches, and they may not both be able to
+  end. If one can end, what starts the rest of the other counts as continuing the alternatives.
+- At a fork, the next character picks the branches that go on. If it picks none, one that can end is
+  taken. A field that branches share is read once, and gets its name from the branch that's taken.
+- For a Mismatch, a literal is cut at each fork among the branches that are still possible. Where
+  they divide shared characters differently, it's also cut wherever one of their literals ends.
+- A Mismatch at a fork lists what each branch there has next, in their order: the rest of its
+  literal, or its field, and what's behind any part that can be empty. Before a fork, it lists just
+  the piece of literal that they share. A list that has anything from a branch has no repeats.
+- Printing a branch that doesn't exist is a Misfit at the alternatives, which names the branch. A
+  Misfit inside a branch has a path such as `route.post.id`.
+- A table of 1,000 routes is built in about a second or less.
