@@ -23,6 +23,7 @@ pub type Repeated = parts.Repeated
 pub type Values = values.Values
 pub type Entry = values.Entry
 pub type Value = values.Value
+pub type Chosen = values.Chosen
 pub type Kind = values.Kind
 pub type NoSuchValue = values.NoSuchValue
 

@@ -1,11 +1,14 @@
 // The values that a template prints and parses, which a user's conversions build and take apart.
 
-// What one field, option or repetition holds.
-pub type Value = int(Int) | text(Text) | optional(Values?) | repeated(List<Values>)
+// What one part holds, unless it's a literal.
+pub type Value = int(Int) | text(Text) | optional(Values?) | repeated(List<Values>) | branch(Chosen)
+
+// The name of one branch of some alternatives, and that branch's values.
+pub data Chosen { name: Text, values: Values }
 
 pub data Entry { name: Text, value: Value }
 
-// An entry for each field, option and repetition in a list of parts, in the same order.
+// An entry for each part in a list but its literals, in the same order.
 pub data Values { entries: List<Entry> }
 
 // A conversion asked for a name that isn't there, or that holds another kind of value.
@@ -16,6 +19,7 @@ pub table Kind | noun: Str {
   text         | "text"
   optional     | "option"
   repeated     | "repetition"
+  branch       | "set of alternatives"
 }
 
 NoSuchValue is Shown {
@@ -50,6 +54,13 @@ pub fn Values.with_repeated(take self, name: Str, take items: List<Values>) -> V
   claim result.is_extension(old self, name, :repeated(old items))
 
   @and_then(name, :repeated(items))
+}
+
+// Adds which branch the alternatives called `name` take, and the values inside that branch.
+pub fn Values.with_branch(take self, name: Str, branch: Str, take inner: Values) -> Values {
+  claim result.is_extension(old self, name, :branch(Chosen { name: branch, values: old inner }))
+
+  @and_then(name, :branch(Chosen { name: branch, values: inner }))
 }
 
 fn Values.and_then(take self, name: Str, take value: Value) -> Values {
@@ -91,6 +102,16 @@ pub fn Values.repeated(self, name: Str) -> [Values] fails NoSuchValue {
 
   some(:repeated(items)) = @get(name) else fail NoSuchValue { name, kind: :repeated }
   items
+}
+
+// Returns which branch the alternatives called `name` took, and the values inside that branch.
+pub fn Values.branch(self, name: Str) -> read Chosen fails NoSuchValue {
+  from self
+
+  claim if @named(name) is some(:branch(held)) { succeeds and result == held } else { fails }
+
+  some(:branch(chosen)) = @get(name) else fail NoSuchValue { name, kind: :branch }
+  chosen
 }
 
 fn Values.get(self, name: Str) -> read Value? {
