@@ -18,6 +18,8 @@ pub type Part = parts.Part
 pub type Field = fields.Field
 pub type Optional = parts.Optional
 pub type Repeated = parts.Repeated
+pub type Alternatives = parts.Alternatives
+pub type Branch = parts.Branch
 
 // What conversions build and read.
 pub type Values = values.Values
@@ -116,6 +118,15 @@ pub fn repeated(
 ) -> Part {
   :repeated(Repeated { name, body, separator, min, max })
 }
+
+// The text of exactly one of the branches, whose order doesn't matter. The next character has to
+// settle which is meant.
+pub fn alternatives(name: Str, take branches: List<Branch>) -> Part {
+  :alternatives(Alternatives { name, branches })
+}
+
+// One of some alternatives. It has values of its own, and its text can't be empty.
+pub fn branch(name: Str, take body: List<Part>) -> Branch { Branch { name, body } }
 
 // ## Templates
 

@@ -2,10 +2,11 @@
 
 import json
 import ./lookahead
-import ./parts { Part, Repeated }
+import ./parts { Branch, Part, Repeated }
 import ./soundness { clashes, has_distinct_names, is_sound, items_clash, may_start, part_is_sound }
 
-// Points to one part of a template. The path has its index, after those of the parts around it.
+// Points to one part of a template. The path has its index, after those of the parts and the
+// branches around it.
 pub data Place { path: List<Int>, description: Text }
 
 // Why a template was refused.
@@ -14,6 +15,7 @@ pub type Refusal =
   | duplicate_name(Place)
   | empty_body(Place)  // Its body can print as nothing, which would look as if it were left out.
   | clash(Clash)
+  | no_branch(Place)
 
 // On seeing `character`, a parser couldn't tell whether it's for `first` or starts `second`.
 pub data Clash { first: Place, second: Place, character: Char }
@@ -34,6 +36,7 @@ Refusal is Shown {
         character = json.quote("{clash.character}")
         "{character} could continue {clash.first} or start {clash.second}"
       }
+      :no_branch(place) => "{place} must have at least one branch"
     }
   }
 }
@@ -90,6 +93,43 @@ fn check_part(part: Part, path: [Int]) fails Refusal {
         fail :clash(Clash { first: continued_place(part, path, c), second, character: c })
       }
     }
+    :alternatives(alternatives) => {
+      if alternatives.branches.is_empty() { fail :no_branch(place(part, path)) }
+      check_branch_names(alternatives.branches, path)
+      for index, branch in alternatives.branches {
+        check_parts(branch.body, path + [index])
+        if lookahead.can_be_empty(branch.body) {
+          fail :empty_body(branch_place(alternatives.branches, index, path))
+        }
+      }
+
+      check_fork(alternatives.branches, path)
+    }
+  }
+}
+
+fn check_branch_names(branches: [Branch], path: [Int]) fails Refusal {
+  claim succeeds == soundness.have_distinct_names(branches)
+
+  var names = Set<Text>()
+  for index, branch in branches {
+    if names.has(branch.name) { fail :duplicate_name(branch_place(branches, index, path)) }
+    names.add(branch.name)
+  }
+}
+
+// Checks that no character starts two of the branches.
+fn check_fork(branches: [Branch], path: [Int]) fails Refusal {
+  var taken = Map<Char, Size>()
+  for index, branch in branches {
+    for c in lookahead.starts(branch.body) {
+      other = taken.get_or_insert(c, index)
+      if other != index {
+        first = start_place(branches[other].body, 0, path + [other], c)
+        second = start_place(branch.body, 0, path + [index], c)
+        fail :clash(Clash { first, second, character: c })
+      }
+    }
   }
 }
 
@@ -135,7 +175,11 @@ fn start_place(parts: [Part], first: Size, outer: [Int], c: Char) -> Place {
   index = first + (skipped else panic("one of the parts can start with c"))
   part = parts[index]
   path = outer + [index]
-  if lookahead.can_start(part.body(), c) {
+  branches = part.branches()
+  if branches.find_where(branch => lookahead.can_start(branch.body, c)) is some(i) {
+    // allow(deep-input): as below.
+    start_place(branches[i].body, 0, path + [i], c)
+  } else if lookahead.can_start(part.body(), c) {
     // allow(deep-input): it goes no deeper than the template is nested.
     start_place(part.body(), 0, path, c)
   } else {
@@ -147,16 +191,27 @@ fn start_place(parts: [Part], first: Size, outer: [Int], c: Char) -> Place {
 fn continued_place(part: Part, path: [Int], c: Char) -> Place {
   claim terminates
 
-  body = part.body()
-  for index, inner in reverse body {
-    if lookahead.part_continuations(inner).has(c) {
-      return continued_place(inner, path + [index], c)
-    }
-
-    if not lookahead.part_can_be_empty(inner) { break }
+  for index, branch in part.branches() {
+    if continued_inside(branch.body, path + [index], c) is some(found) { return found }
   }
 
-  place(part, path)
+  continued_inside(part.body(), path, c) else place(part, path)
+}
+
+fn continued_inside(body: [Part], outer: [Int], c: Char) -> Place? {
+  for index, part in reverse body {
+    if lookahead.part_continuations(part).has(c) {
+      return continued_place(part, outer + [index], c)
+    }
+
+    if not lookahead.part_can_be_empty(part) { break }
+  }
+
+  none
 }
 
 fn place(part: Part, path: [Int]) -> Place { Place { path, description: part.description() } }
+
+fn branch_place(branches: [Branch], index: Size, outer: [Int]) -> Place {
+  Place { path: outer + [index], description: "the branch {branches[index].name}" }
+}

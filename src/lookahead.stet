@@ -22,6 +22,7 @@ pub fn part_can_be_empty(part: Part) -> Bool {
     :field(field) => field.can_be_empty()
     :optional(_) => true
     :repeated(repetition) => repetition.min == 0
+    :alternatives(_) => false
   }
 }
 
@@ -46,6 +47,7 @@ pub fn part_can_start(part: Part, c: Char) -> Bool {
     :field(field) => field.can_start(c)
     :optional(option) => can_start(option.body, c)
     :repeated(repetition) => can_start(repetition.body, c)
+    :alternatives(alternatives) => alternatives.branches.any(branch => can_start(branch.body, c))
   }
 }
 
@@ -74,6 +76,7 @@ fn part_starts(part: Part) -> List<Char> {
     :field(field) => field.starts()
     :optional(option) => starts(option.body)
     :repeated(repetition) => starts(repetition.body)
+    :alternatives(alternatives) => alternatives.branches.flat_map(branch => starts(branch.body))
   }
 }
 
@@ -105,6 +108,9 @@ pub fn part_continuations(part: Part) -> List<Char> {
       if repetition.min == 0 { found.append(starts(repetition.body)) }
       if repetition.max > max(repetition.min, 1) { found.append(later_item_starts(repetition)) }
       found
+    }
+    :alternatives(alternatives) => {
+      alternatives.branches.flat_map(branch => continuations(branch.body))
     }
   }
 }

@@ -1,7 +1,7 @@
 // What a template means: which values fit it, and what text stands for them. The claims of the
 // printer and the parser are stated in these terms, and none of this is compiled.
 
-import ./parts { Part, Repeated }
+import ./parts { Alternatives, Part, Repeated }
 import ./values { Entry, Value, Values }
 
 // Whether there's one entry for each part that has a name, in order, and its value fits that part.
@@ -26,7 +26,16 @@ pub spec fn value_fits(part: Part, value: Value) -> Bool {
         and repetition.min <= items.size <= repetition.max
         and every item in items { fit(repetition.body, item.entries) }
     }
+    :alternatives(alternatives) => {
+      value is :branch(chosen)
+        and branch_index(alternatives, chosen.name) is some(i)
+        and fit(alternatives.branches[i].body, chosen.values.entries)
+    }
   }
+}
+
+pub spec fn branch_index(alternatives: Alternatives, name: Str) -> Int? {
+  alternatives.branches.find_where(branch => branch.name == name)
 }
 
 // The text for entries that fit.
@@ -42,6 +51,10 @@ pub spec fn value_text(part: Part, value: Value) -> [u8] {
     (:field(field), _) => field.spelling(value)
     (:optional(option), :optional(some(values))) => text_of(option.body, values.entries)
     (:repeated(repetition), :repeated(items)) => items_text(repetition, items, 0)
+    (:alternatives(alternatives), :branch(chosen)) => {
+      i = branch_index(alternatives, chosen.name) else return []
+      text_of(alternatives.branches[i].body, chosen.values.entries)
+    }
     else => []
   }
 }
@@ -75,6 +88,10 @@ pub spec fn spells_value(part: Part, value: Value, text: [u8]) -> Bool {
     (:optional(option), :optional(some(values))) => spells(option.body, values.entries, text)
     (:repeated(repetition), :repeated(items)) => {
       repetition.min <= items.size <= repetition.max and spells_items(repetition, items, 0, text)
+    }
+    (:alternatives(alternatives), :branch(chosen)) => {
+      branch_index(alternatives, chosen.name) is some(i)
+        and spells(alternatives.branches[i].body, chosen.values.entries, text)
     }
     else => false
   }

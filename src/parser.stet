@@ -5,10 +5,10 @@ import ./chars
 import ./fields { Field, FieldSummary }
 import ./lookahead
 import ./meaning { fit, value_fits }
-import ./parts { Optional, Part, Repeated }
+import ./parts { Alternatives, Optional, Part, Repeated }
 import ./reading { after, after_items, after_literal, after_value, opens, opens_item }
 import ./soundness { is_sound, may_be_empty, part_is_sound, part_may_be_empty }
-import ./values { Entry, Value, Values }
+import ./values { Chosen, Entry, Value, Values }
 
 // Why a text couldn't be parsed. `offset` counts the bytes before the part that didn't match, and
 // `expected` has all that the parser looked for there.
@@ -108,6 +108,9 @@ fn Reader.read_parts(edit self, parts: [Part]) -> Values fails Mismatch {
       :optional(option) => entries.push(Entry { name: option.name, value: @read_optional(option) })
       :repeated(repetition) => {
         entries.push(Entry { name: repetition.name, value: @read_repeated(repetition) })
+      }
+      :alternatives(alternatives) => {
+        entries.push(Entry { name: alternatives.name, value: @read_branch(alternatives) })
       }
     }
 
@@ -218,6 +221,20 @@ fn Reader.read_repeated(edit self, repetition: Repeated) -> Value fails Mismatch
   :repeated(items)
 }
 
+fn Reader.read_branch(edit self, alternatives: Alternatives) -> Value fails Mismatch {
+  from alternatives
+
+  proved require part_is_sound(:alternatives(alternatives))
+
+  for branch in alternatives.branches {
+    if @enters(branch.body) {
+      return :branch(Chosen { name: branch.name, values: @read_parts(branch.body) })
+    }
+  }
+
+  fail @mismatch(none)
+}
+
 // Decides from the next character whether an item comes next, after its separator if it has one.
 fn Reader.enters_item(edit self, separator: Str, body: [Part]) -> Bool {
   from separator, body
@@ -249,8 +266,10 @@ fn Reader.move_to(edit self, rest: Str) {
   @rest = rest
 }
 
-fn Reader.mismatch(self, needed: Sought) -> Mismatch {
-  expected = @passed.map(sought => sought.expected()) + [needed.expected()]
+// Among branches, nothing more is `needed`, since `passed` has all that they could go on with.
+fn Reader.mismatch(self, needed: Sought?) -> Mismatch {
+  var expected = @passed.map(sought => sought.expected())
+  if needed is some(sought) { expected.push(sought.expected()) }
   Mismatch { offset: @size - @rest.size, expected }
 }
 
@@ -263,6 +282,9 @@ fn add_beginnings(edit passed: List<Sought>, parts: [Part]) {
       :literal(text) => if not text.is_empty() { passed.push(:literal(text)) }
       :field(field) => passed.push(:field(field))
       :optional(_) | :repeated(_) => add_beginnings(edit passed, part.body())
+      :alternatives(alternatives) => {
+        for branch in alternatives.branches { add_beginnings(edit passed, branch.body) }
+      }
     }
 
     if not lookahead.part_can_be_empty(part) { return }

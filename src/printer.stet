@@ -2,7 +2,7 @@
 
 import ./fields { Field, FieldSummary }
 import ./meaning { fit, text_of, value_fits, value_text }
-import ./parts { Optional, Part, Repeated }
+import ./parts { Alternatives, Optional, Part, Repeated }
 import ./values { Entry, Value, Values }
 
 // Why some values couldn't be printed. `path` names the one at fault, as in "tags[2].tag".
@@ -17,6 +17,8 @@ pub type Problem =
   | not_a_repetition
   | too_few(Int)   // A repetition has fewer items than this.
   | too_many(Int)  // A repetition has more items than this.
+  | not_a_branch
+  | no_such_branch(Text)  // The alternatives have no branch of this name.
 
 Misfit is Shown {
   fn text(self) -> Text {
@@ -29,6 +31,8 @@ Misfit is Shown {
       :not_a_repetition => "{@path} must be a repetition"
       :too_few(min) => "{@path} must have at least {min.with_noun("item", "items")}"
       :too_many(max) => "{@path} must have at most {max.with_noun("item", "items")}"
+      :not_a_branch => "{@path} must be a branch"
+      :no_such_branch(name) => "{@path} has no branch named {name}"
     }
   }
 }
@@ -49,6 +53,9 @@ pub fn print_parts(edit out: Text, parts: [Part], values: Values) fails Misfit {
       :optional(option) => print_optional(edit out, option, first_value(entries, option.name))
       :repeated(repetition) => {
         print_repeated(edit out, repetition, first_value(entries, repetition.name))
+      }
+      :alternatives(alternatives) => {
+        print_branch(edit out, alternatives, first_value(entries, alternatives.name))
       }
     }
 
@@ -98,6 +105,22 @@ fn print_repeated(edit out: Text, repetition: Repeated, value: Value) fails Misf
   for index, item in items {
     if index > 0 { out.add(repetition.separator) }
     print_parts(edit out, repetition.body, item) catch e { fail e.inside("{path}[{index}]") }
+  }
+}
+
+fn print_branch(edit out: Text, alternatives: Alternatives, value: Value) fails Misfit {
+  claim succeeds == value_fits(:alternatives(alternatives), value)
+  claim if succeeds {
+    out == old out + value_text(:alternatives(alternatives), value)
+  }
+
+  path = alternatives.name
+  :branch(chosen) = value else fail Misfit { path, problem: :not_a_branch }
+  index = alternatives.branches.find_where(branch => branch.name == chosen.name)
+    else fail Misfit { path, problem: :no_such_branch(chosen.name) }
+
+  print_parts(edit out, alternatives.branches[index].body, chosen.values) catch e {
+    fail e.inside("{path}.{chosen.name}")
   }
 }
 

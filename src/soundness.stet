@@ -3,7 +3,7 @@
 // change the rule too.
 
 import ./chars { lead }
-import ./parts { Part, Repeated }
+import ./parts { Branch, Part, Repeated }
 
 // No character can both continue a part and start what follows it, at any depth.
 pub spec fn is_sound(parts: [Part]) -> Bool {
@@ -23,6 +23,30 @@ pub spec fn part_is_sound(part: Part) -> Bool {
         and is_sound(repetition.body)
         and not may_be_empty(repetition.body)
         and not items_clash(repetition)
+    }
+    :alternatives(alternatives) => {
+      alternatives.branches.size > 0
+        and (every branch in alternatives.branches {
+          is_sound(branch.body) and not may_be_empty(branch.body)
+        })
+        and have_distinct_names(alternatives.branches)
+        and are_told_apart(alternatives.branches)
+    }
+  }
+}
+
+pub spec fn have_distinct_names(branches: [Branch]) -> Bool {
+  every i in 0..branches.size {
+    every j in 0..i { branches[i].name != branches[j].name }
+  }
+}
+
+pub spec fn are_told_apart(branches: [Branch]) -> Bool {
+  every i in 0..branches.size {
+    every j in 0..i {
+      every c: Char {
+        not (may_start(branches[i].body, c) and may_start(branches[j].body, c))
+      }
     }
   }
 }
@@ -55,6 +79,7 @@ pub spec fn part_may_be_empty(part: Part) -> Bool {
     :field(field) => field.may_be_empty()
     :optional(_) => true
     :repeated(repetition) => repetition.min == 0
+    :alternatives(_) => false
   }
 }
 
@@ -70,6 +95,7 @@ pub spec fn part_may_start(part: Part, c: Char) -> Bool {
     :field(field) => field.may_start(c)
     :optional(option) => may_start(option.body, c)
     :repeated(repetition) => may_start(repetition.body, c)
+    :alternatives(alternatives) => any branch in alternatives.branches { may_start(branch.body, c) }
   }
 }
 
@@ -96,6 +122,9 @@ pub spec fn part_may_continue(part: Part, c: Char) -> Bool {
       may_continue(repetition.body, c)
         or repetition.min == 0 and may_start(repetition.body, c)
         or repetition.max > max(repetition.min, 1) and may_start_later_item(repetition, c)
+    }
+    :alternatives(alternatives) => {
+      any branch in alternatives.branches { may_continue(branch.body, c) }
     }
   }
 }
