@@ -119,8 +119,9 @@ pub fn repeated(
   :repeated(Repeated { name, body, separator, min, max })
 }
 
-// The text of exactly one of the branches, whose order doesn't matter. The next character has to
-// settle which is meant.
+// The text of exactly one of the branches, whose order doesn't matter. They may begin with the same
+// literal characters, and with fields that differ only in their names. Where two of them fork, the
+// next character has to settle which is meant.
 pub fn alternatives(name: Str, take branches: List<Branch>) -> Part {
   :alternatives(Alternatives { name, branches })
 }

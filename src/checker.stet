@@ -1,6 +1,7 @@
 // Decides whether a list of parts may become a template.
 
 import json
+import ./forks { Cursor }
 import ./lookahead
 import ./parts { Branch, Part, Repeated }
 import ./soundness { clashes, has_distinct_names, is_sound, items_clash, may_start, part_is_sound }
@@ -16,6 +17,7 @@ pub type Refusal =
   | empty_body(Place)  // Its body can print as nothing, which would look as if it were left out.
   | clash(Clash)
   | no_branch(Place)
+  | same_end(Place, Place)  // Two branches could both end where they fork.
 
 // On seeing `character`, a parser couldn't tell whether it's for `first` or starts `second`.
 pub data Clash { first: Place, second: Place, character: Char }
@@ -37,6 +39,7 @@ Refusal is Shown {
         "{character} could continue {clash.first} or start {clash.second}"
       }
       :no_branch(place) => "{place} must have at least one branch"
+      :same_end(first, second) => "{first} and {second} could both end after the same text"
     }
   }
 }
@@ -51,7 +54,11 @@ pub fn check_parts(parts: [Part], outer: [Int]) fails Refusal {
   for index, part in parts {
     if clash_with_following(part, parts[index + 1..]) is some(c) {
       first = continued_place(part, outer + [index], c)
-      fail :clash(Clash { first, second: start_place(parts, index + 1, outer, c), character: c })
+      fail :clash(Clash {
+        first,
+        second: start_place(parts[index + 1..], index + 1, outer, c),
+        character: c,
+      })
     }
   }
 }
@@ -99,11 +106,11 @@ fn check_part(part: Part, path: [Int]) fails Refusal {
       for index, branch in alternatives.branches {
         check_parts(branch.body, path + [index])
         if lookahead.can_be_empty(branch.body) {
-          fail :empty_body(branch_place(alternatives.branches, index, path))
+          fail :empty_body(branch_place(branch, index, path))
         }
       }
 
-      check_fork(alternatives.branches, path)
+      check_forks(forks.start(alternatives.branches), path)
     }
   }
 }
@@ -113,23 +120,38 @@ fn check_branch_names(branches: [Branch], path: [Int]) fails Refusal {
 
   var names = Set<Text>()
   for index, branch in branches {
-    if names.has(branch.name) { fail :duplicate_name(branch_place(branches, index, path)) }
+    if names.has(branch.name) { fail :duplicate_name(branch_place(branch, index, path)) }
     names.add(branch.name)
   }
 }
 
-// Checks that no character starts two of the branches.
-fn check_fork(branches: [Branch], path: [Int]) fails Refusal {
+// Checks that the next character settles every fork that's ahead of the cursors.
+fn check_forks(take cursors: List<Cursor>, path: [Int]) fails Refusal {
+  ways = forks.ways(cursors)
+  check_starts(ways, path)
+  check_ends(ways, path)
+
+  // allow(deep-input): it only goes deeper at a fork, and each fork leaves a branch behind.
+  for way in ways { check_forks(way, path) }
+}
+
+fn check_starts(ways: [List<Cursor>], path: [Int]) fails Refusal {
   var taken = Map<Char, Size>()
-  for index, branch in branches {
-    for c in lookahead.starts(branch.body) {
-      other = taken.get_or_insert(c, index)
-      if other != index {
-        first = start_place(branches[other].body, 0, path + [other], c)
-        second = start_place(branch.body, 0, path + [index], c)
-        fail :clash(Clash { first, second, character: c })
-      }
+  for index, way in ways {
+    for c in lookahead.way_starts(way) {
+      earlier = taken.get_or_insert(c, index)
+      if earlier != index { fail :clash(fork_clash(ways[earlier], way, path, c)) }
     }
+  }
+}
+
+fn check_ends(ways: [List<Cursor>], path: [Int]) fails Refusal {
+  var earlier: Place? = none
+  for way in ways {
+    cursor = way.first_where(cursor => lookahead.can_end(cursor.rest)) else continue
+    here = branch_place(cursor.branch, cursor.index, path)
+    if earlier is some(first) { fail :same_end(first, here) }
+    earlier = here
   }
 }
 
@@ -165,16 +187,41 @@ fn first_shared(continuations: [Char], starts: [Char]) -> Char? {
 
 // ## Pointing to a clash
 
-// The innermost part that lets `parts[first..]` start with `c`.
-fn start_place(parts: [Part], first: Size, outer: [Int], c: Char) -> Place {
-  proved require first <= parts.size and may_start(parts[first..], c)
+// Points into a branch of each way, since `c` starts both.
+fn fork_clash(way: [Cursor], other_way: [Cursor], outer: [Int], c: Char) -> Clash {
+  var (branch, first) = way_start_place(way, outer, c)
+  var (other_branch, second) = way_start_place(other_way, outer, c)
+  first.description = "the branch {branch} with {first.description}"
+  second.description = "{second.description} in the branch {other_branch}"
+  Clash { first, second, character: c }
+}
+
+// The name of a branch that lets `way` start with `c`, and the innermost part of it that does.
+fn way_start_place(way: [Cursor], outer: [Int], c: Char) -> (Text, Place) {
+  cursor = way.first_where(cursor => lookahead.rest_can_start(cursor.rest, c))
+    else panic("one of the branches can go on with c")
+
+  path = outer + [cursor.index]
+  found = if cursor.rest.text.is_empty() {
+    start_place(cursor.rest.parts, cursor.parts_passed(), path, c)
+  } else {
+    place(:literal(cursor.rest.text), path + [cursor.parts_passed() - 1])
+  }
+
+  (cursor.branch.name, found)
+}
+
+// The innermost part that lets `parts` start with `c`. They're counted from `first`.
+fn start_place(parts: [Part], first: Int, outer: [Int], c: Char) -> Place {
+  proved require may_start(parts, c)
 
   claim terminates
 
-  skipped = parts[first..].find_where(part => lookahead.part_can_start(part, c))
-  index = first + (skipped else panic("one of the parts can start with c"))
+  index = parts.find_where(part => lookahead.part_can_start(part, c))
+    else panic("one of the parts can start with c")
+
   part = parts[index]
-  path = outer + [index]
+  path = outer + [first + index]
   branches = part.branches()
   if branches.find_where(branch => lookahead.can_start(branch.body, c)) is some(i) {
     // allow(deep-input): as below.
@@ -212,6 +259,6 @@ fn continued_inside(body: [Part], outer: [Int], c: Char) -> Place? {
 
 fn place(part: Part, path: [Int]) -> Place { Place { path, description: part.description() } }
 
-fn branch_place(branches: [Branch], index: Size, outer: [Int]) -> Place {
-  Place { path: outer + [index], description: "the branch {branches[index].name}" }
+fn branch_place(branch: Branch, index: Size, outer: [Int]) -> Place {
+  Place { path: outer + [index], description: "the branch {branch.name}" }
 }

@@ -75,6 +75,9 @@ fn Escaped.new(keep: AsciiSet, allowed: Texts) -> Escaped {
 
 pub fn choice(name: Str, take words: List<Text>) -> Field { Field { name, format: :choice(words) } }
 
+// Whether the two are of the same kind and have the same settings, whatever their names.
+pub fn Field.is_like(self, other: Field) -> Bool { @format == other.format }
+
 // Whether the field's limits make sense: some value meets them, and all that do can be spelled.
 pub fn Field.has_valid_limits(self) -> Bool {
   claim result == @is_sound()

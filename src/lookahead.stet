@@ -2,7 +2,8 @@
 // The answers count on no body being empty, which the checker makes sure of.
 
 import ./chars
-import ./parts { Part, Repeated }
+import ./forks { Cursor }
+import ./parts { Part, Repeated, Rest }
 import ./soundness {
   may_be_empty, may_continue, may_start, may_start_later_item, part_may_be_empty, part_may_continue,
   part_may_start,
@@ -111,6 +112,7 @@ pub fn part_continuations(part: Part) -> List<Char> {
     }
     :alternatives(alternatives) => {
       alternatives.branches.flat_map(branch => continuations(branch.body))
+        + fork_continuations(forks.start(alternatives.branches))
     }
   }
 }
@@ -120,4 +122,38 @@ pub fn later_item_starts(repetition: Repeated) -> List<Char> {
   claim every c: Char { result.has(c) == may_start_later_item(repetition, c) }
 
   if chars.first_char(repetition.separator) is some(c) { [c] } else { starts(repetition.body) }
+}
+
+// ## Where branches fork
+
+pub fn can_end(rest: Rest) -> Bool { rest.text.is_empty() and can_be_empty(rest.parts) }
+
+pub fn rest_can_start(rest: Rest, c: Char) -> Bool {
+  if rest.text.is_empty() { can_start(rest.parts, c) } else { chars.first_char(rest.text) == c }
+}
+
+// The characters that lead from a fork into one of its ways.
+pub fn way_starts(way: [Cursor]) -> List<Char> {
+  way.flat_map(cursor => {
+    if chars.first_char(cursor.rest.text) is some(c) { [c] } else { starts(cursor.rest.parts) }
+  })
+}
+
+// The characters that start the rest of a branch, at a fork where another could end.
+fn fork_continuations(take cursors: List<Cursor>) -> List<Char> {
+  ways = forks.ways(cursors)
+  ends = ways.map(way => way.any(cursor => can_end(cursor.rest)))
+  first_end = ends.find_where(end => end)
+  last_end = ends.find_last_where(end => end)
+
+  var found = List<Char>()
+  for index, way in ways {
+    if first_end is some(first) and (first != index or last_end != index) {
+      found.append(way_starts(way))
+    }
+
+    found.append(fork_continuations(way))
+  }
+
+  found
 }

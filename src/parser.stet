@@ -3,6 +3,7 @@
 import json
 import ./chars
 import ./fields { Field, FieldSummary }
+import ./forks { Cursor }
 import ./lookahead
 import ./meaning { fit, value_fits }
 import ./parts { Alternatives, Optional, Part, Repeated }
@@ -226,13 +227,47 @@ fn Reader.read_branch(edit self, alternatives: Alternatives) -> Value fails Mism
 
   proved require part_is_sound(:alternatives(alternatives))
 
-  for branch in alternatives.branches {
-    if @enters(branch.body) {
-      return :branch(Chosen { name: branch.name, values: @read_parts(branch.body) })
+  // The branches that are still possible are read together, so that a field that they share is
+  // read once. Its value gets a name when only one of them is left.
+  var cursors = forks.start(alternatives.branches), shared = List<Value>()
+  loop {
+    add_next(edit @passed, cursors)
+    leader = cursors[pick(cursors, @rest) else fail @mismatch(none)]
+    cursors.retain(cursor => forks.begin_alike(leader.rest, cursor.rest))
+    step = forks.shared_step(cursors) else return :branch(@finish_branch(leader, shared))
+    match step {
+      :literal(size) => {
+        @move_to(@rest.strip_prefix(leader.rest.text[..size]) else fail @mismatch(none))
+      }
+      :field => {
+        shared.push(@read_field(forks.next_field(leader.rest) else panic("they share a field")))
+      }
     }
+
+    cursors = forks.past(cursors, step)
+  }
+}
+
+// A branch that goes on with the next character of `input`, or else one that can end before it.
+fn pick(cursors: [Cursor], input: Str) -> Size? {
+  if chars.first_char(input) is some(c)
+      and cursors.find_where(cursor => lookahead.rest_can_start(cursor.rest, c)) is some(found) {
+    return found
   }
 
-  fail @mismatch(none)
+  cursors.find_where(cursor => lookahead.can_end(cursor.rest))
+}
+
+// Reads the rest of the only branch that's left. `shared` has the values of its fields so far.
+fn Reader.finish_branch(edit self, take cursor: Cursor, take shared: List<Value>) -> Chosen
+    fails Mismatch {
+  names = cursor.branch.body[..cursor.parts_passed()].filter_map(part => part.name())
+  var entries = List<Entry>()
+  for index, value in take shared { entries.push(Entry { name: names[index], value }) }
+
+  @read_literal(cursor.rest.text)
+  entries.append(@read_parts(cursor.rest.parts).entries)
+  Chosen { name: cursor.branch.name, values: Values { entries } }
 }
 
 // Decides from the next character whether an item comes next, after its separator if it has one.
@@ -282,11 +317,20 @@ fn add_beginnings(edit passed: List<Sought>, parts: [Part]) {
       :literal(text) => if not text.is_empty() { passed.push(:literal(text)) }
       :field(field) => passed.push(:field(field))
       :optional(_) | :repeated(_) => add_beginnings(edit passed, part.body())
-      :alternatives(alternatives) => {
-        for branch in alternatives.branches { add_beginnings(edit passed, branch.body) }
-      }
+      :alternatives(alternatives) => add_next(edit passed, forks.start(alternatives.branches))
     }
 
     if not lookahead.part_can_be_empty(part) { return }
+  }
+}
+
+// Adds what each of the branches has next.
+fn add_next(edit passed: List<Sought>, take cursors: List<Cursor>) {
+  for cursor in cursors {
+    if cursor.rest.text.is_empty() {
+      add_beginnings(edit passed, cursor.rest.parts)
+    } else {
+      passed.push(:literal(cursor.rest.text))
+    }
   }
 }

@@ -21,6 +21,9 @@ pub data Alternatives { name: Text, branches: List<Branch> }
 
 pub data Branch { name: Text, body: List<Part> }
 
+// What's left of a branch: the end of a literal, which may be empty, and then some whole parts.
+pub data Rest { text: Str, parts: [Part] }
+
 // The name of the part's entry among the values. Only a literal has none.
 pub fn Part.name(self) -> Str? {
   match self {
