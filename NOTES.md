@@ -75,7 +75,7 @@
   they divide shared characters differently, it's also cut wherever one of their literals ends.
 - A Mismatch at a fork lists what each branch there has next, in their order: the rest of its
   literal, or its field, and what's behind any part that can be empty. Before a fork, it lists just
-  the piece of literal that they share. A list that has anything from a branch has no repeats.
+  the piece of literal that they share. Neither list has repeats.
 - Printing a branch that doesn't exist is a Misfit at the alternatives, which names the branch. A
   Misfit inside a branch has a path such as `route.post.id`.
 - A table of 1,000 routes is built in about a second or less.

@@ -35,15 +35,20 @@ Mismatch is Shown {
 
 // What the parser looks for. It borrows from the template, so that a text that matches costs no
 // copies.
-type Sought = literal(Str) | field(read Field) | end
+type Sought =
+  | literal(Str)
+  | field(read Field)
+  | end
+  | branches  // This only marks that those after it are for several branches, and so may repeat.
 
-fn Sought.expected(self) -> Expected {
+fn Sought.expected(self) -> Expected? {
   match self {
     :literal(text) => :literal(text)
     :field(field) => {
       :field(FieldSummary { name: field.name, description: field.spelling_description() })
     }
     :end => :end
+    :branches => none
   }
 }
 
@@ -230,11 +235,12 @@ fn Reader.read_branch(edit self, alternatives: Alternatives) -> Value fails Mism
   // The branches that are still possible are read together, so that a field that they share is
   // read once. Its value gets a name when only one of them is left.
   var cursors = forks.start(alternatives.branches), shared = List<Value>()
+  add_next(edit @passed, cursors)
   loop {
-    add_next(edit @passed, cursors)
     leader = cursors[pick(cursors, @rest) else fail @mismatch(none)]
     cursors.retain(cursor => forks.begin_alike(leader.rest, cursor.rest))
     step = forks.shared_step(cursors) else return :branch(@finish_branch(leader, shared))
+    size_before = @rest.size
     match step {
       :literal(size) => {
         @move_to(@rest.strip_prefix(leader.rest.text[..size]) else fail @mismatch(none))
@@ -245,6 +251,9 @@ fn Reader.read_branch(edit self, alternatives: Alternatives) -> Value fails Mism
     }
 
     cursors = forks.past(cursors, step)
+
+    // What's behind a field that was read as empty has been added already.
+    if @rest.size < size_before { add_next(edit @passed, cursors) }
   }
 }
 
@@ -303,8 +312,9 @@ fn Reader.move_to(edit self, rest: Str) {
 
 // Among branches, nothing more is `needed`, since `passed` has all that they could go on with.
 fn Reader.mismatch(self, needed: Sought?) -> Mismatch {
-  var expected = @passed.map(sought => sought.expected())
-  if needed is some(sought) { expected.push(sought.expected()) }
+  var expected = @passed.filter_map(sought => sought.expected())
+  if needed?.expected() is some(last) { expected.push(last) }
+  if @passed.any(sought => sought is :branches) { expected = Set.of(expected).into_list() }
   Mismatch { offset: @size - @rest.size, expected }
 }
 
@@ -324,9 +334,23 @@ fn add_beginnings(edit passed: List<Sought>, parts: [Part]) {
   }
 }
 
-// Adds what each of the branches has next.
+// Adds what each of the branches has next. Before they fork, a literal only counts as far as they
+// all share it.
 fn add_next(edit passed: List<Sought>, take cursors: List<Cursor>) {
-  for cursor in cursors {
+  passed.push(:branches)
+  var left = cursors
+  while forks.shared_step(left) is some(step) {
+    first = left[0].rest
+    if step is :literal(size) { return passed.push(:literal(first.text[..size])) }
+    for cursor in left {
+      passed.push(:field(forks.next_field(cursor.rest) else panic("they share a field")))
+    }
+
+    if not lookahead.part_can_be_empty(first.parts[0]) { return }
+    left = forks.past(left, step)
+  }
+
+  for cursor in left {
     if cursor.rest.text.is_empty() {
       add_beginnings(edit passed, cursor.rest.parts)
     } else {

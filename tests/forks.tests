@@ -1,8 +1,8 @@
 // Branches that begin alike.
 
 import twoway {
-  Branch, Chosen, Part, Template, Values, alternatives, branch, choice, digits, int, letters,
-  literal, optional, repeated, segment, text, word,
+  Branch, Chosen, Clash, Mismatch, Part, Template, Values, alternatives, branch, choice, digits,
+  int, letters, literal, optional, repeated, segment, text, word,
 }
 import ./helpers { printed, reprinted, verdict }
 
@@ -51,6 +51,42 @@ test "each path reads as its own route and prints as it was, in either order" {
   expect template.parse_values("/posts/007/edit")
     == Values().with_branch("route", "edit", Values().with_int("id", 7))
   expect reprinted(template, "/posts/007/edit") == "/posts/7/edit"
+}
+
+test "a mismatch at a fork lists what each branch has next, without repeats" {
+  template = Template([route(routes())])
+  expect reprinted(template, "/posts/x") == `at byte 7, expected "new" or id (an integer from 0 up)`
+  expect reprinted(template, "/x")
+    == `at byte 1, expected "posts" or "posts/new" or "posts/" or "pages/" or the end of the text`
+  expect reprinted(Template([heating(",")]), "37x") == `at byte 2, expected "°C" or "°" or "µl"`
+}
+
+test "a literal is cut only at a fork among the branches that are still possible" {
+  template = Template([route(routes())])
+  expect reprinted(template, "/pots")
+    == `at byte 2, expected "osts" or "osts/new" or "osts/" or "ages/"`
+  expect reprinted(template, "/posts/42/ed") == `at byte 9, expected "/edit"`
+  expect template.parse_values("/pages/%2E%2E") fails Mismatch { offset: 7, .. }
+  expect template.parse_values("/pagesx") fails Mismatch { offset: 2, .. }
+}
+
+test "a mismatch before a fork lists what the branches share" {
+  api = pair(
+    [literal("/api/"), int("a"), literal("/x")],
+    [literal("/api/"), int("b"), literal("/y")],
+  )
+  expect reprinted(Template([api]), "/apx") == `at byte 0, expected "/api/"`
+  expect reprinted(Template([optional("path", [api])]), "?")
+    == `at byte 0, expected "/api/" or the end of the text`
+  expect reprinted(Template([api]), "/api/?")
+    == "at byte 5, expected a (an integer from 0 up) or b (an integer from 0 up)"
+  expect reprinted(Template([api]), "/api/1?") == `at byte 6, expected "/"`
+}
+
+test "shared characters are also cut where any branch's literal ends" {
+  a = [literal("/po"), literal("sts/a")]
+  b = [literal("/posts/b")]
+  expect reprinted(Template([each(pair(a, b), pair(b, a))]), "/pox") == `at byte 3, expected "sts/"`
 }
 
 test "a misfit names the route that's missing, or has the path into the one that's there" {
@@ -108,7 +144,7 @@ test "sharing stops at an option, a repetition or inner alternatives" {
     alternatives("dash", [branch("one", [literal("-")])]),
   )
 
-  expect Template([pair([dash, literal("a")], [dash, literal("b")])]) fails :clash(twoway.Clash {
+  expect Template([pair([dash, literal("a")], [dash, literal("b")])]) fails :clash(Clash {
     character: '-',
     ..,
   })
@@ -120,7 +156,7 @@ test "what follows can't start like a branch that goes on where another ends" {
   expect Template([route(routes()), literal(".json")]).parse_values("/posts.json")
     == Values().with_branch("route", "list", Values())
 
-  // No branch ends at this fork, so what starts their rests may follow them.
+  // No branch ends at this fork, so "b" can follow them.
   expect verdict([pair([literal("ab")], [literal("ac")]), literal("b")]) == "accepted"
 }
 
@@ -169,4 +205,7 @@ test "a shared field may be empty" {
   path = each("/?", "/x?", "/", "/x", "/1")
   expect reprinted(template, path) == path
   expect template.parse_values("/").branch("route").values.text("b") == ""
+  expect reprinted(template, "/!")
+    == `at byte 1, expected a (0 or more of "A-Za-z") or "?" or b (0 or more of "A-Za-z")`
+      + " or n (an integer from 0 up) or the end of the text"
 }
