@@ -13,6 +13,7 @@ fn with_words(shapes: [Shape], extra: [Text]) -> List<Shape> {
     :field(:choice(words)) => Shape.field(:choice(words + extra))
     :optional(body) => :optional(with_words(body, extra))
     :repeated(body, separator, min, max) => :repeated(with_words(body, extra), separator, min, max)
+    :alternatives(bodies) => :alternatives(bodies.map(body => with_words(body, extra)))
     else => shape
   })
 }

@@ -1,7 +1,8 @@
 // Compares the package with a slow matcher that tries every way of cutting a text into parts.
 
-import random
-import twoway { Entry, Template, Value, Values }
+import random { Rng }
+import twoway { Chosen, Entry, Part, Template, Value, Values }
+import ./helpers { verdict }
 import ./shapes {
   Shape, characters, damaged, field_value, is_kept, parts_of, random_shapes, random_text,
   random_values, segment_keeps,
@@ -54,6 +55,11 @@ fn value_readings(shape: Shape, text: Str, start: Int) -> List<(Value, Int)> {
         })
       }
     }
+    :alternatives(bodies) => for i, body in bodies {
+      for (values, end) in readings(body, text, start) {
+        found.push((:branch(Chosen { name: "b{i}", values }), end))
+      }
+    }
   }
 
   found
@@ -73,6 +79,13 @@ fn text_of(shapes: [Shape], values: Values) -> Text {
         :optional(body) => values.optional(name).map(inner => text_of(body, inner)) else ""
         :repeated(body, separator, _, _) => {
           values.repeated(name).map(item => text_of(body, item)).join(separator)
+        }
+        :alternatives(bodies) => {
+          chosen = values.branch(name)
+          text_of(
+            bodies[chosen.name[1..].to_int() else panic("it's b and an index")],
+            chosen.values,
+          )
         }
       }
     })
@@ -101,6 +114,18 @@ fn expect_agreement(template: Template, shapes: [Shape], text: Str) {
   expect template.parse_values(template.print_values(values)) == values
 }
 
+fn expect_agreement_on_random_texts(edit rng: Rng, template: Template, shapes: [Shape]) {
+  for _ in 0..8 {
+    values = random_values(edit rng, shapes)
+    text = template.print_values(values)
+    expect text == text_of(shapes, values)
+    expect template.parse_values(text) == values
+    expect_agreement(template, shapes, text)
+    expect_agreement(template, shapes, damaged(edit rng, text))
+    expect_agreement(template, shapes, random_text(edit rng, characters, 0, 4))
+  }
+}
+
 test "an accepted template reads each text in at most one way, and the parser finds that way" {
   var rng = random.new(2027), accepted = 0, nested = 0
   for _ in 0..4000 {
@@ -111,17 +136,67 @@ test "an accepted template reads each text in at most one way, and the parser fi
       nested += 1
     }
 
-    for _ in 0..8 {
-      values = random_values(edit rng, shapes)
-      text = template.print_values(values)
-      expect text == text_of(shapes, values)
-      expect template.parse_values(text) == values
-      expect_agreement(template, shapes, text)
-      expect_agreement(template, shapes, damaged(edit rng, text))
-      expect_agreement(template, shapes, random_text(edit rng, characters, 0, 4))
-    }
+    expect_agreement_on_random_texts(edit rng, template, shapes)
   }
 
   // The test would show nothing if nearly every template were refused.
   expect accepted > 1000 and nested > 100
+}
+
+test "a text belongs to at most one branch, and the parser finds that branch" {
+  var rng = random.new(14), tables = 0
+  for _ in 0..15_000 {
+    shapes = random_shapes(edit rng, 2, with_branches: true)
+    template = Template(parts_of(shapes)) catch _ { continue }
+    if not template.parts.any(part => part.branches().size > 1) { continue }
+    tables += 1
+    expect_agreement_on_random_texts(edit rng, template, shapes)
+  }
+
+  expect tables > 1000
+}
+
+// The same parts, with the branches of all their alternatives in a random order.
+fn shuffled(edit rng: Rng, parts: [Part]) -> List<Part> {
+  parts.map(part => match part {
+    :literal(_) | :field(_) => part
+    :optional(option) => twoway.optional(option.name, shuffled(edit rng, option.body))
+    :repeated(r) => twoway.repeated(r.name, shuffled(edit rng, r.body), r.separator, r.min, r.max)
+    :alternatives(all) => {
+      var branches = all.branches.map(b => twoway.branch(b.name, shuffled(edit rng, b.body)))
+      rng.shuffle(edit branches)
+      twoway.alternatives(all.name, branches)
+    }
+  })
+}
+
+// What a text reads as, or else where it fails.
+fn outcome(template: Template, text: Str) -> (Values?, Int) {
+  (template.parse_values(text) catch e { return (none, e.offset) }, text.size)
+}
+
+test "the order of branches never changes what's accepted, read or printed" {
+  var rng = random.new(15), reordered = 0
+  for _ in 0..15_000 {
+    shapes = random_shapes(edit rng, 2, with_branches: true)
+    parts = parts_of(shapes)
+    other_parts = shuffled(edit rng, parts)
+    template = Template(parts) catch _ {
+      expect verdict(other_parts) != "accepted"
+      continue
+    }
+
+    other = Template(other_parts)
+    if other == template { continue }
+    reordered += 1
+    for _ in 0..4 {
+      values = random_values(edit rng, shapes)
+      text = template.print_values(values)
+      expect other.print_values(values) == text and other.parse_values(text) == values
+      near_miss = damaged(edit rng, text)
+      expect outcome(other, near_miss) == outcome(template, near_miss)
+    }
+  }
+
+  expect reordered > 500
 }

@@ -5,7 +5,8 @@ import json
 import random
 import twoway { Clash, Place, Refusal, Template }
 import ./shapes {
-  Shape, can_be_empty, can_start, characters, is_kept, parts_of, random_shapes, segment_keeps,
+  Shape, are_shared, can_be_empty, can_start, characters, is_kept, parts_of, random_shapes,
+  segment_keeps,
 }
 
 fn place(shape: Shape, path: [Int]) -> Place {
@@ -15,6 +16,7 @@ fn place(shape: Shape, path: [Int]) -> Place {
     :field(_) => "the field {name}"
     :optional(_) => "the option {name}"
     :repeated(_, _, _, _) => "the repetition {name}"
+    :alternatives(_) => "the alternatives {name}"
   }
 
   Place { path, description }
@@ -27,6 +29,9 @@ fn starters(shapes: [Shape], first: Int, outer: [Int], c: Char) -> List<Place> {
     shape = shapes[index]
     match shape {
       :optional(body) | :repeated(body, _, _, _) => found += starters(body, 0, outer + [index], c)
+      :alternatives(bodies) => for i, body in bodies {
+        found += starters(body, 0, outer + [index, i], c)
+      }
       else => if can_start(shape, c) { found.push(place(shape, outer + [index])) }
     }
 
@@ -42,6 +47,68 @@ fn begins_next_item(body: [Shape], separator: Str, c: Char) -> Bool {
   begins_with([Shape.literal(separator)] + body, c)
 }
 
+// What's left of a branch at a fork: its parts from `first` on, of which a literal may be cut
+// short.
+data Left { branch: Int, shapes: List<Shape>, first: Int }
+
+fn Left.can_end(self) -> Bool { @shapes[@first..].all(shape => can_be_empty(shape)) }
+
+fn Left.starters(self, outer: [Int], c: Char) -> List<Place> {
+  starters(@shapes, @first, outer + [@branch], c)
+}
+
+// Takes off the next character of a literal, or the next part of another kind.
+fn Left.pop(edit self) -> Shape? {
+  while @shapes.get(@first) is some(:literal("")) { @first += 1 }
+  shape = copy try @shapes.get(@first)
+  :literal(text) = shape else {
+    @first += 1
+    return shape
+  }
+
+  head = text.first_chars(1)
+  @shapes[@first] = :literal(text[head.size..])
+  :literal(head)
+}
+
+// The fork of every two branches, both ways round.
+fn forks(bodies: [List<Shape>]) -> List<(Left, Left)> {
+  var found = List<(Left, Left)>()
+  for i in 0..bodies.size {
+    for j in 0..bodies.size {
+      if i == j { continue }
+      var a = Left { branch: i, shapes: bodies[i], first: 0 }
+      var b = Left { branch: j, shapes: bodies[j], first: 0 }
+      var fork = (a, b)
+      while a.pop() is some(x) and b.pop() is some(y) and are_shared(x, y) { fork = (a, b) }
+      found.push(fork)
+    }
+  }
+
+  found
+}
+
+fn branch_place(outer: [Int], i: Int) -> Place {
+  Place { path: outer + [i], description: "the branch b{i}" }
+}
+
+fn fork_faults(a: Left, b: Left, outer: [Int], c: Char) -> List<Refusal> {
+  var found = List<Refusal>()
+  if a.can_end() and b.can_end() {
+    found.push(:same_end(branch_place(outer, a.branch), branch_place(outer, b.branch)))
+  }
+
+  for x in a.starters(outer, c) {
+    for y in b.starters(outer, c) {
+      first = Place { ..x, description: "the branch b{a.branch} with {x.description}" }
+      second = Place { ..y, description: "{y.description} in the branch b{b.branch}" }
+      found.push(:clash(Clash { first, second, character: c }))
+    }
+  }
+
+  found
+}
+
 // Whether the part itself, and not one inside it, has to choose between taking `c` and stopping.
 fn hesitates(shape: Shape, c: Char) -> Bool {
   match shape {
@@ -55,6 +122,9 @@ fn hesitates(shape: Shape, c: Char) -> Bool {
     :repeated(body, separator, min, max) => {
       min == 0 and begins_with(body, c)
         or min < max and max > 1 and begins_next_item(body, separator, c)
+    }
+    :alternatives(bodies) => {
+      forks(bodies).any(((a, b)) => a.can_end() and not b.starters([], c).is_empty())
     }
   }
 }
@@ -93,32 +163,62 @@ fn faults(shapes: [Shape], outer: [Int], beyond: [Place], c: Char) -> List<Refus
       if body.all(inner => can_be_empty(inner)) { found.push(:empty_body(here)) }
       found += faults(body, path, next, c)
     }
+
+    if shape is :alternatives(bodies) {
+      if bodies.is_empty() { found.push(:no_branch(here)) }
+      for (a, b) in forks(bodies) { found += fork_faults(a, b, path, c) }
+      for i, body in bodies {
+        if body.all(inner => can_be_empty(inner)) { found.push(:empty_body(branch_place(path, i))) }
+        found += faults(body, path + [i], next, c)
+      }
+    }
   }
 
   found
 }
 
-test "a template is refused only for a fault that it has, and accepted only if it has none" {
+// Returns why the template was refused, if it was.
+fn expect_agreement(shapes: [Shape]) -> Refusal? {
+  _ = Template(parts_of(shapes)) catch refusal {
+    c = if refusal is :clash(clash) { clash.character } else { 'a' }
+    expect faults(shapes, [], [], c).has(refusal)
+    return refusal
+  }
+
   // "Z" and "7" stand for the letters and digits that only a field can take.
   candidates = "Z7{characters.join("")}".char_list()
+  expect candidates.flat_map(c => faults(shapes, [], [], c)) == []
+  none
+}
+
+test "a template is refused only for a fault that it has, and accepted only if it has none" {
   var rng = random.new(3), accepted = 0, clashes = 0, nested_clashes = 0
   for _ in 0..20_000 {
-    shapes = random_shapes(edit rng, 2)
-    _ = Template(parts_of(shapes)) catch refusal {
-      if refusal is :clash(clash) {
-        expect faults(shapes, [], [], clash.character).has(refusal)
-        clashes += 1
-        if clash.first.path.size != clash.second.path.size { nested_clashes += 1 }
-      } else {
-        expect faults(shapes, [], [], 'a').has(refusal)
-      }
-
-      continue
+    refusal = expect_agreement(random_shapes(edit rng, 2))
+    if refusal is none { accepted += 1 }
+    if refusal is some(:clash(clash)) {
+      clashes += 1
+      if clash.first.path.size != clash.second.path.size { nested_clashes += 1 }
     }
-
-    expect candidates.flat_map(c => faults(shapes, [], [], c)) == []
-    accepted += 1
   }
 
   expect accepted > 5000 and clashes > 3000 and nested_clashes > 1000
+}
+
+test "the same goes for templates with alternatives, whose branches the model takes in pairs" {
+  var rng = random.new(4), accepted = 0, same_ends = 0, at_forks = 0, past_forks = 0
+  for _ in 0..15_000 {
+    shapes = random_shapes(edit rng, 2, with_branches: true)
+    match expect_agreement(shapes) {
+      none => if shapes.any(shape => shape is :alternatives(_)) { accepted += 1 }
+      some(:same_end(_, _)) => same_ends += 1
+      some(:clash(clash)) => {
+        if clash.first.description.starts_with("the branch") { at_forks += 1 }
+        if clash.first.description.starts_with("the alternatives") { past_forks += 1 }
+      }
+      else => {}
+    }
+  }
+
+  expect accepted > 1000 and same_ends > 500 and at_forks > 1000 and past_forks > 50
 }

@@ -2,7 +2,7 @@
 // often clash.
 
 import random { Rng }
-import twoway { Entry, Part, Value, Values }
+import twoway { Chosen, Entry, Part, Value, Values }
 
 pub const characters: List<Text> = ["a", "0", "1", "-", "%", ".", "/", "µ", "°"]
 
@@ -16,6 +16,7 @@ pub type Shape =
   | field(FieldShape)
   | optional(List<Shape>)
   | repeated(List<Shape>, Text, Int, Int)
+  | alternatives(List<List<Shape>>)
 
 pub type FieldShape =
   | int(Int, Int, Int)
@@ -43,6 +44,10 @@ pub fn parts_of(shapes: [Shape]) -> List<Part> {
       :optional(body) => twoway.optional(name, parts_of(body))
       :repeated(body, separator, min, max) => {
         twoway.repeated(name, parts_of(body), separator, min, max)
+      }
+      :alternatives(bodies) => {
+        branches = List.filled_by(bodies.size, i => twoway.branch("b{i}", parts_of(bodies[i])))
+        twoway.alternatives(name, branches)
       }
     }
   })
@@ -96,6 +101,7 @@ pub fn can_be_empty(shape: Shape) -> Bool {
     :field(field) => field_value(field, "") is not none
     :optional(_) => true
     :repeated(_, _, min, _) => min == 0
+    :alternatives(_) => false
   }
 }
 
@@ -109,8 +115,34 @@ pub fn can_start(shape: Shape, c: Char) -> Bool {
     :field(:text(keep, _)) => c == '%' or Int(c) < 128 and is_kept(u8(Int(c)), keep)
     :field(:segment(keep)) => c == '%' or Int(c) < 128 and segment_keeps(u8(Int(c)), keep)
     :field(:choice(words)) => words.any(word => word.starts_with("{c}"))
-    :optional(_) | :repeated(_, _, _, _) => panic("it starts as its body does")
+    :optional(_) | :repeated(_, _, _, _) | :alternatives(_) => panic("it starts as a body does")
   }
+}
+
+// Whether two branches that have these next, with literals cut to one character, share them.
+pub fn are_shared(a: Shape, b: Shape) -> Bool {
+  match (a, b) {
+    (:literal(x), :literal(y)) => x == y
+    (:field(x), :field(y)) => settings(x) == settings(y)
+    else => false
+  }
+}
+
+// One form for all the arguments that make the same field.
+fn settings(field: FieldShape) -> FieldShape {
+  match field {
+    :int(_, _, _) | :choice(_) => field
+    :digits(width, min, max) => :digits(width, min, greatest_digits(width, max))
+    :word(alphabet, min, max) => :word(ascii_where(c => alphabet.has(c)), min, max)
+    :text(keep, may_be_empty) => :text(ascii_where(c => is_kept(c, keep)), may_be_empty)
+    :segment(keep) => :segment(ascii_where(c => segment_keeps(c, keep)))
+  }
+}
+
+fn ascii_where(has: fn(u8) -> Bool) -> Text { ascii_characters.filter(c => has(c[0])).join("") }
+
+fn greatest_digits(width: Int, max: Int?) -> Int {
+  max else "9".repeat(width).to_int() else unlimited
 }
 
 // ## Random templates, values and texts
@@ -142,8 +174,40 @@ fn random_segment(edit rng: Rng) -> Text {
   }
 }
 
-pub fn random_shapes(edit rng: Rng, depth: Int) -> List<Shape> {
+// A branch often begins as an earlier one does, perhaps with a literal divided in two.
+fn random_branches(edit rng: Rng, depth: Int) -> List<List<Shape>> {
+  var bodies = List<List<Shape>>()
+  for _ in 0..rarely(edit rng, [0, 1, 4, 5], 2 + rng.below(2)) {
+    var body = List<Shape>()
+    if not bodies.is_empty() and rng.below(4) > 0 {
+      earlier = bodies[rng.below(bodies.size)]
+      body = earlier[..1 + rng.below(earlier.size)].flat_map(shape => divided(edit rng, shape))
+    }
+
+    if rng.below(3) > 0 { body.push(:literal(random_text(edit rng, characters, 1, 3))) }
+    if body.is_empty() or rng.below(2) == 0 {
+      body.extend(random_shapes(edit rng, rng.below(depth), true).first_items(1 + rng.below(2)))
+    }
+
+    bodies.push(body)
+  }
+
+  bodies
+}
+
+fn divided(edit rng: Rng, shape: Shape) -> List<Shape> {
+  :literal(text) = shape else return [shape]
+  head = text.first_chars(rng.below(4))
+  tail = text[head.size..]
+  if rng.below(2) == 0 { [shape] } else { [:literal(head), :literal(tail)] }
+}
+
+pub fn random_shapes(edit rng: Rng, depth: Int, with_branches: Bool = false) -> List<Shape> {
   List.filled_by(1 + rng.below(3), _ => {
+    if with_branches and depth > 0 and rng.below(2) == 0 {
+      return Shape.alternatives(random_branches(edit rng, depth))
+    }
+
     low = rng.below(3)
     high = low + rng.below(3)
     match rng.below(if depth == 0 { 9 } else { 15 }) {
@@ -165,11 +229,11 @@ pub fn random_shapes(edit rng: Rng, depth: Int) -> List<Shape> {
       6 => :field(:text(random_text(edit rng, ascii_characters, 0, 2), low == 0))
       7 => :field(:choice(List.filled_by(low + 1, _ => random_text(edit rng, characters, 0, 2))))
       8 => :field(:segment(random_text(edit rng, ascii_characters, 0, 3)))
-      9..=11 => :optional(random_shapes(edit rng, depth - 1))
+      9..=11 => :optional(random_shapes(edit rng, depth - 1, with_branches))
       else => {
         separator = random_text(edit rng, characters, 0, 2)
         most = rarely(edit rng, [unlimited], high)
-        :repeated(random_shapes(edit rng, depth - 1), separator, low, most)
+        :repeated(random_shapes(edit rng, depth - 1, with_branches), separator, low, most)
       }
     }
   })
@@ -182,7 +246,7 @@ pub fn random_values(edit rng: Rng, shapes: [Shape]) -> Values {
       :literal(_) => continue
       :field(:int(min, max, _)) => :int(random_int(edit rng, min, max))
       :field(:digits(width, min, max)) => {
-        :int(random_int(edit rng, min, max else "9".repeat(width).to_int() else unlimited))
+        :int(random_int(edit rng, min, greatest_digits(width, max)))
       }
       :field(:word(alphabet, min, max)) => {
         :text(random_text(edit rng, alphabet.char_list().map(c => "{c}"), min, max))
@@ -199,6 +263,10 @@ pub fn random_values(edit rng: Rng, shapes: [Shape]) -> Values {
         :repeated(
           List.filled_by(random_count(edit rng, min, max), _ => random_values(edit rng, body))
         )
+      }
+      :alternatives(bodies) => {
+        i = rng.below(bodies.size)
+        :branch(Chosen { name: "b{i}", values: random_values(edit rng, bodies[i]) })
       }
     }
 
