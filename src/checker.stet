@@ -132,7 +132,7 @@ fn check_forks(take cursors: List<Cursor>, path: [Int]) fails Refusal {
   check_ends(ways, path)
 
   // allow(deep-input): it only goes deeper at a fork, and each fork leaves a branch behind.
-  for way in ways { check_forks(way, path) }
+  for way in take ways { check_forks(way, path) }
 }
 
 fn check_starts(ways: [List<Cursor>], path: [Int]) fails Refusal {

@@ -112,7 +112,7 @@ pub fn part_continuations(part: Part) -> List<Char> {
     }
     :alternatives(alternatives) => {
       alternatives.branches.flat_map(branch => continuations(branch.body))
-        + fork_continuations(forks.start(alternatives.branches))
+        + fork_continuations(forks.start(alternatives.branches)).into_list()
     }
   }
 }
@@ -139,20 +139,21 @@ pub fn way_starts(way: [Cursor]) -> List<Char> {
   })
 }
 
-// The characters that start the rest of a branch, at a fork where another could end.
-fn fork_continuations(take cursors: List<Cursor>) -> List<Char> {
+// The characters that start the rest of a branch, at a fork where another could end. It's a Set
+// because most branches of a table go on alike, and each fork passes up all that's found beyond it.
+fn fork_continuations(take cursors: List<Cursor>) -> Set<Char> {
   ways = forks.ways(cursors)
   ends = ways.map(way => way.any(cursor => can_end(cursor.rest)))
   first_end = ends.find_where(end => end)
   last_end = ends.find_last_where(end => end)
 
-  var found = List<Char>()
-  for index, way in ways {
+  var found = Set<Char>()
+  for index, way in take ways {
     if first_end is some(first) and (first != index or last_end != index) {
-      found.append(way_starts(way))
+      found.extend(way_starts(way))
     }
 
-    found.append(fork_continuations(way))
+    found.add_all(fork_continuations(way))
   }
 
   found

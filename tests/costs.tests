@@ -23,9 +23,10 @@ fn has_choice(shapes: [Shape]) -> Bool { with_words(shapes, ["x"]) != shapes }
 test "printing and parsing need no memory for a choice's words, whether or not they succeed" {
   limits = Limits { memory: 50_000 }
   huge_word = "§".repeat(limits.memory)
+  with_branches = each(false, true)
   var rng = random.new(8), tried = 0
-  for _ in 0..2000 {
-    shapes = random_shapes(edit rng, 2)
+  for _ in 0..(if with_branches { 4000 } else { 2000 }) {
+    shapes = random_shapes(edit rng, 2, with_branches)
     if not has_choice(shapes) { continue }
     template = Template(parts_of(with_words(shapes, [huge_word]))) catch _ { continue }
     tried += 1
@@ -51,9 +52,10 @@ test "building or refusing a template takes work in proportion to its choices' w
   var catalogue: List<Text> = ["§"]
   for code in u32(0x4E00)..0x5E00 { catalogue.push("§{try Char.of(code)}") }
 
+  with_branches = each(false, true)
   var rng = random.new(9), accepted = 0, refused = 0
-  for _ in 0..1000 {
-    shapes = random_shapes(edit rng, 2)
+  for _ in 0..(if with_branches { 2000 } else { 1000 }) {
+    shapes = random_shapes(edit rng, 2, with_branches)
     if not has_choice(shapes) { continue }
     parts = parts_of(with_words(shapes, catalogue))
     is_accepted =

@@ -2,7 +2,8 @@
 
 import tasks
 import twoway {
-  Mismatch, Template, choice, int, letters, literal, optional, repeated, segment, text, word,
+  Mismatch, Part, Template, alternatives, branch, choice, int, letters, literal, optional, repeated,
+  segment, text, word,
 }
 
 test "a repetition of a million items reads back" {
@@ -65,4 +66,41 @@ test "a template with a choice of 100,000 words is built quickly" {
   })
 
   expect template.print_values(template.parse_values("7_GENE99999+GENE9")) == "7_GENE99999+GENE9"
+}
+
+fn table_of(size: Int, body: fn(Int) -> List<Part>) -> List<Part> {
+  [alternatives("route", List.filled_by(size, i => branch("r{i}", body(i))))]
+}
+
+test "a table of routes is built in time that's in proportion to its size" {
+  size = each(1000, 20_000)
+  parts = table_of(size, i => [literal("/api/"), segment("org"), literal("/things{i}/"), int("id")])
+  template =
+    tasks.isolated(limits: tasks.Limits { cpu: :total(100us * size) }, () => Template(parts))
+  expect template.parse_values("/api/acme/things999/7").branch("route").name == "r999"
+  expect template.parse_values("/api/acme/things") fails Mismatch { offset: 16, .. }
+}
+
+test "a long field that a thousand branches share is read and stored once" {
+  template = Template(table_of(1000, i => [text("body{i}"), literal("/{i}")]))
+  line = "{"a".repeat(1_000_000)}/999"
+  limits = tasks.Limits { cpu: :total(100ms), memory: 4 * line.size }
+  values = tasks.isolated(limits: limits, () => template.parse_values(line))
+  expect values.branch("route").values.text("body999").size == 1_000_000
+}
+
+test "branches may share many parts, and alternatives may be nested a thousand deep" {
+  shared = List.filled_by(100_000, i => if i % 2 == 0 { int("n{i}") } else { literal("/") })
+  wide = Template(table_of(2, i => shared + [literal("x{i}")]))
+  expect wide.parse_values("{"7/".repeat(50_000)}x1").branch("route").values.int("n99998") == 7
+
+  var part = int("n")
+  for _ in 0..1000 {
+    inner = branch("inner", [literal("("), part, literal(")")])
+    part = alternatives("group", [inner, branch("nothing", [literal("()")])])
+  }
+
+  deep = Template([part])
+  line = "{"(".repeat(1000)}1{")".repeat(1000)}"
+  expect deep.print_values(deep.parse_values(line)) == line
 }

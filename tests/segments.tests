@@ -60,6 +60,10 @@ test "a slash, a backslash, a NUL or a % is never kept" {
   expect segment("name", ascii_set("/\\\0%.")) == segment("name", ".")
 }
 
+test "an unescaped backslash or NUL ends a segment, so the mismatch comes after it" {
+  expect reprinted(posts, "/users/a{each("\\", "\0")}b/posts") == `at byte 8, expected "/posts"`
+}
+
 // Every text that's made of up to `count` of the pieces.
 fn all_texts(pieces: [Str], count: Int) -> List<Text> {
   if count == 0 { return [""] }
