@@ -1,8 +1,30 @@
-// Builds and matches the paths of a blog.
+// Builds and matches the paths of a blog, with one template for all of its routes.
 
-import twoway { Template, Values, int, literal, optional, text }
+import twoway { Branch, Template, Values, alternatives, branch, int, literal, optional, segment }
 
 data Post { author: Text, id: Int, page: Int? = none }
+
+type Route = home | profile(Text) | post(Post)
+
+fn route_values(route: Route) -> Values {
+  inner = match route {
+    :home => Values()
+    :profile(author) => Values().with_text("author", author)
+    :post(post) => post_values(post)
+  }
+
+  Values().with_branch("route", route.name, inner)
+}
+
+fn route_from(values: Values) -> Route {
+  chosen = values.branch("route")
+  match chosen.name {
+    "home" => :home
+    "profile" => :profile(chosen.values.text("author"))
+    "post" => :post(post_from(chosen.values))
+    else => panic("the template has no other branch")
+  }
+}
 
 fn post_values(post: Post) -> Values {
   Values()
@@ -19,23 +41,39 @@ fn post_from(values: Values) -> Post {
   }
 }
 
+fn routes() -> List<Branch> {
+  author = segment("author", keep: "-")
+  paging = optional("paging", [literal("/page/"), int("page", min: 1)])
+  [
+    branch("home", [literal("/")]),
+    branch("profile", [literal("/users/"), author]),
+    branch("post", [literal("/users/"), author, literal("/posts/"), int("id"), paging]),
+  ]
+}
+
 pub fn show() {
-  route = Template([
-    literal("/users/"),
-    text("author", keep: "-"),
-    literal("/posts/"),
-    int("id"),
-    optional("paging", [literal("/page/"), int("page", min: 1)]),
-  ])
+  // This path would also be the profile of someone called "new".
+  sign_up = branch("sign_up", [literal("/users/new")])
+  _ = Template([alternatives("route", routes() + [sign_up])]) catch e {
+    Console.print("Refused: {e}")
+  }
 
-  Console.print(route.print(Post { author: "Zoë/B", id: 42, page: 2 }, post_values))
+  router = Template([alternatives("route", routes())])
+  Console.print(router.print(Route.post(Post { author: "Zoë", id: 42, page: 2 }), route_values))
+  Console.print(router.print(Route.profile("Zoë/B"), route_values) catch e { "Not printed: {e}" })
 
-  for path in ["/users/mary-ann/posts/007", "/users/bob/posts/7.html"] {
-    post = route.parse(path, post_from) catch e {
-      Console.print("{path} isn't a post: {e}")
+  for path in ["/", "/users/bob", "/users/mary-ann/posts/007", "/users/bob/posts/7.html"] {
+    route = router.parse(path, route_from) catch e {
+      Console.print("{path} isn't a route: {e}")
       continue
     }
 
-    Console.print("{path} is post {post.id} by {post.author}, at {route.print(post, post_values)}")
+    page = match route {
+      :home => "the home page"
+      :profile(author) => "{author}'s profile"
+      :post(post) => "post {post.id} by {post.author}"
+    }
+
+    Console.print("{path} is {page}, at {router.print(route, route_values)}")
   }
 }
