@@ -47,7 +47,61 @@ fn main() {
 }
 ```
 
-demo/ has a longer program, whose lab instrument uses every kind of part but `segment`.
+## A table of routes
+With `alternatives`, one template holds all your routes. If two of them could match the same path,
+you're told when you build it.
+
+```stet
+import local/twoway { Template, Values, alternatives, branch, int, literal, segment }
+
+type Route = home | post(Int) | edit_post(Int) | page(Text)
+
+fn route_values(route: Route) -> Values {
+  inner = match route {
+    :home => Values()
+    :post(id) | :edit_post(id) => Values().with_int("id", id)
+    :page(name) => Values().with_text("name", name)
+  }
+
+  Values().with_branch("route", route.name, inner)  // Each branch is named after its case.
+}
+
+fn route_from(values: Values) -> Route {
+  chosen = values.branch("route")
+  match chosen.name {
+    "home" => :home
+    "post" => :post(chosen.values.int("id"))
+    "edit_post" => :edit_post(chosen.values.int("id"))
+    "page" => :page(chosen.values.text("name"))
+    else => panic("the template has no other branch")
+  }
+}
+
+fn main() {
+  routes = Template([
+    alternatives("route", [
+      branch("home", [literal("/")]),
+      branch("post", [literal("/posts/"), int("id")]),
+      branch("edit_post", [literal("/posts/"), int("id"), literal("/edit")]),
+      branch("page", [literal("/pages/"), segment("name", keep: "-")]),
+    ]),
+  ])
+
+  Console.print(routes.print(Route.page("about-us"), route_values))  // /pages/about-us
+  if routes.parse("/posts/42/edit", route_from) is :edit_post(id) { Console.print("{id}") }  // 42
+
+  // at byte 1, expected "posts/" or "pages/" or the end of the text
+  _ = routes.parse("/x", route_from) catch e { Console.print("{e}") }
+}
+```
+
+Branches may begin with the same literal characters, and with fields of the same kind and settings,
+whatever their names. Two branches *fork* at their first difference, or at an option, a repetition or
+inner alternatives, and there the next character has to settle which is meant. Their order never
+does. So `/pages/help` can't be added above, since `h` could also start a `name`. Nor could `/feed`
+follow these alternatives, since `/` could go on from `post` to `edit_post`.
+
+demo/ has a longer program, whose router and lab instrument use every kind of part between them.
 
 ## Parts
 Parts and templates are plain data, which you can copy, compare, and keep in a record or a constant.
@@ -67,6 +121,7 @@ use up memory or time. Only texts and values may come from strangers.
 | `choice(name, words)` | One of the words. The longest that matches is read | `text` |
 | `optional(name, body)` | The body's parts, or nothing | `optional`: the body's Values, or none |
 | `repeated(name, body, separator, min, max)` | The body for each item, with the separator between them | `repeated`: the Values of each item |
+| `alternatives(name, branches)` | The parts of exactly one `branch(name, body)` | `branch`: a `Chosen`, with the branch's `name` and its `values` |
 
 The last column names the method of Values that reads the value. The one that adds it begins with
 `with_`. `print_values` and `parse_values` work on Values directly, with no conversion.
@@ -85,11 +140,15 @@ dot. And a parsed value may have any character, as `%2E%2E%2Fetc` gives `../etc`
 Each time that a `choice` is read or left out, all its words are tried. That takes about 35 µs for
 20,000 words. For a list much longer than that, read a `word` and look it up yourself.
 
+Alternatives read a field that their branches share just once, but at each fork they look at every
+branch that's still possible. A table of 1,000 routes takes about 5 ms to build, and 0.2 ms to match
+a path.
+
 ## Failures
 | Call | Fails with | Which says |
 |-|-|-|
-| `Template(parts)` | `Refusal` | The two parts that clash and a character that they share, or the part that has impossible limits, a repeated name or a body that can be empty |
-| `print` | `Misfit` | Which value, as in `stains[1].stain`, and what's wrong with it |
+| `Template(parts)` | `Refusal` | The two parts that clash and a character that they share, two branches that could end together, or the part that has impossible limits, a repeated name, no branch or a body that can be empty |
+| `print` | `Misfit` | Which value, as in `stains[1].stain` or `route.post.id`, and what's wrong with it |
 | `parse` | `Mismatch` | The byte offset of the part that didn't match, and what was expected there |
 | `values.int(name)` and the like | `NoSuchValue` | The name and kind that weren't found |
 
@@ -147,4 +206,4 @@ The first three are compared with models, on thousands of random templates.
 - That a choice of 100,000 words is checked quickly, and that printing, parsing and their failures
   don't copy all of a choice's words.
 - That a program which imports the package can be released, since it proves some of these claims
-  again. test/importers.sh releases four, and one is the example above.
+  again. test/importers.sh releases five, and two are the examples above.

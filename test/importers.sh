@@ -15,9 +15,13 @@ new_importer() {
   stet add "$package" local/twoway >/dev/null
 }
 
-# The README's example prints what its comments say.
+readme_example() {
+  awk -v wanted="$1" '/^```/ { inside = /stet/ && ++count == wanted; next } inside' "$package/README.md"
+}
+
+# The README's examples print what their comments say.
 new_importer readme
-sed -n '/^```stet$/,/^```$/p' "$package/README.md" | grep -v '^```' >src/main.stet
+readme_example 1 >src/main.stet
 stet release
 out/main >printed
 diff - printed <<'END'
@@ -27,7 +31,17 @@ at byte 18, expected "/page/" or the end of the text
 "0" could continue the field major (part 0) or start the field minor (part 1)
 END
 
-# The demo makes every kind of part but a segment, which the example above has.
+new_importer routes
+readme_example 2 >src/main.stet
+stet release
+out/main >printed
+diff - printed <<'END'
+/pages/about-us
+42
+at byte 1, expected "posts/" or "pages/" or the end of the text
+END
+
+# The demo makes every kind of part.
 new_importer demo
 for file in "$package"/demo/*; do
   sed 's|^import twoway|import local/twoway|' "$file" >"src/${file##*/}"
