@@ -56,6 +56,8 @@ import local/twoway { Template, Values, alternatives, branch, int, literal, segm
 
 type Route = home | post(Int) | edit_post(Int) | page(Text)
 
+data UnknownRoute { name: Text }
+
 fn route_values(route: Route) -> Values {
   inner = match route {
     :home => Values()
@@ -73,7 +75,7 @@ fn route_from(values: Values) -> Route {
     "post" => :post(chosen.values.int("id"))
     "edit_post" => :edit_post(chosen.values.int("id"))
     "page" => :page(chosen.values.text("name"))
-    else => panic("the template has no other branch")
+    else => fail UnknownRoute { name: chosen.name }
   }
 }
 

@@ -6,6 +6,8 @@ data Post { author: Text, id: Int, page: Int? = none }
 
 type Route = home | profile(Text) | post(Post)
 
+data UnknownRoute { name: Text }
+
 fn route_values(route: Route) -> Values {
   inner = match route {
     :home => Values()
@@ -22,7 +24,7 @@ fn route_from(values: Values) -> Route {
     "home" => :home
     "profile" => :profile(chosen.values.text("author"))
     "post" => :post(post_from(chosen.values))
-    else => panic("the template has no other branch")
+    else => fail UnknownRoute { name: chosen.name }
   }
 }
 

@@ -26,12 +26,44 @@ pub proof fn text_has_lead(text: [u8]) {
   claim lead(text) is not none
 }
 
+// Two texts that begin with the same whole characters have the same first one.
+pub proof fn same_start_same_lead(a: Str, b: Str, size: Int) {
+  require 0 < size <= min(a.size, b.size), a.is_boundary(size), a.bytes[..size] == b.bytes[..size]
+
+  claim lead(a) == lead(b) and utf8_width(a[0]) <= size
+}
+
 pub fn first_char(text: Str) -> Char? {
   claim result == lead(text)
   claim (result is none) == text.is_empty()
 
   var rest = text
   rest.next_char()
+}
+
+// The whole characters that two texts both begin with, if their first is the same.
+pub fn common_start(a: Str, b: Str) -> Str {
+  from a
+  proved require a.size > 0 and lead(a) == lead(b)
+
+  claim result.size > 0 and a.starts_with(result) and b.starts_with(result)
+
+  // `common_prefix` doesn't claim to be the longest, so it's only asked for the other characters.
+  var others = a
+  _ = others.next_char()
+  width = a.size - others.size
+  proof same_lead_same_start(a, b)
+  a[..width + others.common_prefix(b[width..]).size]
+}
+
+pub proof fn same_lead_same_start(a: Str, b: Str) {
+  require a.size > 0, lead(a) == lead(b)
+
+  spec width = utf8_width(a[0])
+
+  claim a.is_boundary(width) and b.is_boundary(width) and a.bytes[..width] == b.bytes[..width]
+
+  text_has_lead(a.bytes)
 }
 
 pub fn members(set: AsciiSet) -> List<Char> {

@@ -1,9 +1,10 @@
 // Decides whether a list of parts may become a template.
 
 import json
-import ./forks { Cursor }
+import ./forks { Cursor, way_may_start }
 import ./lookahead
 import ./parts { Branch, Part, Repeated }
+import ./proofs/weights { part_weight, weight }
 import ./soundness { clashes, has_distinct_names, is_sound, items_clash, may_start, part_is_sound }
 
 // Points to one part of a template. The path has its index, after those of the parts and the
@@ -120,6 +121,10 @@ fn check_branch_names(branches: [Branch], path: [Int]) fails Refusal {
 
   var names = Set<Text>()
   for index, branch in branches {
+    invariant every name: Text {
+      names.has(name) == any j in 0..index { branches[j].name == name }
+    }
+
     if names.has(branch.name) { fail :duplicate_name(branch_place(branch, index, path)) }
     names.add(branch.name)
   }
@@ -127,6 +132,13 @@ fn check_branch_names(branches: [Branch], path: [Int]) fails Refusal {
 
 // Checks that the next character settles every fork that's ahead of the cursors.
 fn check_forks(take cursors: List<Cursor>, path: [Int]) fails Refusal {
+  proved require forks.are_distinct(cursors)
+
+  decreases cursors.size
+
+  claim succeeds == forks.all_settled(old cursors)
+  claim terminates
+
   ways = forks.ways(cursors)
   check_starts(ways, path)
   check_ends(ways, path)
@@ -136,9 +148,28 @@ fn check_forks(take cursors: List<Cursor>, path: [Int]) fails Refusal {
 }
 
 fn check_starts(ways: [List<Cursor>], path: [Int]) fails Refusal {
+  claim succeeds == forks.ways_start_apart(ways)
+
   var taken = Map<Char, Size>()
   for index, way in ways {
-    for c in lookahead.way_starts(way) {
+    invariant every c, i in taken { i < index and way_may_start(ways[i], c) }
+    invariant every i in 0..index {
+      every c: Char {
+        if way_may_start(ways[i], c) { taken.get(c) == i }
+      }
+    }
+
+    starts = lookahead.way_starts(way)
+    for done, c in starts {
+      invariant every d, i in taken { i <= index and way_may_start(ways[i], d) }
+      invariant every i in 0..index {
+        every d: Char {
+          if way_may_start(ways[i], d) { taken.get(d) == i }
+        }
+      }
+
+      invariant every d in starts[..done] { taken.get(d) == index }
+
       earlier = taken.get_or_insert(c, index)
       if earlier != index { fail :clash(fork_clash(ways[earlier], way, path, c)) }
     }
@@ -146,8 +177,13 @@ fn check_starts(ways: [List<Cursor>], path: [Int]) fails Refusal {
 }
 
 fn check_ends(ways: [List<Cursor>], path: [Int]) fails Refusal {
+  claim succeeds == forks.ways_end_apart(ways)
+
   var earlier: Place? = none
-  for way in ways {
+  for index, way in ways {
+    invariant (earlier is not none) == any i in 0..index { forks.way_may_end(ways[i]) }
+    invariant forks.ways_end_apart(ways[..index])
+
     cursor = way.first_where(cursor => lookahead.can_end(cursor.rest)) else continue
     here = branch_place(cursor.branch, cursor.index, path)
     if earlier is some(first) { fail :same_end(first, here) }
@@ -189,6 +225,8 @@ fn first_shared(continuations: [Char], starts: [Char]) -> Char? {
 
 // Points into a branch of each way, since `c` starts both.
 fn fork_clash(way: [Cursor], other_way: [Cursor], outer: [Int], c: Char) -> Clash {
+  proved require way_may_start(way, c) and way_may_start(other_way, c)
+
   var (branch, first) = way_start_place(way, outer, c)
   var (other_branch, second) = way_start_place(other_way, outer, c)
   first.description = "the branch {branch} with {first.description}"
@@ -198,6 +236,8 @@ fn fork_clash(way: [Cursor], other_way: [Cursor], outer: [Int], c: Char) -> Clas
 
 // The name of a branch that lets `way` start with `c`, and the innermost part of it that does.
 fn way_start_place(way: [Cursor], outer: [Int], c: Char) -> (Text, Place) {
+  proved require way_may_start(way, c)
+
   cursor = way.first_where(cursor => lookahead.rest_can_start(cursor.rest, c))
     else panic("one of the branches can go on with c")
 
@@ -213,7 +253,7 @@ fn way_start_place(way: [Cursor], outer: [Int], c: Char) -> (Text, Place) {
 
 // The innermost part that lets `parts` start with `c`. They're counted from `first`.
 fn start_place(parts: [Part], first: Int, outer: [Int], c: Char) -> Place {
-  proved require may_start(parts, c)
+  proved require may_start(parts, c) and first <= Size.largest()
 
   claim terminates
 
@@ -236,6 +276,8 @@ fn start_place(parts: [Part], first: Int, outer: [Int], c: Char) -> Place {
 
 // The innermost part that would take `c` as more of `part`.
 fn continued_place(part: Part, path: [Int], c: Char) -> Place {
+  decreases (part_weight(part), 0)
+
   claim terminates
 
   for index, branch in part.branches() {
@@ -246,8 +288,11 @@ fn continued_place(part: Part, path: [Int], c: Char) -> Place {
 }
 
 fn continued_inside(body: [Part], outer: [Int], c: Char) -> Place? {
+  decreases (weight(body), 1)
+
   for index, part in reverse body {
     if lookahead.part_continuations(part).has(c) {
+      // allow(deep-input): it goes no deeper than the template is nested.
       return continued_place(part, outer + [index], c)
     }
 

@@ -76,7 +76,11 @@ fn Escaped.new(keep: AsciiSet, allowed: Texts) -> Escaped {
 pub fn choice(name: Str, take words: List<Text>) -> Field { Field { name, format: :choice(words) } }
 
 // Whether the two are of the same kind and have the same settings, whatever their names.
-pub fn Field.is_like(self, other: Field) -> Bool { @format == other.format }
+pub fn Field.is_like(self, other: Field) -> Bool {
+  claim result == @has_settings_of(other)
+
+  @format == other.format
+}
 
 // Whether the field's limits make sense: some value meets them, and all that do can be spelled.
 pub fn Field.has_valid_limits(self) -> Bool {
@@ -107,6 +111,8 @@ pub spec fn Field.is_sound(self) -> Bool {
     :choice(words) => words.size > 0
   }
 }
+
+pub spec fn Field.has_settings_of(self, other: Field) -> Bool { @format == other.format }
 
 // Whether the value fits the field.
 pub spec fn Field.holds(self, value: Value) -> Bool {

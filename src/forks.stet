@@ -1,8 +1,12 @@
 // Walks along several branches together, over the beginning that they share, to where they fork.
 
+part proofs/forks
+
 import ./chars
 import ./fields { Field }
 import ./parts { Branch, Part, Rest }
+import ./sharing { at_fork, past_next, settled, share_next, whole }
+import ./soundness { differ_next, fork_continues, fork_is_settled, may_end, rest_may_start }
 
 // A place in the branch at `index` among some alternatives.
 pub data Cursor { index: Size, branch: read Branch, rest: Rest }
@@ -17,6 +21,17 @@ pub type Step = literal(Size) | field
 pub fn start(branches: [Branch]) -> List<Cursor> {
   from branches
 
+  claim are_at_start(result, branches) and are_distinct(result)
+  claim all_settled(result) == soundness.are_told_apart(branches) by {
+    start_covers_forks(result, branches)
+  }
+
+  claim every c: Char {
+    some_continues(result, c) == soundness.some_fork_continues(branches, c)
+  } by {
+    start_covers_forks(result, branches)
+  }
+
   List.filled_by(branches.size, index => {
     Cursor { index, branch: branches[index], rest: rest_of("", branches[index].body) }
   })
@@ -26,8 +41,12 @@ pub fn start(branches: [Branch]) -> List<Cursor> {
 fn rest_of(text: Str, parts: [Part]) -> Rest {
   from text, parts
 
+  claim result == settled(Rest { text, parts })
+
   var rest = Rest { text, parts }
   while rest.text.is_empty() and rest.parts.size > 0 {
+    invariant settled(rest) == settled(Rest { text, parts })
+
     :literal(next) = rest.parts[0] else break
     rest = Rest { text: next, parts: rest.parts[1..] }
   }
@@ -37,6 +56,8 @@ fn rest_of(text: Str, parts: [Part]) -> Rest {
 
 // Whether the two share their next character, or their next field.
 pub fn begin_alike(a: Rest, b: Rest) -> Bool {
+  claim result == share_next(a, b)
+
   if chars.first_char(a.text) is some(c) { return chars.first_char(b.text) == c }
   next_field(a) is some(field) and next_field(b) is some(other) and field.is_like(other)
 }
@@ -48,18 +69,40 @@ pub fn next_field(take rest: Rest) -> read Field? {
 // The field that all the cursors have next, or as much as they share of the literals that they're
 // in. It's none at a fork, and if there aren't two of them.
 pub fn shared_step(cursors: [Cursor]) -> Step? {
+  claim if result is some(step) {
+    cursors.size >= 2 and all_take(cursors, step)
+  } else {
+    cursors.size < 2 or any cursor in cursors { not share_next(cursors[0].rest, cursor.rest) }
+  }
+
   if cursors.size < 2 { return none }
   first = cursors[0].rest
   if not cursors.all(cursor => begin_alike(first, cursor.rest)) { return none }
   if first.text.is_empty() { return :field }
 
   var text = first.text
-  for cursor in cursors { text = text.common_prefix(cursor.rest.text) }
+  for index, cursor in cursors {
+    invariant text.size > 0 and first.text.starts_with(text)
+    invariant every earlier in cursors[..index] { earlier.rest.text.starts_with(text) }
+
+    proof chars.same_start_same_lead(text, first.text, text.size)
+    text = chars.common_start(text, cursor.rest.text)
+  }
+
+  prove every cursor in cursors { both_take(first, cursor.rest, :literal(text.size)) } by {
+    utf8_match(first.text.bytes, text.bytes, 0)
+    utf8_match(cursor.rest.text.bytes, text.bytes, 0)
+  }
+
   :literal(text.size)
 }
 
 // Moves each cursor past a step that they all have next.
 pub fn past(take cursors: List<Cursor>, step: Step) -> List<Cursor> {
+  proved require all_take(cursors, step)
+
+  claim are_past(result, old cursors, step)
+
   cursors.map(cursor => {
     rest = match step {
       :literal(size) => rest_of(cursor.rest.text[size..], cursor.rest.parts)
@@ -73,16 +116,86 @@ pub fn past(take cursors: List<Cursor>, step: Step) -> List<Cursor> {
 // Moves the cursors to their next fork, and groups those that go the same way from there. Taking a
 // way at a time saves comparing every pair of branches in a large table.
 pub fn ways(take cursors: List<Cursor>) -> List<List<Cursor>> {
+  proved require are_distinct(cursors)
+
+  claim every way in result { are_distinct(way) and way.size < (old cursors).size }
+  claim all_settled(old cursors)
+    == (ways_differ(result) and every way in result { all_settled(way) })
+  claim every c: Char {
+    some_continues(old cursors, c)
+      == (ways_continue(result, c) or any way in result { some_continues(way, c) })
+  }
+
   if cursors.size < 2 { return [] }
   var left = cursors
-  while shared_step(left) is some(step) { left = past(left, step) }
+  while shared_step(left) is some(step) {
+    decreases (left[0].rest.parts.size, left[0].rest.text.size)
+    invariant fork_alike(left, old cursors)
 
-  var found = List<List<Cursor>>()
+    spec before = left
+    left = past(left, step)
+    proof step_keeps_forks(left, before, step)
+  }
+
+  spec here = left
+  found = grouped(left)
+  proof alike_forks_agree(here, old cursors)
+  proof groups_cover_forks(here, found)
+  found
+}
+
+fn grouped(take cursors: List<Cursor>) -> List<List<Cursor>> {
+  proved require are_distinct(cursors)
+
+  claim are_groups(result, old cursors)
+  claim every way in result { are_distinct(way) }
+  claim if cursors_fork(old cursors) {
+    every way in result { way.size < (old cursors).size }
+  }
+
+  var left = cursors, found = List<List<Cursor>>()
   while not left.is_empty() {
-    first = left[0]
-    found.push([first] + left[1..].filter(cursor => begin_alike(first.rest, cursor.rest)))
-    left = left[1..].filter(cursor => not begin_alike(first.rest, cursor.rest))
+    decreases left.size
+    invariant are_distinct(left) and every way in found { are_distinct(way) }
+    invariant every cursor in old cursors {
+      left.has(cursor) or any way in found { way.has(cursor) }
+    }
+
+    invariant every cursor in left { (old cursors).has(cursor) }
+    invariant every way in found {
+      every cursor in way { (old cursors).has(cursor) }
+    }
+
+    invariant every way in found { part_here(way, left) }
+    invariant every i in 0..found.size {
+      every j in 0..found.size { i == j or part_here(found[i], found[j]) }
+    }
+
+    invariant if found.size == 0 { left == old cursors } else { left.size < (old cursors).size }
+    invariant if cursors_fork(old cursors) {
+      every way in found { way.size < (old cursors).size }
+    }
+
+    (way, others) = first_way(left)
+    found.push(way)
+    left = others
   }
 
   found
+}
+
+// The first cursor with those that begin as it does, and then the others.
+fn first_way(take cursors: List<Cursor>) -> (List<Cursor>, List<Cursor>) {
+  proved require cursors.size > 0 and are_distinct(cursors)
+
+  claim are_distinct(result.0) and are_distinct(result.1) and part_here(result.0, result.1)
+  claim every cursor in old cursors { result.0.has(cursor) or result.1.has(cursor) }
+  claim every cursor in result.0 { (old cursors).has(cursor) }
+  claim every cursor in result.1 { (old cursors).has(cursor) }
+  claim result.1.size < (old cursors).size and result.0.size <= (old cursors).size
+  claim if cursors_fork(old cursors) { result.0.size < (old cursors).size }
+
+  first = cursors[0]
+  way = [first] + cursors[1..].filter(cursor => begin_alike(first.rest, cursor.rest))
+  (way, cursors[1..].filter(cursor => not begin_alike(first.rest, cursor.rest)))
 }

@@ -3,7 +3,7 @@
 
 import ./chars
 import ./forks { Cursor }
-import ./parts { Part, Repeated, Rest }
+import ./parts { Branch, Part, Repeated, Rest }
 import ./soundness {
   may_be_empty, may_continue, may_start, may_start_later_item, part_may_be_empty, part_may_continue,
   part_may_start,
@@ -110,11 +110,29 @@ pub fn part_continuations(part: Part) -> List<Char> {
       if repetition.max > max(repetition.min, 1) { found.append(later_item_starts(repetition)) }
       found
     }
-    :alternatives(alternatives) => {
-      alternatives.branches.flat_map(branch => continuations(branch.body))
-        + fork_continuations(forks.start(alternatives.branches)).into_list()
-    }
+    :alternatives(alternatives) => branch_continuations(alternatives.branches)
   }
+}
+
+fn branch_continuations(branches: [Branch]) -> List<Char> {
+  claim every c: Char {
+    result.has(c)
+      == (soundness.some_fork_continues(branches, c)
+        or any branch in branches { may_continue(branch.body, c) })
+  }
+
+  var found = fork_continuations(forks.start(branches)).into_list()
+  for index, branch in branches {
+    invariant every c: Char {
+      found.has(c)
+        == (soundness.some_fork_continues(branches, c)
+          or any b in branches[..index] { may_continue(b.body, c) })
+    }
+
+    found.append(continuations(branch.body))
+  }
+
+  found
 }
 
 // The characters that tell the parser that another item follows one.
@@ -126,14 +144,22 @@ pub fn later_item_starts(repetition: Repeated) -> List<Char> {
 
 // ## Where branches fork
 
-pub fn can_end(rest: Rest) -> Bool { rest.text.is_empty() and can_be_empty(rest.parts) }
+pub fn can_end(rest: Rest) -> Bool {
+  claim result == soundness.may_end(rest)
+
+  rest.text.is_empty() and can_be_empty(rest.parts)
+}
 
 pub fn rest_can_start(rest: Rest, c: Char) -> Bool {
+  claim result == soundness.rest_may_start(rest, c)
+
   if rest.text.is_empty() { can_start(rest.parts, c) } else { chars.first_char(rest.text) == c }
 }
 
 // The characters that lead from a fork into one of its ways.
 pub fn way_starts(way: [Cursor]) -> List<Char> {
+  claim every c: Char { result.has(c) == forks.way_may_start(way, c) }
+
   way.flat_map(cursor => {
     if chars.first_char(cursor.rest.text) is some(c) { [c] } else { starts(cursor.rest.parts) }
   })
@@ -142,17 +168,34 @@ pub fn way_starts(way: [Cursor]) -> List<Char> {
 // The characters that start the rest of a branch, at a fork where another could end. It's a Set
 // because most branches of a table go on alike, and each fork passes up all that's found beyond it.
 fn fork_continuations(take cursors: List<Cursor>) -> Set<Char> {
+  proved require forks.are_distinct(cursors)
+
+  decreases cursors.size
+
+  claim every c: Char { result.has(c) == forks.some_continues(old cursors, c) }
+  claim terminates
+
   ways = forks.ways(cursors)
   ends = ways.map(way => way.any(cursor => can_end(cursor.rest)))
   first_end = ends.find_where(end => end)
   last_end = ends.find_last_where(end => end)
 
+  spec all = ways
   var found = Set<Char>()
   for index, way in take ways {
+    invariant every c: Char {
+      found.has(c) == any j in 0..index {
+        forks.some_continues(all[j], c)
+          or forks.way_may_start(all[j], c)
+            and any i in 0..all.size { i != j and forks.way_may_end(all[i]) }
+      }
+    }
+
     if first_end is some(first) and (first != index or last_end != index) {
       found.extend(way_starts(way))
     }
 
+    // allow(deep-input): it only goes deeper at a fork, and each fork leaves a branch behind.
     found.add_all(fork_continuations(way))
   }
 

@@ -3,10 +3,12 @@
 import json
 import ./chars
 import ./fields { Field, FieldSummary }
-import ./forks { Cursor }
+import ./forks { Cursor, Step }
 import ./lookahead
 import ./meaning { fit, value_fits }
-import ./parts { Alternatives, Optional, Part, Repeated }
+import ./parts { Alternatives, Optional, Part, Repeated, Rest }
+import ./proofs/branches { Progress, after_cursor, names_of, step_reads }
+import ./proofs/weights { heaviest, part_weight, weight }
 import ./reading { after, after_items, after_literal, after_value, opens, opens_item }
 import ./soundness { is_sound, may_be_empty, part_is_sound, part_may_be_empty }
 import ./values { Chosen, Entry, Value, Values }
@@ -86,6 +88,8 @@ fn Reader.read_parts(edit self, parts: [Part]) -> Values fails Mismatch {
 
   proved require is_sound(parts)
 
+  decreases (weight(parts), 1)
+
   claim if succeeds {
     fit(parts, result.entries) and moved_on(old @rest, @rest, may_be_empty(parts))
   }
@@ -111,6 +115,7 @@ fn Reader.read_parts(edit self, parts: [Part]) -> Values fails Mismatch {
     match part {
       :literal(text) => @read_literal(text)
       :field(field) => entries.push(Entry { name: field.name, value: @read_field(field) })
+      // allow(deep-input): it goes no deeper than the template is nested.
       :optional(option) => entries.push(Entry { name: option.name, value: @read_optional(option) })
       :repeated(repetition) => {
         entries.push(Entry { name: repetition.name, value: @read_repeated(repetition) })
@@ -162,6 +167,8 @@ fn Reader.read_optional(edit self, option: Optional) -> Value fails Mismatch {
 
   proved require part_is_sound(:optional(option))
 
+  decreases (part_weight(:optional(option)), 0)
+
   claim if succeeds { value_fits(:optional(option), result) }
   claim if succeeds {
     moved_on(old @rest, @rest, part_may_be_empty(:optional(option)))
@@ -184,6 +191,8 @@ fn Reader.read_repeated(edit self, repetition: Repeated) -> Value fails Mismatch
   from repetition
 
   proved require part_is_sound(:repeated(repetition))
+
+  decreases (part_weight(:repeated(repetition)), 0)
 
   claim if succeeds { value_fits(:repeated(repetition), result) }
   claim if succeeds {
@@ -232,25 +241,57 @@ fn Reader.read_branch(edit self, alternatives: Alternatives) -> Value fails Mism
 
   proved require part_is_sound(:alternatives(alternatives))
 
+  decreases (part_weight(:alternatives(alternatives)), 0)
+
+  claim if succeeds {
+    after_value(:alternatives(alternatives), result, old @rest) == @rest.bytes
+  }
+
+  claim if succeeds {
+    value_fits(:alternatives(alternatives), result) and moved_on(old @rest, @rest, false)
+  } by {
+    branches.branch_read_fits_and_moves(alternatives, result, old @rest, @rest)
+  }
+
+  claim every value: Value {
+    if after_value(:alternatives(alternatives), value, old @rest) is some(rest) {
+      succeeds and result == value and @rest == rest
+    }
+  }
+
+  claim terminates
+
   // The branches that are still possible are read together, so that a field that they share is
   // read once. Its value gets a name when only one of them is left.
   var cursors = forks.start(alternatives.branches), shared = List<Value>()
   add_next(edit @passed, cursors)
+  spec start = @rest.bytes
+  proof branches.start_is_right(Progress { alternatives, start, cursors, shared, input: @rest })
   loop {
+    // Each step reads some of a literal, or adds a value.
+    decreases (@rest.size, Size.largest() - shared.size)
+    invariant Progress { alternatives, start, cursors, shared, input: @rest }.is_right()
+
+    spec at = Progress { alternatives, start, cursors, shared, input: @rest }
+    proof branches.some_branch_leads(at)
     leader = cursors[pick(cursors, @rest) else fail @mismatch(none)]
-    cursors.retain(cursor => forks.begin_alike(leader.rest, cursor.rest))
-    step = forks.shared_step(cursors) else return :branch(@finish_branch(leader, shared))
-    size_before = @rest.size
-    match step {
-      :literal(size) => {
-        @move_to(@rest.strip_prefix(leader.rest.text[..size]) else fail @mismatch(none))
-      }
-      :field => {
-        shared.push(@read_field(forks.next_field(leader.rest) else panic("they share a field")))
-      }
+    cursors.retain(cursor => {
+      cursor.index == leader.index or forks.begin_alike(leader.rest, cursor.rest)
+    })
+
+    proof branches.only_followers_matter(at, leader, cursors)
+    spec picked = Progress { ..at, cursors }
+    step = forks.shared_step(cursors) else {
+      proof branches.last_branch_decides(picked, leader)
+      return :branch(@finish_branch(leader, shared))
     }
 
+    size_before = @rest.size
+    proof branches.step_is_needed(picked, leader, step)
+    if @read_step(leader.rest, step) is some(value) { shared.push(value) }
     cursors = forks.past(cursors, step)
+    spec now = Progress { alternatives, start, cursors, shared, input: @rest }
+    proof branches.step_stays_right(picked, leader, step, shared[at.shared.size..], now)
 
     // What's behind a field that was read as empty has been added already.
     if @rest.size < size_before { add_next(edit @passed, cursors) }
@@ -259,6 +300,14 @@ fn Reader.read_branch(edit self, alternatives: Alternatives) -> Value fails Mism
 
 // A branch that goes on with the next character of `input`, or else one that can end before it.
 fn pick(cursors: [Cursor], input: Str) -> Size? {
+  claim if result is some(i) {
+    i < cursors.size and branches.leads(cursors[i], cursors, input)
+  } else {
+    every cursor in cursors {
+      not reading.opens_rest(cursor.rest, input) and not soundness.may_end(cursor.rest)
+    }
+  }
+
   if chars.first_char(input) is some(c)
       and cursors.find_where(cursor => lookahead.rest_can_start(cursor.rest, c)) is some(found) {
     return found
@@ -267,16 +316,91 @@ fn pick(cursors: [Cursor], input: Str) -> Size? {
   cursors.find_where(cursor => lookahead.can_end(cursor.rest))
 }
 
+// Reads what several branches have next, as `rest` has it, and returns the value if it's a field.
+fn Reader.read_step(edit self, take rest: Rest, step: Step) -> Value? fails Mismatch {
+  proved require forks.both_take(rest, rest, step) and is_sound(rest.parts)
+
+  claim if succeeds {
+    branches.is_step_read(
+      rest,
+      step,
+      if result is some(value) { [value] } else { [] },
+      old @rest,
+      @rest,
+    ) and moved_on(old @rest, @rest, result is not none)
+  }
+
+  claim if fails {
+    every value: Value? { step_reads(rest, step, value, old @rest) is none }
+  }
+
+  :literal(size) =
+    step else return @read_field(forks.next_field(rest) else panic("they share a field"))
+
+  piece = rest.text[..size]
+  prove every value: Value? {
+    step_reads(rest, step, value, @rest) == after_literal(piece, @rest)
+  }
+
+  @move_to(@rest.strip_prefix(piece) else fail @mismatch(none))
+  none
+}
+
 // Reads the rest of the only branch that's left. `shared` has the values of its fields so far.
 fn Reader.finish_branch(edit self, take cursor: Cursor, take shared: List<Value>) -> Chosen
     fails Mismatch {
-  names = cursor.branch.body[..cursor.parts_passed()].filter_map(part => part.name())
-  var entries = List<Entry>()
-  for index, value in take shared { entries.push(Entry { name: names[index], value }) }
+  proved require is_sound(cursor.rest.parts) and branches.has_passed_fields(cursor, shared.size)
 
+  decreases (weight(cursor.rest.parts), 2)
+
+  claim if succeeds {
+    after_cursor(cursor, old shared, result, old @rest) == @rest.bytes
+  }
+
+  claim every chosen: Chosen {
+    if after_cursor(cursor, old shared, chosen, old @rest) is some(rest) {
+      succeeds and result == chosen and @rest == rest
+    }
+  }
+
+  var entries = named(cursor.branch.body, shared)
+  spec first_entries = entries
   @read_literal(cursor.rest.text)
+  spec middle = @rest
+  prove every chosen: Chosen {
+    if after_cursor(cursor, old shared, chosen, old @rest) is some(rest) {
+      first_entries.is_prefix_of(chosen.values.entries)
+        and after(
+          cursor.rest.parts,
+          Values { entries: chosen.values.entries[first_entries.size..] }.entries,
+          middle,
+        ) == rest
+    }
+  }
+
   entries.append(@read_parts(cursor.rest.parts).entries)
   Chosen { name: cursor.branch.name, values: Values { entries } }
+}
+
+// Gives the values the first names among `parts`.
+fn named(parts: [Part], take values: List<Value>) -> List<Entry> {
+  proved require values.size <= names_of(parts).size
+
+  claim result.size == (old values).size
+    and branches.begin_with(result, names_of(parts), old values)
+
+  names = parts.filter_map(part => part.name())
+  prove names.size == names_of(parts).size
+    and every i in 0..names.size { names[i] == names_of(parts)[i] }
+  var entries = List<Entry>()
+  for index, value in take values {
+    invariant entries.size == index
+      and branches.begin_with(entries, names_of(parts), (old values)[..index])
+
+    entries.push(Entry { name: names[index], value })
+  }
+
+  entries
 }
 
 // Decides from the next character whether an item comes next, after its separator if it has one.
@@ -322,12 +446,19 @@ fn Reader.mismatch(self, needed: Sought?) -> Mismatch {
 fn add_beginnings(edit passed: List<Sought>, parts: [Part]) {
   from parts
 
+  decreases (weight(parts), 0)
+
   for part in parts {
     match part {
       :literal(text) => if not text.is_empty() { passed.push(:literal(text)) }
       :field(field) => passed.push(:field(field))
+      // allow(deep-input): it goes no deeper than the template is nested.
       :optional(_) | :repeated(_) => add_beginnings(edit passed, part.body())
-      :alternatives(alternatives) => add_next(edit passed, forks.start(alternatives.branches))
+      :alternatives(alternatives) => {
+        cursors = forks.start(alternatives.branches)
+        proof branches.start_is_lighter(cursors, alternatives)
+        add_next(edit passed, cursors)
+      }
     }
 
     if not lookahead.part_can_be_empty(part) { return }
@@ -337,9 +468,22 @@ fn add_beginnings(edit passed: List<Sought>, parts: [Part]) {
 // Adds what each of the branches has next. Before they fork, a literal only counts as far as they
 // all share it.
 fn add_next(edit passed: List<Sought>, take cursors: List<Cursor>) {
+  decreases (heaviest(cursors), 1)
+
+  claim terminates
+
   passed.push(:branches)
   var left = cursors
   while forks.shared_step(left) is some(step) {
+    decreases left[0].rest.parts.size
+    invariant every cursor in left { weight(cursor.rest.parts) <= heaviest(old cursors) }
+
+    prove every cursor in left {
+      weight(forks.past_step(cursor.rest, step).parts) <= weight(cursor.rest.parts)
+    } by {
+      branches.step_keeps_parts(cursor.rest, step)
+    }
+
     first = left[0].rest
     if step is :literal(size) { return passed.push(:literal(first.text[..size])) }
     for cursor in left {

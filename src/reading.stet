@@ -3,9 +3,10 @@
 // that way. The parser's claims are stated in these terms, and none of this is compiled.
 
 import ./chars { lead }
-import ./meaning { gap }
-import ./parts { Part, Repeated }
-import ./soundness { may_start }
+import ./meaning { branch_index, gap }
+import ./parts { Branch, Part, Repeated, Rest }
+import ./sharing { past_next, share_next, whole }
+import ./soundness { may_start, rest_may_start }
 import ./values { Entry, Value, Values }
 
 pub spec fn after(parts: [Part], entries: [Entry], input: [u8]) -> [u8]? {
@@ -33,6 +34,11 @@ pub spec fn after_value(part: Part, value: Value, input: [u8]) -> [u8]? {
       after(option.body, values.entries, input)
     }
     (:repeated(repetition), :repeated(items)) => after_items(repetition, items, 0, input)
+    (:alternatives(alternatives), :branch(chosen)) => {
+      i = try branch_index(alternatives, chosen.name)
+      if not has_no_rival(alternatives.branches, i, input) { return none }
+      after(alternatives.branches[i].body, chosen.values.entries, input)
+    }
     else => none
   }
 }
@@ -62,6 +68,36 @@ pub spec fn opens_item(separator: [u8], body: [Part], input: [u8]) -> Bool {
 
 pub spec fn opens(parts: [Part], input: [u8]) -> Bool {
   lead(input) is some(c) and may_start(parts, c)
+}
+
+pub spec fn has_no_rival(branches: [Branch], i: Int, input: [u8]) -> Bool {
+  0 <= i < branches.size and every j in 0..branches.size {
+    j == i or not is_rival(whole(branches[j]), whole(branches[i]), input)
+  }
+}
+
+// Whether, once what the two branches share has been read, the next character picks `other`.
+pub spec fn is_rival(other: Rest, own: Rest, input: [u8]) -> Bool {
+  decreases (own.parts.size, own.text.size)
+
+  if not share_next(own, other) { return opens_rest(other, input) }
+  is_rival(past_next(other), past_next(own), input[next_size(own, input)..])
+}
+
+// How much of `input` the next character or field of a branch takes.
+pub spec fn next_size(rest: Rest, input: [u8]) -> Int {
+  claim 0 <= result <= input.size
+
+  if rest.text.size > 0 { return min(utf8_width(rest.text[0]), input.size) }
+  if rest.parts.first() is some(:field(field)) { field.reach(input) } else { 0 }
+}
+
+pub spec fn opens_rest(rest: Rest, input: [u8]) -> Bool {
+  lead(input) is some(c) and rest_may_start(rest, c)
+}
+
+pub spec fn after_rest(rest: Rest, entries: [Entry], input: [u8]) -> [u8]? {
+  after(rest.parts, entries, try after_literal(rest.text, input))
 }
 
 pub proof fn after_joins(

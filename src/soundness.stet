@@ -3,7 +3,8 @@
 // change the rule too.
 
 import ./chars { lead }
-import ./parts { Branch, Part, Repeated }
+import ./parts { Branch, Part, Repeated, Rest }
+import ./sharing { at_fork, whole }
 
 // No character can both continue a part and start what follows it, at any depth.
 pub spec fn is_sound(parts: [Part]) -> Bool {
@@ -38,16 +39,6 @@ pub spec fn part_is_sound(part: Part) -> Bool {
 pub spec fn have_distinct_names(branches: [Branch]) -> Bool {
   every i in 0..branches.size {
     every j in 0..i { branches[i].name != branches[j].name }
-  }
-}
-
-pub spec fn are_told_apart(branches: [Branch]) -> Bool {
-  every i in 0..branches.size {
-    every j in 0..i {
-      every c: Char {
-        not (may_start(branches[i].body, c) and may_start(branches[j].body, c))
-      }
-    }
   }
 }
 
@@ -124,7 +115,45 @@ pub spec fn part_may_continue(part: Part, c: Char) -> Bool {
         or repetition.max > max(repetition.min, 1) and may_start_later_item(repetition, c)
     }
     :alternatives(alternatives) => {
-      any branch in alternatives.branches { may_continue(branch.body, c) }
+      (any branch in alternatives.branches { may_continue(branch.body, c) })
+        or some_fork_continues(alternatives.branches, c)
     }
   }
+}
+
+// ## Where branches fork
+
+pub spec fn are_told_apart(branches: [Branch]) -> Bool {
+  every i in 0..branches.size {
+    every j in 0..branches.size {
+      i == j or fork_is_settled(whole(branches[i]), whole(branches[j]))
+    }
+  }
+}
+
+pub spec fn fork_is_settled(a: Rest, b: Rest) -> Bool { differ_next(at_fork(a, b), at_fork(b, a)) }
+
+// No character may start both, and they may not both end.
+pub spec fn differ_next(a: Rest, b: Rest) -> Bool {
+  not (may_end(a) and may_end(b))
+    and every c: Char { not (rest_may_start(a, c) and rest_may_start(b, c)) }
+}
+
+pub spec fn some_fork_continues(branches: [Branch], c: Char) -> Bool {
+  any i in 0..branches.size {
+    any j in 0..branches.size {
+      i != j and fork_continues(whole(branches[i]), whole(branches[j]), c)
+    }
+  }
+}
+
+// Whether `a` may end where they fork, and `b` may go on from there with `c`.
+pub spec fn fork_continues(a: Rest, b: Rest, c: Char) -> Bool {
+  may_end(at_fork(a, b)) and rest_may_start(at_fork(b, a), c)
+}
+
+pub spec fn may_end(rest: Rest) -> Bool { rest.text.size == 0 and may_be_empty(rest.parts) }
+
+pub spec fn rest_may_start(rest: Rest, c: Char) -> Bool {
+  if rest.text.size > 0 { lead(rest.text) == c } else { may_start(rest.parts, c) }
 }

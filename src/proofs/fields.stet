@@ -3,7 +3,7 @@
 part of fields
 
 // How many bytes the field takes from the start of `input`, whether or not they spell a value.
-spec fn Field.reach(self, input: [u8]) -> Int {
+pub spec fn Field.reach(self, input: [u8]) -> Int {
   claim 0 <= result <= input.size
 
   match @format {

@@ -1,8 +1,9 @@
 // Why the text that's read as some values is one of their spellings.
 
-import ../meaning { fit, gap, spells, spells_items, spells_value, value_fits }
+import ../meaning { branch_index, fit, gap, spells, spells_items, spells_value, value_fits }
 import ../parts { Part, Repeated }
 import ../reading { after, after_items, after_literal, after_value }
+import ../soundness { is_sound, part_is_sound }
 import ../values { Entry, Value, Values }
 
 pub proof fn read_is_spelling(parts: [Part], entries: [Entry], input: [u8], rest: [u8]) {
@@ -37,6 +38,11 @@ proof fn value_read_is_spelling(part: Part, value: Value, input: [u8], rest: [u8
   if part is :repeated(repetition) and value is :repeated(items) {
     items_read_are_spelling(repetition, items, 0, input, rest)
   }
+
+  if part is :alternatives(alternatives) and value is :branch(chosen) {
+    i = branch_index(alternatives, chosen.name) else return
+    read_is_spelling(alternatives.branches[i].body, chosen.values.entries, input, rest)
+  }
 }
 
 proof fn items_read_are_spelling(
@@ -63,4 +69,55 @@ proof fn items_read_are_spelling(
   text = input[..input.size - rest.size]
   cut = input.size - following.size
   prove text[cut..] == following[..following.size - rest.size]
+}
+
+// ## Values that are read fit their parts
+
+pub proof fn read_fits(parts: [Part], entries: [Entry], input: [u8]) {
+  require is_sound(parts), after(parts, entries, input) is not none
+
+  claim fit(parts, entries)
+
+  if parts.size == 0 { return }
+  if parts[0] is :literal(literal) {
+    read_fits(parts[1..], entries, input[literal.size..])
+    return
+  }
+
+  following = after_value(parts[0], entries[0].value, input) else return
+  value_read_fits(parts[0], entries[0].value, input)
+  read_fits(parts[1..], entries[1..], following)
+}
+
+proof fn value_read_fits(part: Part, value: Value, input: [u8]) {
+  require part_is_sound(part), after_value(part, value, input) is not none
+
+  claim value_fits(part, value)
+
+  if part is :optional(option) and value is :optional(some(values)) {
+    read_fits(option.body, values.entries, input)
+  }
+
+  if part is :repeated(repetition) and value is :repeated(items) {
+    items_read_fit(repetition, items, 0, input)
+  }
+
+  if part is :alternatives(alternatives) and value is :branch(chosen) {
+    i = branch_index(alternatives, chosen.name) else return
+    read_fits(alternatives.branches[i].body, chosen.values.entries, input)
+  }
+}
+
+proof fn items_read_fit(repetition: Repeated, items: [Values], index: Int, input: [u8]) {
+  require part_is_sound(:repeated(repetition)), index <= repetition.max
+  require after_items(repetition, items, index, input) is not none
+
+  claim repetition.min <= index + items.size <= repetition.max
+  claim every item in items { fit(repetition.body, item.entries) }
+
+  if items.size == 0 { return }
+  item_input = after_literal(gap(repetition, index), input) else return
+  following = after(repetition.body, items[0].entries, item_input) else return
+  read_fits(repetition.body, items[0].entries, item_input)
+  items_read_fit(repetition, items[1..], index + 1, following)
 }

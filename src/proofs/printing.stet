@@ -2,7 +2,8 @@
 
 import ../fields
 import ../meaning {
-  fit, gap, items_text, spells, spells_items, spells_value, text_of, value_fits, value_text,
+  branch_index, fit, gap, items_text, spells, spells_items, spells_value, text_of, value_fits,
+  value_text,
 }
 import ../parts { Part, Repeated }
 import ../soundness { is_sound, part_is_sound }
@@ -40,6 +41,11 @@ proof fn value_text_is_spelling(part: Part, value: Value) {
 
   if part is :repeated(repetition) and value is :repeated(items) {
     items_text_is_spelling(repetition, items, 0)
+  }
+
+  if part is :alternatives(alternatives) and value is :branch(chosen) {
+    i = branch_index(alternatives, chosen.name) else return
+    text_is_spelling(alternatives.branches[i].body, chosen.values.entries)
   }
 }
 

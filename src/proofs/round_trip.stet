@@ -5,12 +5,16 @@
 
 import ../chars { lead, text_has_lead }
 import ../fields
-import ../meaning { gap, spells, spells_items, spells_value }
-import ../parts { Part, Repeated }
-import ../reading { after, after_items, after_value, opens, opens_item }
+import ../meaning { branch_index, gap, spells, spells_items, spells_value }
+import ../parts { Part, Repeated, Rest }
+import ../sharing { past_next, settled, share_next, whole }
+import ./parsing
+import ../reading {
+  after, after_items, after_rest, after_value, is_rival, next_size, opens, opens_item, opens_rest,
+}
 import ../soundness {
-  clashes, is_sound, may_be_empty, may_continue, may_start_later_item, part_is_sound,
-  part_may_be_empty, part_may_continue, part_may_start,
+  clashes, fork_continues, fork_is_settled, may_end, is_sound, may_be_empty, may_continue,
+  may_start_later_item, part_is_sound, part_may_be_empty, part_may_continue, part_may_start,
 }
 import ../values { Entry, Value, Values }
 
@@ -52,6 +56,58 @@ proof fn value_reads_back(part: Part, value: Value, text: [u8], rest: [u8]) {
   if part is :repeated(repetition) and value is :repeated(items) {
     items_read_back(repetition, items, 0, text, rest)
   }
+
+  if part is :alternatives(alternatives) and value is :branch(chosen) {
+    branches = alternatives.branches
+    i = branch_index(alternatives, chosen.name) else return
+    entries = chosen.values.entries
+    parts_read_back(branches[i].body, entries, text, rest)
+    settling_keeps_reading(Rest { text: "", parts: branches[i].body }, entries, text + rest)
+    prove every j in 0..branches.size {
+      if j != i {
+        not is_rival(whole(branches[j]), whole(branches[i]), text + rest)
+      }
+    } by {
+      no_rival(whole(branches[j]), whole(branches[i]), entries, text + rest, rest)
+    }
+  }
+}
+
+// If a branch reads on its own, the character at a fork is either its own next or the one after its
+// whole text. Neither can start the other branch.
+proof fn no_rival(other: Rest, own: Rest, entries: [Entry], input: [u8], rest: [u8]) {
+  require is_sound(own.parts), fork_is_settled(own, other), after_rest(own, entries, input) == rest
+  require not (lead(rest) is some(c) and fork_continues(own, other, c))
+
+  decreases (own.parts.size, own.text.size)
+
+  claim not is_rival(other, own, input)
+
+  if not share_next(own, other) {
+    reading_is_foreseen(own, entries, input, rest)
+    return
+  }
+
+  following = input[next_size(own, input)..]
+  if own.text.size > 0 {
+    left = Rest { ..own, text: own.text[utf8_width(own.text[0])..] }
+    settling_keeps_reading(left, entries, following)
+    no_rival(past_next(other), past_next(own), entries, following, rest)
+  } else {
+    settling_keeps_reading(Rest { ..own, parts: own.parts[1..] }, entries[1..], following)
+    no_rival(past_next(other), past_next(own), entries[1..], following, rest)
+  }
+}
+
+pub proof fn settling_keeps_reading(rest: Rest, entries: [Entry], input: [u8]) {
+  decreases rest.parts.size
+
+  claim after_rest(settled(rest), entries, input) == after_rest(rest, entries, input)
+  claim if is_sound(rest.parts) { is_sound(settled(rest).parts) }
+
+  if rest.text.size == 0 and rest.parts.first() is some(:literal(text)) {
+    settling_keeps_reading(Rest { text, parts: rest.parts[1..] }, entries, input)
+  }
 }
 
 proof fn items_read_back(
@@ -83,6 +139,22 @@ proof fn items_read_back(
 }
 
 // ## The lookahead allows for every spelling
+
+pub proof fn reading_is_foreseen(own: Rest, entries: [Entry], input: [u8], rest: [u8]) {
+  require is_sound(own.parts), after_rest(own, entries, input) == rest
+
+  claim if rest == input { may_end(own) } else { rest.size < input.size and opens_rest(own, input) }
+
+  following = input[own.text.size..]
+  parsing.read_fits(own.parts, entries, following)
+  parsing.read_is_spelling(own.parts, entries, following, rest)
+  if own.text.size > 0 {
+    text_has_lead(own.text.bytes)
+    chars.lead_is_kept(own.text.bytes, following)
+  } else {
+    text_is_foreseen(own.parts, entries, input[..input.size - rest.size], rest)
+  }
+}
 
 proof fn text_is_foreseen(parts: [Part], entries: [Entry], text: [u8], rest: [u8]) {
   require is_sound(parts), spells(parts, entries, text)
@@ -118,6 +190,11 @@ proof fn value_is_foreseen(part: Part, value: Value, text: [u8], rest: [u8]) {
   if part is :repeated(repetition) and value is :repeated(items) and items.size > 0 {
     cut = item_cut(repetition, items, 0, text)
     text_is_foreseen(repetition.body, items[0].entries, text[..cut], text[cut..] + rest)
+  }
+
+  if part is :alternatives(alternatives) and value is :branch(chosen) {
+    i = branch_index(alternatives, chosen.name) else return
+    text_is_foreseen(alternatives.branches[i].body, chosen.values.entries, text, rest)
   }
 }
 
