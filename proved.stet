@@ -2,7 +2,10 @@
 // for its proofs.
 
 import ./src/meaning { spells }
-import ./twoway { Optional, Part, Repeated, Template, Value, Values }
+import ./src/soundness
+import ./twoway {
+  Alternatives, Branch, Chosen, Entry, Optional, Part, Repeated, Template, Value, Values,
+}
 
 // Whatever is printed parses, and gives back the same values.
 pub proof fn parsing_recovers_values(template: Template, values: Values) {
@@ -53,12 +56,48 @@ pub proof fn no_text_is_ambiguous(template: Template, text: Str, a: Values, b: V
   claim template.parse_values(text) == a and a == b
 }
 
+// A text that one branch spells is read as that branch, and is a spelling of no other. Any
+// alternatives inside an accepted template are accepted on their own, so this covers those too.
+pub proof fn no_text_has_two_branches(
+  template: Template,
+  all: Alternatives,
+  i: Size,
+  j: Size,
+  a: Values,
+  b: Values,
+  text: Text,
+) {
+  require template.parts == [Part.alternatives(all)], i < all.branches.size, j < all.branches.size
+  require spells(all.branches[i].body, a.entries, text),
+    spells(all.branches[j].body, b.entries, text)
+
+  claim template.parse_values(text) == values_of_branch(all, i, a) and i == j
+
+  prove soundness.part_is_sound(template.parts[0])
+  prove meaning.branch_index(all, all.branches[i].name) == i
+  prove meaning.branch_index(all, all.branches[j].name) == j
+
+  first = values_of_branch(all, i, a)
+  second = values_of_branch(all, j, b)
+  prove meaning.spells_value(template.parts[0], first.entries[0].value, text.bytes[..text.size])
+  prove meaning.spells_value(template.parts[0], second.entries[0].value, text.bytes[..text.size])
+  no_text_is_ambiguous(template, text, first, second)
+}
+
+spec fn values_of_branch(all: Alternatives, i: Size, values: Values) -> Values {
+  require i < all.branches.size
+
+  chosen = Chosen { name: all.branches[i].name, values }
+  Values { entries: [Entry { name: all.name, value: :branch(chosen) }] }
+}
+
 // ## Each part means what its arguments say
 
 pub proof fn parts_keep_their_arguments(
   name: Text,
   text: Text,
   body: List<Part>,
+  branches: List<Branch>,
   min: Int,
   max: Int,
 ) {
@@ -66,6 +105,8 @@ pub proof fn parts_keep_their_arguments(
   claim twoway.optional(name, body) == :optional(Optional { name, body })
   claim twoway.repeated(name, body, text, min, max)
     == :repeated(Repeated { name, body, separator: text, min, max })
+  claim twoway.alternatives(name, branches) == :alternatives(Alternatives { name, branches })
+  claim twoway.branch(name, body) == Branch { name, body }
 }
 
 pub proof fn int_holds_its_range(name: Str, min: Int, max: Int, width: Int, value: Value) {
