@@ -2,6 +2,7 @@
 // for its proofs.
 
 import ./src/meaning { spells }
+import ./src/proofs/order { reordered }
 import ./src/soundness
 import ./twoway {
   Alternatives, Branch, Chosen, Entry, Optional, Part, Repeated, Template, Value, Values,
@@ -89,6 +90,57 @@ spec fn values_of_branch(all: Alternatives, i: Size, values: Values) -> Values {
 
   chosen = Chosen { name: all.branches[i].name, values }
   Values { entries: [Entry { name: all.name, value: :branch(chosen) }] }
+}
+
+// ## The order of branches changes nothing
+
+// So the laws below hold both ways round.
+pub proof fn reordering_can_be_undone(a: List<Part>, b: List<Part>) {
+  require reordered(a, b)
+
+  claim reordered(b, a)
+
+  order.is_symmetric(a, b)
+}
+
+pub proof fn any_order_is_a_reordering(name: Text, a: List<Branch>, b: List<Branch>) {
+  require is_permutation(a, b)
+
+  claim reordered([twoway.alternatives(name, a)], [twoway.alternatives(name, b)])
+
+  prove every branch in a { reordered(branch.body, branch.body) } by {
+    order.is_reflexive(branch.body)
+  }
+}
+
+pub proof fn reordering_keeps_a_template_accepted(template: Template, parts: List<Part>) {
+  require reordered(template.parts, parts)
+
+  claim Template(parts).parts == parts
+
+  order.still_sound(template.parts, parts)
+}
+
+pub proof fn reordering_keeps_what_is_printed(template: Template, other: Template, values: Values) {
+  require reordered(template.parts, other.parts)
+
+  claim if template.print_values(values) returns text { other.print_values(values) == text }
+
+  if meaning.fit(template.parts, values.entries) {
+    order.same_text(template.parts, other.parts, values.entries)
+  }
+}
+
+pub proof fn reordering_keeps_what_is_read(template: Template, other: Template, text: Str) {
+  require reordered(template.parts, other.parts)
+
+  claim if template.parse_values(text) returns values { other.parse_values(text) == values }
+
+  prove every values: Values {
+    if spells(template.parts, values.entries, text) { spells(other.parts, values.entries, text) }
+  } by {
+    order.same_spelling(template.parts, other.parts, values.entries, text)
+  }
 }
 
 // ## Each part means what its arguments say

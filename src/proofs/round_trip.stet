@@ -222,7 +222,7 @@ proof fn item_is_foreseen(
 // ## The cuts that a spelling is known to have
 
 // Where the first part's text ends.
-spec fn first_cut(parts: [Part], entries: [Entry], text: [u8]) -> Int {
+pub spec fn first_cut(parts: [Part], entries: [Entry], text: [u8]) -> Int {
   opaque
 
   require parts.size > 0 and parts[0] is not :literal(_), spells(parts, entries, text)
@@ -238,7 +238,7 @@ spec fn first_cut(parts: [Part], entries: [Entry], text: [u8]) -> Int {
 }
 
 // Where the text of the item at `index` ends.
-spec fn item_cut(repetition: Repeated, items: [Values], index: Int, text: [u8]) -> Int {
+pub spec fn item_cut(repetition: Repeated, items: [Values], index: Int, text: [u8]) -> Int {
   opaque
 
   require index >= 0, items.size > 0, spells_items(repetition, items, index, text)
