@@ -74,7 +74,6 @@ pub proof fn no_text_has_two_branches(
 
   claim template.parse_values(text) == values_of_branch(all, i, a) and i == j
 
-  prove soundness.part_is_sound(template.parts[0])
   prove meaning.branch_index(all, all.branches[i].name) == i
   prove meaning.branch_index(all, all.branches[j].name) == j
 

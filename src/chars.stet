@@ -52,18 +52,7 @@ pub fn common_start(a: Str, b: Str) -> Str {
   var others = a
   _ = others.next_char()
   width = a.size - others.size
-  proof same_lead_same_start(a, b)
   a[..width + others.common_prefix(b[width..]).size]
-}
-
-pub proof fn same_lead_same_start(a: Str, b: Str) {
-  require a.size > 0, lead(a) == lead(b)
-
-  spec width = utf8_width(a[0])
-
-  claim a.is_boundary(width) and b.is_boundary(width) and a.bytes[..width] == b.bytes[..width]
-
-  text_has_lead(a.bytes)
 }
 
 pub fn members(set: AsciiSet) -> List<Char> {

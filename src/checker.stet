@@ -152,13 +152,6 @@ fn check_starts(ways: [List<Cursor>], path: [Int]) fails Refusal {
 
   var taken = Map<Char, Size>()
   for index, way in ways {
-    invariant every c, i in taken { i < index and way_may_start(ways[i], c) }
-    invariant every i in 0..index {
-      every c: Char {
-        if way_may_start(ways[i], c) { taken.get(c) == i }
-      }
-    }
-
     starts = lookahead.way_starts(way)
     for done, c in starts {
       invariant every d, i in taken { i <= index and way_may_start(ways[i], d) }
@@ -182,7 +175,6 @@ fn check_ends(ways: [List<Cursor>], path: [Int]) fails Refusal {
   var earlier: Place? = none
   for index, way in ways {
     invariant (earlier is not none) == any i in 0..index { forks.way_may_end(ways[i]) }
-    invariant forks.ways_end_apart(ways[..index])
 
     cursor = way.first_where(cursor => lookahead.can_end(cursor.rest)) else continue
     here = branch_place(cursor.branch, cursor.index, path)

@@ -22,14 +22,9 @@ pub fn start(branches: [Branch]) -> List<Cursor> {
   from branches
 
   claim are_at_start(result, branches) and are_distinct(result)
-  claim all_settled(result) == soundness.are_told_apart(branches) by {
-    start_covers_forks(result, branches)
-  }
-
+  claim all_settled(result) == soundness.are_told_apart(branches)
   claim every c: Char {
     some_continues(result, c) == soundness.some_fork_continues(branches, c)
-  } by {
-    start_covers_forks(result, branches)
   }
 
   List.filled_by(branches.size, index => {
@@ -45,8 +40,6 @@ fn rest_of(text: Str, parts: [Part]) -> Rest {
 
   var rest = Rest { text, parts }
   while rest.text.is_empty() and rest.parts.size > 0 {
-    invariant settled(rest) == settled(Rest { text, parts })
-
     :literal(next) = rest.parts[0] else break
     rest = Rest { text: next, parts: rest.parts[1..] }
   }
@@ -89,11 +82,6 @@ pub fn shared_step(cursors: [Cursor]) -> Step? {
     text = chars.common_start(text, cursor.rest.text)
   }
 
-  prove every cursor in cursors { both_take(first, cursor.rest, :literal(text.size)) } by {
-    utf8_match(first.text.bytes, text.bytes, 0)
-    utf8_match(cursor.rest.text.bytes, text.bytes, 0)
-  }
-
   :literal(text.size)
 }
 
@@ -130,7 +118,7 @@ pub fn ways(take cursors: List<Cursor>) -> List<List<Cursor>> {
   var left = cursors
   while shared_step(left) is some(step) {
     decreases (left[0].rest.parts.size, left[0].rest.text.size)
-    invariant fork_alike(left, old cursors)
+    invariant fork_alike(left, old cursors)  // Passing what they all share moves no fork.
 
     spec before = left
     left = past(left, step)
@@ -156,25 +144,13 @@ fn grouped(take cursors: List<Cursor>) -> List<List<Cursor>> {
   var left = cursors, found = List<List<Cursor>>()
   while not left.is_empty() {
     decreases left.size
-    invariant are_distinct(left) and every way in found { are_distinct(way) }
     invariant every cursor in old cursors {
       left.has(cursor) or any way in found { way.has(cursor) }
     }
 
     invariant every cursor in left { (old cursors).has(cursor) }
-    invariant every way in found {
-      every cursor in way { (old cursors).has(cursor) }
-    }
-
     invariant every way in found { part_here(way, left) }
-    invariant every i in 0..found.size {
-      every j in 0..found.size { i == j or part_here(found[i], found[j]) }
-    }
-
     invariant if found.size == 0 { left == old cursors } else { left.size < (old cursors).size }
-    invariant if cursors_fork(old cursors) {
-      every way in found { way.size < (old cursors).size }
-    }
 
     (way, others) = first_way(left)
     found.push(way)

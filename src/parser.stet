@@ -270,6 +270,8 @@ fn Reader.read_branch(edit self, alternatives: Alternatives) -> Value fails Mism
   loop {
     // Each step reads some of a literal, or adds a value.
     decreases (@rest.size, Size.largest() - shared.size)
+
+    // The branches that are left read the rest of the text as all of them would read the whole.
     invariant Progress { alternatives, start, cursors, shared, input: @rest }.is_right()
 
     spec at = Progress { alternatives, start, cursors, shared, input: @rest }
@@ -364,20 +366,7 @@ fn Reader.finish_branch(edit self, take cursor: Cursor, take shared: List<Value>
   }
 
   var entries = named(cursor.branch.body, shared)
-  spec first_entries = entries
   @read_literal(cursor.rest.text)
-  spec middle = @rest
-  prove every chosen: Chosen {
-    if after_cursor(cursor, old shared, chosen, old @rest) is some(rest) {
-      first_entries.is_prefix_of(chosen.values.entries)
-        and after(
-          cursor.rest.parts,
-          Values { entries: chosen.values.entries[first_entries.size..] }.entries,
-          middle,
-        ) == rest
-    }
-  }
-
   entries.append(@read_parts(cursor.rest.parts).entries)
   Chosen { name: cursor.branch.name, values: Values { entries } }
 }

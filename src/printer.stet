@@ -44,7 +44,6 @@ pub fn print_parts(edit out: Text, parts: [Part], values: Values) fails Misfit {
 
   var entries = values.entries[..]
   for index, part in parts {
-    invariant fit(parts, values.entries) == fit(parts[index..], entries)
     invariant out + text_of(parts[index..], entries) == old out + text_of(parts, values.entries)
 
     match part {

@@ -114,7 +114,6 @@ pub proof fn start_is_right(at: Progress) {
     settling_keeps_parts(Rest { text: "", parts: cursor.branch.body })
   }
 
-  prove are_unique(at.cursors)
   prove every chosen: Chosen { at.whole_reading(chosen) == at.reading(chosen) } by {
     if branch_index(at.alternatives, chosen.name) is some(i) {
       settling_keeps_reading(
@@ -122,8 +121,6 @@ pub proof fn start_is_right(at: Progress) {
         chosen.values.entries,
         at.input,
       )
-      prove at.cursors.first_where(cursor => cursor.branch.name == chosen.name) == at.cursors[i]
-      prove at.is_unrivalled(at.cursors[i]) == has_no_rival(branches, i, at.input)
     }
   }
 }
@@ -205,8 +202,6 @@ pub proof fn only_followers_matter(at: Progress, leader: Cursor, kept: [Cursor])
   prove now.is_in_order()
   prove every other in at.cursors {
     if not follows(other, leader) { not opens_rest(other.rest, at.input) }
-  } by {
-    prove fork_is_settled(leader.rest, other.rest)
   }
 
   prove every chosen: Chosen { at.reading(chosen) == now.reading(chosen) } by {
@@ -215,16 +210,12 @@ pub proof fn only_followers_matter(at: Progress, leader: Cursor, kept: [Cursor])
         prove kept.first_where(cursor => cursor.branch.name == chosen.name) == own
         prove every other in at.cursors {
           if not follows(other, leader) { not is_rival(other.rest, own.rest, at.input) }
-        } by {
-          prove not share_next(own.rest, other.rest)
         }
 
         prove at.is_unrivalled(own) == now.is_unrivalled(own)
       } else {
         reader_opens_or_ends(at, own, chosen)
         prove not share_next(own.rest, leader.rest) and fork_is_settled(leader.rest, own.rest)
-        prove at.reading(chosen) is none
-        prove now.reading(chosen) is none
       }
     }
   }
@@ -326,7 +317,6 @@ pub proof fn step_stays_right(
         == is_rival(now.cursors[j].rest, now.cursors[i].rest, now.input)
     }
   } by {
-    same_step_read(leader.rest, at.cursors[i].rest, step, added, at.input, now.input)
     step_keeps_rival(at.cursors[j].rest, at.cursors[i].rest, step, added, at.input, now.input)
   }
 
@@ -343,7 +333,6 @@ pub proof fn step_stays_right(
         at.input,
         now.input,
       )
-      prove at.cursors.first_where(cursor => cursor.branch.name == chosen.name) == at.cursors[i]
       prove now.cursors.first_where(cursor => cursor.branch.name == chosen.name) == now.cursors[i]
       prove at.is_unrivalled(at.cursors[i]) == now.is_unrivalled(now.cursors[i])
     }
@@ -364,8 +353,6 @@ proof fn step_keeps_order(at: Progress, step: Step, now: Progress) {
   claim now.is_in_order()
 
   forks.step_keeps_forks(now.cursors, at.cursors, step)
-  forks.alike_forks_agree(now.cursors, at.cursors)
-  prove are_unique(now.cursors)
   prove every i in 0..now.cursors.size {
     is_sound(now.cursors[i].rest.parts)
       and weight(now.cursors[i].rest.parts) <= weight(at.cursors[i].rest.parts)

@@ -83,8 +83,6 @@ pub proof fn step_begins_with_a_character(a: Rest, b: Rest, size: Size) {
       and past_step(past_next(a), :literal(size - width)) == past_step(a, :literal(size))
       and past_step(past_next(b), :literal(size - width)) == past_step(b, :literal(size))
   }
-
-  chars.same_start_same_lead(a.text, b.text, size)
 }
 
 proof fn step_keeps_fork(a: Rest, b: Rest, step: Step) {
@@ -192,15 +190,5 @@ proof fn groups_cover_forks(cursors: [Cursor], ways: [List<Cursor>]) {
   claim every c: Char {
     some_continues(cursors, c)
       == (ways_continue(ways, c) or any way in ways { some_continues(way, c) })
-  }
-}
-
-// The claims about cursors, in the terms of the rule.
-pub proof fn start_covers_forks(cursors: [Cursor], branches: [Branch]) {
-  require are_at_start(cursors, branches)
-
-  claim are_distinct(cursors) and all_settled(cursors) == soundness.are_told_apart(branches)
-  claim every c: Char {
-    some_continues(cursors, c) == soundness.some_fork_continues(branches, c)
   }
 }

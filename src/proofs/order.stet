@@ -53,6 +53,7 @@ pub proof fn is_reflexive(parts: [Part]) {
 proof fn part_is_reflexive(part: Part) {
   claim part_reordered(part, part)
 
+  // By induction, it holds for each body inside the part.
   match part {
     :optional(option) => is_reflexive(option.body)
     :repeated(repetition) => is_reflexive(repetition.body)
@@ -76,6 +77,7 @@ proof fn part_is_symmetric(a: Part, b: Part) {
 
   claim part_reordered(b, a)
 
+  // By induction, it holds for each body inside the part.
   match (a, b) {
     (:optional(x), :optional(y)) => is_symmetric(x.body, y.body)
     (:repeated(x), :repeated(y)) => is_symmetric(x.body, y.body)
@@ -110,6 +112,7 @@ proof fn same_part_starts(a: Part, b: Part, c: Char) {
   claim part_may_be_empty(a) == part_may_be_empty(b)
     and part_may_start(a, c) == part_may_start(b, c)
 
+  // By induction, it holds for each body inside the part.
   match (a, b) {
     (:optional(x), :optional(y)) => same_starts(x.body, y.body, c)
     (:repeated(x), :repeated(y)) => same_starts(x.body, y.body, c)
@@ -162,8 +165,6 @@ proof fn same_fork(a: Rest, b: Rest, other_a: Rest, other_b: Rest) {
 
   claim rest_reordered(at_fork(a, other_a), at_fork(b, other_b))
 
-  prove share_next(a, other_a) == share_next(b, other_b)
-
   if not share_next(a, other_a) { return }
   same_next(a, b)
   same_next(other_a, other_b)
@@ -183,9 +184,6 @@ proof fn same_ways_on(p: Branch, q: Branch, r: Branch, s: Branch) {
   same_settling(Rest { text: "", parts: r.body }, Rest { text: "", parts: s.body })
   same_fork(whole(p), whole(q), whole(r), whole(s))
   same_starts(a.parts, b.parts, 'a')
-  prove every c: Char { may_start(a.parts, c) == may_start(b.parts, c) } by {
-    same_starts(a.parts, b.parts, c)
-  }
 }
 
 // ## The rule
@@ -201,11 +199,7 @@ pub proof fn still_sound(a: [Part], b: [Part]) {
   still_sound(a[1..], b[1..])
   part_still_sound(a[0], b[0])
   same_starts(a[1..], b[1..], 'a')
-  prove every c: Char { may_start(a[1..], c) == may_start(b[1..], c) } by {
-    same_starts(a[1..], b[1..], c)
-  }
 
-  prove not clashes(a[0], a[1..])
   prove not clashes(b[0], b[1..])
   prove every i in 0..a.size { a[i].name() == b[i].name() }
 }
@@ -225,8 +219,6 @@ proof fn part_still_sound(a: Part, b: Part) {
         every q in y.branches {
           if reordered(p.body, q.body) { body_is_as_good(p.body, q.body) }
         }
-      } by {
-        body_still_sound(p.body, q.body)
       }
 
       names_still_distinct(x.branches, y.branches)
@@ -249,7 +241,6 @@ proof fn body_still_sound(a: [Part], b: [Part]) {
 
   still_sound(a, b)
   same_starts(a, b, 'a')
-  prove every c: Char { may_start(a, c) == may_start(b, c) } by { same_starts(a, b, c) }
 }
 
 proof fn names_still_distinct(a: [Branch], b: [Branch]) {
@@ -308,6 +299,7 @@ proof fn same_value_text(a: Part, b: Part, value: Value) {
 
   claim value_fits(b, value) and value_text(b, value) == value_text(a, value)
 
+  // Since names differ, a branch's name finds the same branch in either order.
   match (a, b, value) {
     (:optional(x), :optional(y), :optional(some(values))) =>
       same_text(x.body, y.body, values.entries)
@@ -357,6 +349,7 @@ proof fn same_value_spelling(a: Part, b: Part, value: Value, text: [u8]) {
 
   claim spells_value(b, value, text)
 
+  // Since names differ, a branch's name finds the same branch in either order.
   match (a, b, value) {
     (:optional(x), :optional(y), :optional(some(values))) =>
       same_spelling(x.body, y.body, values.entries, text)

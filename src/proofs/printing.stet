@@ -43,6 +43,7 @@ proof fn value_text_is_spelling(part: Part, value: Value) {
     items_text_is_spelling(repetition, items, 0)
   }
 
+  // The text is that of the chosen branch.
   if part is :alternatives(alternatives) and value is :branch(chosen) {
     i = branch_index(alternatives, chosen.name) else return
     text_is_spelling(alternatives.branches[i].body, chosen.values.entries)

@@ -50,6 +50,8 @@ proof fn value_reads_back(part: Part, value: Value, text: [u8], rest: [u8]) {
 
   if part is :optional(option) and value is :optional(some(values)) {
     text_is_foreseen(option.body, values.entries, text, rest)
+
+    // So the parser enters the option, and then reads its body.
     parts_read_back(option.body, values.entries, text, rest)
   }
 
@@ -150,7 +152,6 @@ pub proof fn reading_is_foreseen(own: Rest, entries: [Entry], input: [u8], rest:
   parsing.read_is_spelling(own.parts, entries, following, rest)
   if own.text.size > 0 {
     text_has_lead(own.text.bytes)
-    chars.lead_is_kept(own.text.bytes, following)
   } else {
     text_is_foreseen(own.parts, entries, input[..input.size - rest.size], rest)
   }
