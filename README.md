@@ -171,6 +171,9 @@ For every template that's accepted:
   part.
 - A text parses exactly when it's a spelling of some values, and the parser returns those values. No
   text is a spelling of two different sets of values.
+- A text never belongs to two branches of the same alternatives.
+- With its branches in any other order, at any depth, the template is still accepted. It prints the
+  same values as the same texts, and reads the same texts as the same values.
 - Whatever parses can be printed again, and the old text and the new one spell the same values.
 - If your conversions undo each other, `parse` succeeds on a printed record and returns that record.
   That's proved with Int standing in for the record's type. test/importers.sh shows how a program
@@ -183,7 +186,8 @@ For every template that's accepted:
 For building templates and values:
 - Construction accepts exactly the templates that meet the rule in src/soundness.stet: no character
   can both continue a part and start what follows it, no body can be empty, names differ, and limits
-  can be met.
+  can be met. Alternatives have at least one branch, and where any two fork, no character can start
+  both and they can't both end.
 - Where that rule says that a field may be empty or start with a character, one of its spellings
   does. This leaves out a number's first digit, and a word whose `max_size` is 0 or whose `min_size`
   is over 2^40.
@@ -200,12 +204,17 @@ For building templates and values:
 ## What's only tested
 The first three are compared with models, on thousands of random templates.
 - Which fault a `Refusal` reports, and the parts and the character that it points to.
-- That the rest of the rule refuses no more templates than it's meant to.
+- That the rest of the rule refuses no more templates than it's meant to, including which arguments
+  give two fields the same settings.
 - A `Mismatch`'s offset, and its list of what was expected.
+- That the order of branches doesn't move a `Mismatch`'s offset. It does set the order of its list,
+  and may change which fault a `Refusal` reports.
 - A `Misfit`'s path and problem, the wording of every failure, and the defaults of arguments.
 - That large inputs stay quick, up to a million items or several megabytes in one field, and that a
   template may be nested a thousand deep.
 - That a choice of 100,000 words is checked quickly, and that printing, parsing and their failures
   don't copy all of a choice's words.
+- That a table of 1,000 routes is built in well under a second, and that a long field which they all
+  share is read just once.
 - That a program which imports the package can be released, since it proves some of these claims
   again. test/importers.sh releases five, and two are the examples above.
