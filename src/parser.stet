@@ -285,7 +285,7 @@ fn Reader.read_branch(edit self, alternatives: Alternatives) -> Value fails Mism
     spec picked = Progress { ..at, cursors }
     step = forks.shared_step(cursors) else {
       proof branches.last_branch_decides(picked, leader)
-      return :branch(@finish_branch(leader, shared))
+      return :branch(Box.of(@finish_branch(leader, shared)))
     }
 
     size_before = @rest.size

@@ -1,7 +1,12 @@
 // The values that a template prints and parses, which a user's conversions build and take apart.
 
 // What one part holds, unless it's a literal.
-pub type Value = int(Int) | text(Text) | optional(Values?) | repeated(List<Values>) | branch(Chosen)
+pub type Value =
+  | int(Int)
+  | text(Text)
+  | optional(Values?)
+  | repeated(List<Values>)
+  | branch(Box<Chosen>)  // Without the Box, every Value would be larger.
 
 // The name of one branch of some alternatives, and that branch's values.
 pub data Chosen { name: Text, values: Values }
@@ -58,9 +63,11 @@ pub fn Values.with_repeated(take self, name: Str, take items: List<Values>) -> V
 
 // Adds which branch the alternatives called `name` take, and the values inside that branch.
 pub fn Values.with_branch(take self, name: Str, branch: Str, take inner: Values) -> Values {
-  claim result.is_extension(old self, name, :branch(Chosen { name: branch, values: old inner }))
+  spec chosen = Chosen { name: branch, values: old inner }
 
-  @and_then(name, :branch(Chosen { name: branch, values: inner }))
+  claim result.is_extension(old self, name, :branch(Box.of(chosen)))
+
+  @and_then(name, :branch(Box.of(Chosen { name: branch, values: inner })))
 }
 
 fn Values.and_then(take self, name: Str, take value: Value) -> Values {

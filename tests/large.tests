@@ -2,8 +2,8 @@
 
 import tasks
 import twoway {
-  Mismatch, Part, Template, alternatives, branch, choice, int, letters, literal, optional, repeated,
-  segment, text, word,
+  Mismatch, Part, Template, alternatives, branch, choice, digits, int, letters, literal, optional,
+  repeated, segment, text, word,
 }
 
 test "a repetition of a million items reads back" {
@@ -13,6 +13,14 @@ test "a repetition of a million items reads back" {
   values = template.parse_values(line)
   expect values.repeated("all").size == 1_000_000 and template.print_values(values) == line
   expect template.parse_values("{line}?") fails Mismatch { offset: 1_500_000, .. }
+}
+
+test "a field's value doesn't take up the room that a branch's needs" {
+  template = Template([repeated("all", List.filled_by(8, i => digits("n{i}", 1)))])
+  line = "12345678".repeat(50_000)
+  limits = tasks.Limits { memory: 85 * line.size }
+  values = tasks.isolated(limits: limits, () => template.parse_values(line))
+  expect values.repeated("all").size == 50_000
 }
 
 test "a field of several megabytes reads back, or is refused" {

@@ -57,7 +57,7 @@ fn value_readings(shape: Shape, text: Str, start: Int) -> List<(Value, Int)> {
     }
     :alternatives(bodies) => for i, body in bodies {
       for (values, end) in readings(body, text, start) {
-        found.push((:branch(Chosen { name: "b{i}", values }), end))
+        found.push((:branch(Box.of(Chosen { name: "b{i}", values })), end))
       }
     }
   }

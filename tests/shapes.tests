@@ -266,7 +266,7 @@ pub fn random_values(edit rng: Rng, shapes: [Shape]) -> Values {
       }
       :alternatives(bodies) => {
         i = rng.below(bodies.size)
-        :branch(Chosen { name: "b{i}", values: random_values(edit rng, bodies[i]) })
+        :branch(Box.of(Chosen { name: "b{i}", values: random_values(edit rng, bodies[i]) }))
       }
     }
 
