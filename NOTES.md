@@ -1,9 +1,13 @@
 # Notes
 
 ## Open questions
-- When the next character picks some branches at a fork and the text then fails right there, should
-  the Mismatch list only those? For now it lists every branch at the fork, so `/pots` expects the
-  `ages/` of `/pages/` as well as the `osts` of `/posts`.
+- What if a field's stand-in is also in `keep`? Keeping it would print `a-b` and `a b` alike, against
+  rules 1 and 2. For now it's ignored in `keep`, so `a-b` prints as `a%2Db`. Should the template be
+  refused instead?
+- What if a segment's stand-in is `.`? One space, two spaces, and a space before or after a dot would
+  print as `.`, `..`, `.%2E` and `%2E.`, which are all `.` or `..` to a browser, against rule 7. For
+  now those four values are printed with `%20`, and those four texts are a Mismatch, with `%2e` too.
+  Should a segment refuse that stand-in instead?
 
 ## Rules that must always hold
 1. Whatever I print, I can parse, and I get the same values back.
@@ -16,9 +20,11 @@
 6. Text that doesn't match is refused with where it failed and what was expected there. No text can
    crash the parser or keep it running forever.
 7. A segment that I print or parse is never empty, `.` or `..`, and never has a slash, a backslash or
-   a NUL. Every other text prints and reads back.
+   a NUL. That goes for both its value and its spelling. Every other text prints and reads back.
 8. A text never belongs to two branches. Their order never changes whether my template is accepted,
    what a text reads as, or what I print.
+9. A space that's spelled `%20` reads as a space, with a stand-in or without.
+10. If I give no stand-in, my program needs no change for them, and they change none of its answers.
 
 ## Other rules
 - Values are given in the template's order, and printing refuses any other. They're read back by
@@ -29,7 +35,8 @@
   needn't be saved as JSON or bytes.
 - Templates are written by the programmer and get no limits. Only texts and values may come from
   strangers.
-- `text` holds any text, even `.` and `..`. It reads unescaped only letters, digits and what it keeps.
+- `text` holds any text, even `.` and `..`. It reads unescaped only letters, digits, what it keeps
+  and its stand-in.
 - A segment is escaped, read and checked for clashes as `text` is, but a slash, a backslash or a NUL
   among the characters to keep is ignored, as `%` is.
 - A segment's escapes are undone once, and rule 7 applies to the value that results. A value that
@@ -60,6 +67,17 @@
   reports only the first fault that's found. Branches are counted too, so `7.2.0` is the first part
   of branch 2 of part 7.
 
+### Stand-ins
+- A `text` or a `segment` has no stand-in for the space unless it's given one. Any but `+`, `-`, `_`
+  and `.` is refused at that field, as `invalid_limits`. A new case of Refusal would break rule 10.
+- Each U+0020 is printed as one stand-in, wherever it is, and each stand-in is read as one space. The
+  only exceptions are in the second open question.
+- Where a value has the stand-in's own character, that's always escaped, and its escape reads as that
+  character.
+- A field that keeps the space and has a stand-in prints the stand-in, and still reads a bare space.
+- A stand-in can start or continue its field, so it clashes as a kept character does. Fields with
+  different stand-ins have different settings, so branches don't share them.
+
 ### Alternatives
 - There's at least one branch, and their names differ. Each follows the rules for an option's body.
 - Two branches share a beginning of the same literal characters, however they're divided, and of
@@ -76,6 +94,8 @@
 - A Mismatch at a fork lists what each branch there has next, in their order: the rest of its
   literal, or its field, and what's behind any part that can be empty. Before a fork, it lists just
   the piece of literal that they share. Neither list has repeats.
+- That's every branch at the fork, even if the next character picked only some. So `/pots` expects
+  the `ages/` of `/pages/` as well as the `osts` of `/posts`.
 - Printing a branch that doesn't exist is a Misfit at the alternatives, which names the branch. A
   Misfit inside a branch has a path such as `route.post.id`.
 - A table of 1,000 routes is built in about a second or less.
