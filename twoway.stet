@@ -80,12 +80,20 @@ pub fn word(
 // Any text. ASCII letters, digits and the characters in `keep` are written as they are, and every
 // other byte as an escape such as %2F. A % is always escaped.
 //
+// A `stand_in` is written for each space, and has to be one of + - _ and . for the template to be
+// accepted. Both it and %20 are read as a space, so its own character is escaped even if it's kept.
+//
 // Careful: in a path, the value ".." means the folder above, and to a browser so does %2E%2E. A
 // parsed value may have any character, including a slash. Use `segment` there.
-pub fn text(name: Str, keep: AsciiSet = ascii_set(""), may_be_empty: Bool = false) -> Part {
+pub fn text(
+  name: Str,
+  keep: AsciiSet = ascii_set(""),
+  may_be_empty: Bool = false,
+  stand_in: Char? = none,
+) -> Part {
   claim never panics  // So the `where` on its escaping always holds.
 
-  :field(fields.text(name, keep, may_be_empty))
+  :field(fields.text(name, keep, may_be_empty, stand_in))
 }
 
 // One segment of a path, which can't leave its folder: any text but the empty text, "." and "..",

@@ -24,9 +24,11 @@ data Word { alphabet: AsciiSet, min_size: Int, max_size: Int }
 // Text with percent escapes. The alphabet has all that a spelling may hold, so that the end of one
 // can be found without decoding it. The rule is a `where`, because as a claim it was proved in this
 // package but not in programs that import it, which then couldn't be released.
-data Escaped { kept: AsciiSet, alphabet: AsciiSet, allowed: Texts }
+//
+// With a stand-in, spaces are kept while the text is escaped, and are swapped for it afterward.
+data Escaped { kept: AsciiSet, alphabet: AsciiSet, allowed: Texts, stand_in: Char? }
   where not kept.has('%')
-    and covers_spellings(alphabet, kept)
+    and covers_spellings(alphabet, kept, stand_in)
     and not (allowed is :segments and (alphabet.has('/') or alphabet.has('\\') or alphabet.has(0)))
 
 // Which texts a field with escapes holds.
@@ -35,9 +37,11 @@ type Texts = all | nonempty | segments
 // A slash or a backslash starts another segment of a path, and a NUL cuts the path short.
 fn breaks_segment(byte: u8) -> Bool { byte is '/' | '\\' | 0 }
 
-fn covers_spellings(alphabet: AsciiSet, kept: AsciiSet) -> Bool {
+fn covers_spellings(alphabet: AsciiSet, kept: AsciiSet, stand_in: Char?) -> Bool {
   every byte in u8(0)..128 {
-    alphabet.has(byte) or not (kept.has(byte) or byte is '%' | '0'..='9' | 'A'..='F')
+    alphabet.has(byte)
+      or byte == ' ' and stand_in is not none
+      or not (kept.has(byte) or byte is '%' | '0'..='9' | 'A'..='F')
   }
 }
 
@@ -55,22 +59,28 @@ pub fn word(name: Str, alphabet: AsciiSet, min_size: Int, max_size: Int) -> Fiel
   Field { name, format: :word(Word { alphabet, min_size, max_size }) }
 }
 
-pub fn text(name: Str, keep: AsciiSet, may_be_empty: Bool) -> Field {
-  Field { name, format: :text(Escaped(keep, if may_be_empty { :all } else { :nonempty })) }
+pub fn text(name: Str, keep: AsciiSet, may_be_empty: Bool, stand_in: Char?) -> Field {
+  allowed: Texts = if may_be_empty { :all } else { :nonempty }
+  Field { name, format: :text(Escaped(keep, allowed, stand_in)) }
 }
 
 pub fn segment(name: Str, keep: AsciiSet) -> Field {
-  Field { name, format: :text(Escaped(keep, :segments)) }
+  Field { name, format: :text(Escaped(keep, :segments, none)) }
 }
 
-fn Escaped.new(keep: AsciiSet, allowed: Texts) -> Escaped {
-  kept = ascii_set_where(c => {
-    is_always_escaped = c == '%' or allowed is :segments and breaks_segment(c)
-    c.is_letter() or c.is_digit() or keep.has(c) and not is_always_escaped
+fn Escaped.new(keep: AsciiSet, allowed: Texts, stand_in: Char?) -> Escaped {
+  alphabet = ascii_set_where(c => {
+    is_given = keep.has(c) or stand_in == Char(c)
+    is_barred = allowed is :segments and breaks_segment(c)
+    c.is_letter() or c.is_digit() or c == '%' or is_given and not is_barred
   })
 
-  alphabet = ascii_set_where(c => kept.has(c) or c == '%')
-  Escaped { kept, alphabet, allowed }
+  kept = ascii_set_where(c => {
+    reads_as_itself = alphabet.has(c) and c != '%' and stand_in != Char(c)
+    reads_as_itself or c == ' ' and stand_in is not none
+  })
+
+  Escaped { kept, alphabet, allowed, stand_in }
 }
 
 pub fn choice(name: Str, take words: List<Text>) -> Field { Field { name, format: :choice(words) } }
@@ -90,7 +100,7 @@ pub fn Field.has_valid_limits(self) -> Bool {
     :int(number) => number.min <= number.max and number.width >= 0
     :digits(number) => 0 <= number.min <= number.max and "{number.max}".size <= number.width
     :word(word) => 0 <= word.min_size <= word.max_size and word.alphabet != ascii_set("")
-    :text(_) => true
+    :text(escaped) => escaped.stand_in is none | some('+' | '-' | '_' | '.')
     :choice(words) => not words.is_empty()
   }
 }
@@ -223,7 +233,7 @@ pub fn Field.print(self, value: Value) -> Text? {
   match (@format, value) {
     (:int(number) | :digits(number), :int(n)) if number.has(n) => n.zero_pad(number.width)
     (:word(word), :text(text)) if word.has(text) => text
-    (:text(escaped), :text(text)) if escaped.has(text) => text.percent_encode(escaped.kept)
+    (:text(escaped), :text(text)) if escaped.has(text) => escaped.encode(text)
     (:choice(words), :text(text)) if words.has(text) => text
     else => none
   }
@@ -279,7 +289,7 @@ fn Field.decode(self, token: Str) -> Value? {
     :digits(number) => if token.size == number.width { number.decode(token) } else { none }
     :word(word) => if word.has(token) { :text(token) } else { none }
     :text(escaped) => {
-      text = try token.percent_decode()
+      text = try escaped.decode(token)
       if escaped.has(text) { :text(text) } else { none }
     }
     :choice(words) => if words.any(word => word == token) { :text(token) } else { none }
@@ -303,6 +313,17 @@ fn Escaped.has(self, text: Str) -> Bool {
     :nonempty => not text.is_empty()
     :segments => text is not "" | "." | ".." and not text.bytes.any(breaks_segment)
   }
+}
+
+fn Escaped.encode(self, text: Str) -> Text {
+  encoded = text.percent_encode(@kept)
+  stand_in = @stand_in else return encoded
+  encoded.replace(" ", "{stand_in}")
+}
+
+fn Escaped.decode(self, token: Str) -> Text? {
+  stand_in = @stand_in else return token.percent_decode()
+  token.replace("{stand_in}", " ").percent_decode()
 }
 
 // How many of the first `limit` bytes of `input` are in `chars`, before one that isn't.

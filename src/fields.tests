@@ -49,7 +49,7 @@ expect int("n", Int.min_value(), -1, 0).description() == "an integer up to -1"
 expect month.description() == "2 digits from 1 to 12"
 
 const row = word("row", ascii_set("ABCDEFGH"), 1, 2)
-const title = text("title", ascii_set("-"), false)
+const title = text("title", ascii_set("-"), false, none)
 
 test "a word is printed only if its characters and its size fit" {
   expect row.print(:text("AH")) == "AH"
@@ -69,7 +69,7 @@ test "a word needs an alphabet, and sizes in order" {
 test "text escapes all but letters, digits and what it keeps" {
   expect title.print(:text("Zürich/a-b 100%")) == "Z%C3%BCrich%2Fa-b%20100%25"
   expect title.print(:text("..")) == "%2E%2E"
-  expect text("t", ascii_set("%"), false).print(:text("%41")) == "%2541"
+  expect text("t", ascii_set("%"), false, none).print(:text("%41")) == "%2541"
 }
 
 test "an escape is read in either case, even if it wasn't needed" {
@@ -82,12 +82,12 @@ test "an escape that's cut short or isn't UTF-8 is refused" {
 
 test "text is empty only if that's allowed" {
   expect title.print(:text("")) is none and title.read("/") is none
-  query = text("query", ascii_set(""), true)
+  query = text("query", ascii_set(""), true, none)
   expect query.print(:text("")) == "" and query.read("/") == (:text(""), "/")
 }
 
 test "any text reads back" (original: Text) {
-  field = text("t", ascii_set("-%+ "), true)
+  field = text("t", ascii_set("-%+ "), true, each(none, '+', '.'))
   spelling = field.print(:text(original)) else panic("any text fits")
   expect field.read("{spelling}/") == (:text(original), "/")
 }

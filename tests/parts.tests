@@ -11,7 +11,7 @@ test "an argument that's left out sets no limit but the documented ones" {
   expect int("n") == int("n", 0, most, 0)
   expect digits("n", 3) == digits("n", 3, 0, 999)
   expect word("w", letters) == word("w", letters, 1, most)
-  expect text("t") == text("t", ascii_set(""), false)
+  expect text("t") == text("t", ascii_set(""), false, none)
   expect segment("s") == segment("s", ascii_set(""))
   expect repeated("r", [literal("a")])
     == :repeated(Repeated { name: "r", body: [literal("a")], separator: "", min: 0, max: most })

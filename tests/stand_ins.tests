@@ -1,0 +1,92 @@
+// A stand-in is written for each space of a text.
+
+import twoway {
+  Mismatch, Place, Template, Values, alternatives, branch, digits, literal, optional, text,
+}
+import ./helpers { reprinted, verdict }
+
+const search = Template([literal("/search?q="), text("q", stand_in: '+')])
+
+fn query(q: Str) -> Values { Values().with_text("q", q) }
+
+fn expect_both_ways(template: Template, values: Values, spelling: Str) {
+  expect template.print_values(values) == spelling
+  expect template.parse_values(spelling) == values
+}
+
+test "each space is printed as one stand-in, and nothing else is" {
+  (q, spelling) = each(
+    ("red fox", "red+fox"),
+    ("für 50% mehr", "f%C3%BCr+50%25+mehr"),
+    (" a  b\t ", "+a++b%09+"),
+    ("\u{a0}\u{2020}\n", "%C2%A0%E2%80%A0%0A"),
+    ("C++ %20", "C%2B%2B+%2520"),
+  )
+
+  expect_both_ways(search, query(q), "/search?q={spelling}")
+}
+
+test "%20 is still read as a space, and a bare space still isn't" {
+  expect search.parse_values("/search?q=red%20fox") == query("red fox")
+  expect reprinted(search, "/search?q=a%20+b") == "/search?q=a++b"
+  expect search.parse_values("/search?q=red fox") fails Mismatch { offset: 13, .. }
+}
+
+test "a stand-in can't be part of an escape" {
+  expect search.parse_values("/search?q={each("%+20", "%2+", "%C3+%BC")}") fails Mismatch {
+    offset: 10,
+    ..,
+  }
+}
+
+test "there's no stand-in unless one is given" {
+  plain = Template([literal("/search?q="), text("q")])
+  expect plain.parse_values("/search?q=red+fox") fails Mismatch { offset: 13, .. }
+  expect_both_ways(plain, query("red fox"), "/search?q=red%20fox")
+}
+
+test "a file name may have dashes or dots for its spaces" {
+  image =
+    Template([text("sample", stand_in: '-'), literal("_"), digits("well", 2), literal(".tif")])
+  kidney = Values().with_text("sample", "left kidney").with_int("well", 7)
+  expect_both_ways(image, kidney, "left-kidney_07.tif")
+
+  film = Template([text("title", stand_in: '.'), literal("-"), digits("year", 4)])
+  big_sleep = Values().with_text("title", "The Big Sleep").with_int("year", 1946)
+  expect_both_ways(film, big_sleep, "The.Big.Sleep-1946")
+}
+
+test "any other stand-in is refused, and the refusal points to its field" {
+  // The last is U+012B, and + is 2B.
+  stand_in: Char = each('x', '%', '2', ' ', '/', '~', '\0', 'ī')
+  expect Template([literal("/"), text("q", stand_in: stand_in)]) fails :invalid_limits(Place {
+    path: [1],
+    description: "the field q",
+  })
+}
+
+test "a stand-in's own character is escaped even if it's kept" {
+  field = text("q", ascii_set("-_"), stand_in: '-')
+  expect_both_ways(Template([field]), query("a-b c_d"), "a%2Db-c_d")
+  expect field == text("q", "_", stand_in: '-')
+}
+
+test "a kept space is printed as the stand-in, and is still read" {
+  expect reprinted(Template([text("q", " ", stand_in: '+')]), "a b+c%20d") == "a+b+c+d"
+}
+
+test "a stand-in clashes as a kept character does, and the space doesn't" {
+  sample = text("sample", stand_in: '-')
+  expect verdict([sample, literal("-")])
+    == `"-" could continue the field sample (part 0) or start the literal "-" (part 1)`
+  expect verdict([optional("dash", [literal("-")]), sample])
+    == `"-" could continue the option dash (part 0) or start the field sample (part 1)`
+  expect verdict([sample, literal(" ")]) == "accepted"
+}
+
+test "branches share a field only if it has the same stand-in" {
+  stand_in: Char? = each('+', '-', none)
+  first = branch("first", [text("q", ascii_set("+-"), stand_in: '+'), literal("/1")])
+  second = branch("second", [text("q", ascii_set("+-"), stand_in: stand_in), literal("/2")])
+  expect (verdict([alternatives("route", [first, second])]) == "accepted") == (stand_in == '+')
+}
