@@ -100,11 +100,14 @@ pub fn text(
 // with no slash, backslash or NUL. It's written as `text` is, but those three are ignored in
 // `keep`. Escapes are undone once, and the rule applies to the value that results.
 //
+// Nor is it ever spelled as "." or "..", with or without escapes. Where the stand-in "." would do
+// that, as for a lone space, %20 is printed instead, and the dots aren't read.
+//
 // It knows nothing of the names that a system reserves, such as CON.
-pub fn segment(name: Str, keep: AsciiSet = ascii_set("")) -> Part {
+pub fn segment(name: Str, keep: AsciiSet = ascii_set(""), stand_in: Char? = none) -> Part {
   claim never panics  // As for `text`.
 
-  :field(fields.segment(name, keep))
+  :field(fields.segment(name, keep, stand_in))
 }
 
 // Text that's one of `words`. If one word starts with another, the longer one is read.

@@ -64,8 +64,8 @@ pub fn text(name: Str, keep: AsciiSet, may_be_empty: Bool, stand_in: Char?) -> F
   Field { name, format: :text(Escaped(keep, allowed, stand_in)) }
 }
 
-pub fn segment(name: Str, keep: AsciiSet) -> Field {
-  Field { name, format: :text(Escaped(keep, :segments, none)) }
+pub fn segment(name: Str, keep: AsciiSet, stand_in: Char?) -> Field {
+  Field { name, format: :text(Escaped(keep, :segments, stand_in)) }
 }
 
 fn Escaped.new(keep: AsciiSet, allowed: Texts, stand_in: Char?) -> Escaped {
@@ -318,12 +318,20 @@ fn Escaped.has(self, text: Str) -> Bool {
 fn Escaped.encode(self, text: Str) -> Text {
   encoded = text.percent_encode(@kept)
   stand_in = @stand_in else return encoded
-  encoded.replace(" ", "{stand_in}")
+  token = encoded.replace(" ", "{stand_in}")
+  if @is_dot_segment(token) { text.percent_encode(ascii_set("")) } else { token }
 }
 
 fn Escaped.decode(self, token: Str) -> Text? {
   stand_in = @stand_in else return token.percent_decode()
+  if @is_dot_segment(token) { return none }
   token.replace("{stand_in}", " ").percent_decode()
+}
+
+// Whether it's a segment that a browser would take for "." or "..". With dots for its spaces, a
+// harmless value such as " ." could be spelled that way.
+fn Escaped.is_dot_segment(self, token: Str) -> Bool {
+  @allowed is :segments and token.percent_decode() is some("." | "..")
 }
 
 // How many of the first `limit` bytes of `input` are in `chars`, before one that isn't.

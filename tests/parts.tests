@@ -12,7 +12,7 @@ test "an argument that's left out sets no limit but the documented ones" {
   expect digits("n", 3) == digits("n", 3, 0, 999)
   expect word("w", letters) == word("w", letters, 1, most)
   expect text("t") == text("t", ascii_set(""), false, none)
-  expect segment("s") == segment("s", ascii_set(""))
+  expect segment("s") == segment("s", ascii_set(""), none)
   expect repeated("r", [literal("a")])
     == :repeated(Repeated { name: "r", body: [literal("a")], separator: "", min: 0, max: most })
 }

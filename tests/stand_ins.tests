@@ -1,7 +1,8 @@
-// A stand-in is written for each space of a text.
+// A stand-in is written for each space of a text or a segment.
 
 import twoway {
-  Mismatch, Place, Template, Values, alternatives, branch, digits, literal, optional, text,
+  Misfit, Mismatch, Place, Template, Values, alternatives, branch, digits, literal, optional,
+  segment, text,
 }
 import ./helpers { reprinted, verdict }
 
@@ -59,7 +60,8 @@ test "a file name may have dashes or dots for its spaces" {
 test "any other stand-in is refused, and the refusal points to its field" {
   // The last is U+012B, and + is 2B.
   stand_in: Char = each('x', '%', '2', ' ', '/', '~', '\0', 'ī')
-  expect Template([literal("/"), text("q", stand_in: stand_in)]) fails :invalid_limits(Place {
+  field = each(text("q", stand_in: stand_in), segment("q", stand_in: stand_in))
+  expect Template([literal("/"), field]) fails :invalid_limits(Place {
     path: [1],
     description: "the field q",
   })
@@ -89,4 +91,49 @@ test "branches share a field only if it has the same stand-in" {
   first = branch("first", [text("q", ascii_set("+-"), stand_in: '+'), literal("/1")])
   second = branch("second", [text("q", ascii_set("+-"), stand_in: stand_in), literal("/2")])
   expect (verdict([alternatives("route", [first, second])]) == "accepted") == (stand_in == '+')
+}
+
+// ## Segments
+
+const wiki = Template([literal("/wiki/"), segment("title", keep: "-", stand_in: '_')])
+const films = Template([literal("/films/"), segment("title", stand_in: '.'), literal("/cast")])
+
+fn title(name: Str) -> Values { Values().with_text("title", name) }
+
+test "a segment may have a stand-in too, and holds no more than it did" {
+  expect_both_ways(wiki, title("Jean-Paul Sartre"), "/wiki/Jean-Paul_Sartre")
+  expect wiki.parse_values("/wiki/On%20the_Road") == title("On the Road")
+  expect wiki.print_values(title("On the Road")) == "/wiki/On_the_Road"
+  expect each(wiki, films).print_values(title(each("AC/DC live", "", ".", ".."))) fails Misfit {
+    path: "title",
+    ..,
+  }
+}
+
+test "a segment's spaces are printed as %20 only where dots would lead to another folder" {
+  (name, spelling) = each(
+    (" ", "%20"),
+    ("  ", "%20%20"),
+    (" .", "%20%2E"),
+    (". ", "%2E%20"),
+    ("   ", "..."),
+    (".. ", "%2E%2E."),
+    (" a", ".a"),
+    (" %2E", ".%252E"),
+  )
+
+  expect_both_ways(films, title(name), "/films/{spelling}/cast")
+}
+
+test "dots that would lead to another folder aren't read as a segment's spaces" {
+  dots = each(".", "..", ".%2E", ".%2e", "%2E.", "%2e.", "%2E", "%2e%2E")
+  expect films.parse_values("/films/{dots}/cast") fails Mismatch { offset: 7, .. }
+  expect films.parse_values("/films/{each(".%20", "%20.")}/cast") == title("  ")
+}
+
+test "that exception isn't made for a text, or for another stand-in" {
+  expect_both_ways(Template([text("title", stand_in: '.')]), title("  "), "..")
+  dashed = Template([segment("title", keep: ".", stand_in: '-')])
+  expect_both_ways(dashed, title(" "), "-")
+  expect_both_ways(dashed, title(". "), ".-")
 }
