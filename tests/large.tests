@@ -37,6 +37,14 @@ test "a segment of several megabytes reads back, or is refused for its last char
   expect template.parse_values("{escaped}%2F") fails Mismatch { offset: 0, .. }
 }
 
+test "millions of stand-ins read back" {
+  spaced = "a..%2E.".repeat(1_000_000)
+  template = Template([each(text("name", stand_in: '.'), segment("name", stand_in: '.'))])
+  values = template.parse_values(spaced)
+  expect values.text("name") == "a  . ".repeat(1_000_000)
+  expect template.print_values(values) == spaced
+}
+
 test "a template may have many parts, and a choice many words" {
   wide = Template(List.filled_by(20_000, i => if i % 2 == 0 { int("n{i}") } else { literal("/") }))
   expect wide.parse_values("7/".repeat(10_000)).int("n19998") == 7

@@ -4,8 +4,8 @@
 import random { Rng }
 import twoway { Expected, FieldSummary, Mismatch, Part, Template }
 import ./shapes {
-  FieldShape, Shape, are_shared, can_be_empty, can_start, characters, damaged, field_value, is_kept,
-  parts_of, random_shapes, random_text, random_values, segment_keeps,
+  FieldShape, Shape, are_shared, can_be_empty, can_start, characters, damaged, field_value,
+  may_spell_with, parts_of, random_shapes, random_text, random_values,
 }
 
 // A shape whose literals and fields have what a Mismatch calls them.
@@ -148,8 +148,7 @@ fn field_token(field: FieldShape, input: Str) -> Str {
       }
       :digits(width, _, _) => size <= width
       :word(alphabet, _, max) => size <= max and longer.bytes.all(c => alphabet.has(c))
-      :text(keep, _) => longer.bytes.all(c => is_kept(c, keep) or c == '%')
-      :segment(keep) => longer.bytes.all(c => segment_keeps(c, keep) or c == '%')
+      :text(_, _, _) | :segment(_, _) => longer.char_list().all(c => may_spell_with(field, c))
       :choice(words) => words.any(word => word == longer)
     }
 

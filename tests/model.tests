@@ -73,8 +73,15 @@ fn text_of(shapes: [Shape], values: Values) -> Text {
       match shapes[index] {
         :literal(text) => text
         :field(:int(_, _, width) | :digits(width, _, _)) => values.int(name).zero_pad(width)
-        :field(:text(keep, _)) => escaped(values.text(name), c => is_kept(c, keep))
-        :field(:segment(keep)) => escaped(values.text(name), c => segment_keeps(c, keep))
+        :field(:text(keep, _, stand_in)) => {
+          escaped(values.text(name), stand_in, c => is_kept(c, keep))
+        }
+        :field(:segment(_, some('.'))) if values.text(name) is " " | "  " | " ." | ". " => {
+          escaped(values.text(name), none, _ => false)
+        }
+        :field(:segment(keep, stand_in)) => {
+          escaped(values.text(name), stand_in, c => segment_keeps(c, keep))
+        }
         :field(:word(_, _, _) | :choice(_)) => copy values.text(name)
         :optional(body) => values.optional(name).map(inner => text_of(body, inner)) else ""
         :repeated(body, separator, _, _) => {
@@ -92,9 +99,12 @@ fn text_of(shapes: [Shape], values: Values) -> Text {
     .join("")
 }
 
-fn escaped(text: Str, keeps: fn(u8) -> Bool) -> Text {
+fn escaped(text: Str, stand_in: Char?, keeps: fn(u8) -> Bool) -> Text {
   text.bytes
-    .map(c => if keeps(c) { "{Char(c)}" } else { "%{Int(c).hex(2).upper_ascii()}" })
+    .map(c => {
+      if c == ' ' and stand_in is some(mark) { return "{mark}" }
+      if keeps(c) and Char(c) != stand_in { "{Char(c)}" } else { "%{Int(c).hex(2).upper_ascii()}" }
+    })
     .join("")
 }
 

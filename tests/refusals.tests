@@ -5,8 +5,7 @@ import json
 import random
 import twoway { Clash, Place, Refusal, Template }
 import ./shapes {
-  Shape, are_shared, can_be_empty, can_start, characters, is_kept, parts_of, random_shapes,
-  segment_keeps,
+  Shape, are_shared, can_be_empty, can_start, characters, may_spell_with, parts_of, random_shapes,
 }
 
 fn place(shape: Shape, path: [Int]) -> Place {
@@ -115,9 +114,8 @@ fn hesitates(shape: Shape, c: Char) -> Bool {
     :literal(_) | :field(:digits(_, _, _)) => false
     :field(:int(_, _, _)) => c.is_digit()
     :field(:word(alphabet, min, max)) => min < max and alphabet.contains("{c}")
-    :field(:text(keep, _)) => c == '%' or Int(c) < 128 and is_kept(u8(Int(c)), keep)
-    :field(:segment(keep)) => c == '%' or Int(c) < 128 and segment_keeps(u8(Int(c)), keep)
     :field(:choice(words)) => words.any(word => words.any(other => other.starts_with("{word}{c}")))
+    :field(escaped) => may_spell_with(escaped, c)
     :optional(body) => begins_with(body, c)
     :repeated(body, separator, min, max) => {
       min == 0 and begins_with(body, c)
@@ -133,6 +131,9 @@ fn has_impossible_limits(shape: Shape) -> Bool {
   match shape {
     :field(:int(min, max, _)) => min > max
     :field(:digits(width, min, some(max))) => min > max or "{max}".size > width
+    :field(:text(_, _, some(stand_in)) | :segment(_, some(stand_in))) => {
+      not "+-_.".contains("{stand_in}")
+    }
     :repeated(_, _, min, max) => min > max or max == 0
     else => false
   }

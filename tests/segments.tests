@@ -70,20 +70,31 @@ fn all_texts(pieces: [Str], count: Int) -> List<Text> {
   [""] + all_texts(pieces, count - 1).flat_map(rest => pieces.map(piece => "{piece}{rest}"))
 }
 
-test "every short text is printed and read as the model says, whatever is kept" {
-  keep = each("", ".", "./\\\0%")
-  template = Template([segment("author", ascii_set_where(c => keep.has(c)))])
-  pieces = ["a", "ë", ".", "/", `\`, "\0", "%", "2e", "%2E", "%2f", "%5C", "%00", "%25"]
-  for short in all_texts(pieces, 4) {
+fn expect_agreement(keep: Str, stand_in: Char?, texts: [Text]) {
+  template = Template([segment("author", ascii_set_where(c => keep.has(c)), stand_in)])
+  for short in texts {
     found: Values? = template.parse_values(short) catch _ { none }
-    expect found.map(values => values.entries[0].value) == field_value(:segment(keep), short)
+    expect found.map(values => values.entries[0].value)
+      == field_value(:segment(keep, stand_in), short)
 
     if is_segment(short) {
-      expect template.parse_values(template.print_values(author(short))) == author(short)
+      spelling = template.print_values(author(short))
+      expect template.parse_values(spelling) == author(short)
+      expect spelling.percent_decode() is some(seen) and is_segment(seen)
     } else {
       expect template.print_values(author(short)) fails Misfit { path: "author", .. }
     }
   }
+}
+
+test "every short text is printed and read as the model says, whatever is kept" {
+  pieces = ["a", "ë", ".", "/", `\`, "\0", "%", "2e", "%2E", "%2f", "%5C", "%00", "%25"]
+  expect_agreement(each("", ".", "./\\\0%"), none, all_texts(pieces, 4))
+}
+
+test "the same goes for each stand-in" {
+  pieces = ["a", " ", "+", "-", "_", ".", "/", "%", "%20", "%2E", "%2e", "%2B"]
+  expect_agreement(each("", " +-_."), each('+', '-', '_', '.'), all_texts(pieces, 3))
 }
 
 test "text still holds what a segment doesn't" {

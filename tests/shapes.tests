@@ -4,7 +4,7 @@
 import random { Rng }
 import twoway { Chosen, Entry, Part, Value, Values }
 
-pub const characters: List<Text> = ["a", "0", "1", "-", "%", ".", "/", "µ", "°"]
+pub const characters: List<Text> = ["a", "0", "1", "-", "%", ".", "/", " ", "µ", "°"]
 
 const ascii_characters = characters.filter(c => c.is_ascii())
 const unlimited = Int.max_value()
@@ -22,8 +22,8 @@ pub type FieldShape =
   | int(Int, Int, Int)
   | digits(Int, Int, Int?)
   | word(Text, Int, Int)
-  | text(Text, Bool)
-  | segment(Text)
+  | text(Text, Bool, Char?)
+  | segment(Text, Char?)
   | choice(List<Text>)
 
 pub fn parts_of(shapes: [Shape]) -> List<Part> {
@@ -36,10 +36,12 @@ pub fn parts_of(shapes: [Shape]) -> List<Part> {
       :field(:word(alphabet, min, max)) => {
         twoway.word(name, ascii_set_where(c => alphabet.has(c)), min, max)
       }
-      :field(:text(keep, may_be_empty)) => {
-        twoway.text(name, ascii_set_where(c => keep.has(c)), may_be_empty)
+      :field(:text(keep, may_be_empty, stand_in)) => {
+        twoway.text(name, ascii_set_where(c => keep.has(c)), may_be_empty, stand_in)
       }
-      :field(:segment(keep)) => twoway.segment(name, ascii_set_where(c => keep.has(c)))
+      :field(:segment(keep, stand_in)) => {
+        twoway.segment(name, ascii_set_where(c => keep.has(c)), stand_in)
+      }
       :field(:choice(words)) => twoway.choice(name, words)
       :optional(body) => twoway.optional(name, parts_of(body))
       :repeated(body, separator, min, max) => {
@@ -66,12 +68,13 @@ pub fn field_value(shape: FieldShape, text: Str) -> Value? {
         and min <= n <= (max else n)
     }
     :word(alphabet, min, max) => min <= text.size <= max and text.bytes.all(c => alphabet.has(c))
-    :text(keep, may_be_empty) => {
-      (may_be_empty or text != "") and text.bytes.all(c => is_kept(c, keep) or c == '%')
+    :text(_, may_be_empty, _) => {
+      (may_be_empty or text != "") and text.char_list().all(c => may_spell_with(shape, c))
     }
-    :segment(keep) => {
-      text.bytes.all(c => segment_keeps(c, keep) or c == '%')
-        and is_segment(try text.percent_decode())
+    :segment(_, stand_in) => {
+      text.char_list().all(c => may_spell_with(shape, c))
+        and is_segment(try text.percent_decode())  // This is what a browser sees.
+        and is_segment(try unescaped(text, stand_in))
     }
     :choice(words) => words.any(word => word == text)
   }
@@ -79,12 +82,27 @@ pub fn field_value(shape: FieldShape, text: Str) -> Value? {
   if not is_spelling { return none }
   match shape {
     :int(_, _, _) | :digits(_, _, _) => :int(try text.to_int())
-    :text(_, _) | :segment(_) => :text(try text.percent_decode())
+    :text(_, _, stand_in) | :segment(_, stand_in) => :text(try unescaped(text, stand_in))
     :word(_, _, _) | :choice(_) => :text(text)
   }
 }
 
-// Whether a text field writes the byte as it is.
+// A stand-in means just what %20 does.
+fn unescaped(text: Str, stand_in: Char?) -> Text? {
+  text.char_list().map(c => if c == stand_in { "%20" } else { "{c}" }).join("").percent_decode()
+}
+
+// Whether a spelling of a text or a segment may have the character.
+pub fn may_spell_with(field: FieldShape, c: Char) -> Bool {
+  c == '%'
+    or Int(c) < 128 and match field {
+      :text(keep, _, stand_in) => c == stand_in or is_kept(u8(Int(c)), keep)
+      :segment(keep, stand_in) => c == stand_in or segment_keeps(u8(Int(c)), keep)
+      else => panic("it has no escapes")
+    }
+}
+
+// Whether a text field with no stand-in writes the byte as it is.
 pub fn is_kept(c: u8, keep: Str) -> Bool {
   c.is_letter() or c.is_digit() or keep.has(c) and c != '%'
 }
@@ -112,9 +130,8 @@ pub fn can_start(shape: Shape, c: Char) -> Bool {
     :field(:int(min, _, _)) => c.is_digit() or c == '-' and min < 0
     :field(:digits(_, _, _)) => c.is_digit()
     :field(:word(alphabet, _, _)) => alphabet.contains("{c}")
-    :field(:text(keep, _)) => c == '%' or Int(c) < 128 and is_kept(u8(Int(c)), keep)
-    :field(:segment(keep)) => c == '%' or Int(c) < 128 and segment_keeps(u8(Int(c)), keep)
     :field(:choice(words)) => words.any(word => word.starts_with("{c}"))
+    :field(escaped) => may_spell_with(escaped, c)
     :optional(_) | :repeated(_, _, _, _) | :alternatives(_) => panic("it starts as a body does")
   }
 }
@@ -134,8 +151,10 @@ fn settings(field: FieldShape) -> FieldShape {
     :int(_, _, _) | :choice(_) => field
     :digits(width, min, max) => :digits(width, min, greatest_digits(width, max))
     :word(alphabet, min, max) => :word(ascii_where(c => alphabet.has(c)), min, max)
-    :text(keep, may_be_empty) => :text(ascii_where(c => is_kept(c, keep)), may_be_empty)
-    :segment(keep) => :segment(ascii_where(c => segment_keeps(c, keep)))
+    :text(_, may_be_empty, stand_in) => {
+      :text(ascii_where(c => may_spell_with(field, Char(c))), may_be_empty, stand_in)
+    }
+    :segment(_, stand_in) => :segment(ascii_where(c => may_spell_with(field, Char(c))), stand_in)
   }
 }
 
@@ -171,6 +190,16 @@ fn random_segment(edit rng: Rng) -> Text {
   loop {
     text = random_text(edit rng, characters + [".", "."], 1, 3)
     if is_segment(text) { return text }
+  }
+}
+
+// Now and then it's one that isn't allowed.
+fn random_stand_in(edit rng: Rng) -> Char? {
+  match rng.below(20) {
+    0 => "%/ µ".char_list()[rng.below(4)]
+    1..=4 => '-'
+    5..=8 => '.'
+    else => none
   }
 }
 
@@ -226,9 +255,15 @@ pub fn random_shapes(edit rng: Rng, depth: Int, with_branches: Bool = false) -> 
         alphabet = random_text(edit rng, ascii_characters, 1, 2)
         :field(:word(alphabet, low, rarely(edit rng, [unlimited], high)))
       }
-      6 => :field(:text(random_text(edit rng, ascii_characters, 0, 2), low == 0))
+      6 => {
+        keep = random_text(edit rng, ascii_characters, 0, 2)
+        :field(:text(keep, low == 0, random_stand_in(edit rng)))
+      }
       7 => :field(:choice(List.filled_by(low + 1, _ => random_text(edit rng, characters, 0, 2))))
-      8 => :field(:segment(random_text(edit rng, ascii_characters, 0, 3)))
+      8 => {
+        keep = random_text(edit rng, ascii_characters, 0, 3)
+        :field(:segment(keep, random_stand_in(edit rng)))
+      }
       9..=11 => :optional(random_shapes(edit rng, depth - 1, with_branches))
       else => {
         separator = random_text(edit rng, characters, 0, 2)
@@ -251,10 +286,10 @@ pub fn random_values(edit rng: Rng, shapes: [Shape]) -> Values {
       :field(:word(alphabet, min, max)) => {
         :text(random_text(edit rng, alphabet.char_list().map(c => "{c}"), min, max))
       }
-      :field(:text(_, may_be_empty)) => {
+      :field(:text(_, may_be_empty, _)) => {
         :text(random_text(edit rng, characters, if may_be_empty { 0 } else { 1 }, 2))
       }
-      :field(:segment(_)) => :text(random_segment(edit rng))
+      :field(:segment(_, _)) => :text(random_segment(edit rng))
       :field(:choice(words)) => :text(words[rng.below(words.size)])
       :optional(body) => {
         :optional(if rng.below(2) == 0 { none } else { random_values(edit rng, body) })
