@@ -105,6 +105,37 @@ follow these alternatives, since `/` could go on from `post` to `edit_post`.
 
 demo/ has a longer program, whose router and lab instrument use every kind of part between them.
 
+## Readable spaces
+A space is printed as `%20`, unless you give a `text` or a `segment` a *stand-in* for it. That's one
+of `+`, `-`, `_` and `.`. With any other, the template is refused for that field's limits.
+
+```stet
+import local/twoway { Template, Values, literal, text }
+
+fn query_values(query: Str) -> Values { Values().with_text("q", query) }
+
+fn main() {
+  // A browser's form sends a space as +, and leaves these four characters unescaped.
+  search = Template([literal("/search?q="), text("q", keep: ascii_set("*-._"), stand_in: '+')])
+
+  Console.print(search.print_values(query_values("red fox")))  // /search?q=red+fox
+  Console.print(search.print_values(query_values("C++ jobs")))  // /search?q=C%2B%2B+jobs
+  Console.print(search.parse_values("/search?q=red+fox").text("q"))  // red fox
+  Console.print(search.parse_values("/search?q=red%20fox").text("q"))  // red fox
+}
+```
+
+Each space (U+0020) becomes one stand-in, and nothing is trimmed or merged. A stand-in can continue
+its field, so what follows the field can't start with one.
+
+Since a stand-in reads as a space, its own character is always escaped, even if it's in `keep`. So
+choose one that your old links and files don't have: with the stand-in `-`, an existing `Jean-Paul`
+reads as `Jean Paul`.
+
+A segment is never spelled so that a browser would take it for `.` or `..`. With the stand-in `.`,
+that would happen to a value that's just one space, two spaces, or a space and a dot in either order.
+Those are printed with `%20`, and `.`, `..`, `.%2E` and `%2E.` are still a Mismatch.
+
 ## Parts
 Parts and templates are plain data, which you can copy, compare, and keep in a record or a constant.
 They can't be saved as JSON or bytes.
@@ -118,8 +149,8 @@ use up memory or time. Only texts and values may come from strangers.
 | `int(name, min, max, width)` | A decimal integer, padded with zeros to `width`. `min` is 0 unless you give one | `int` |
 | `digits(name, width, min, max)` | Exactly `width` digits | `int` |
 | `word(name, alphabet, min_size, max_size)` | Characters from an ASCII set, such as `letters`. `min_size` is 1 unless you give one | `text` |
-| `text(name, keep, may_be_empty)` | Any text. All but ASCII letters, digits and `keep` is escaped, as in `%2F` | `text` |
-| `segment(name, keep)` | One segment of a path, escaped as `text` is. A slash, a backslash or a NUL in `keep` is ignored | `text` |
+| `text(name, keep, may_be_empty, stand_in)` | Any text. All but ASCII letters, digits and `keep` is escaped, as in `%2F`. If you give a `stand_in`, it's written for each space | `text` |
+| `segment(name, keep, stand_in)` | One segment of a path, escaped as `text` is. A slash, a backslash or a NUL in `keep` is ignored | `text` |
 | `choice(name, words)` | One of the words. The longest that matches is read | `text` |
 | `optional(name, body)` | The body's parts, or nothing | `optional`: the body's Values, or none |
 | `repeated(name, body, separator, min, max)` | The body for each item, with the separator between them | `repeated`: the Values of each item |
@@ -149,7 +180,7 @@ a path.
 ## Failures
 | Call | Fails with | Which says |
 |-|-|-|
-| `Template(parts)` | `Refusal` | The two parts that clash and a character that they share, two branches that could end together, or the part that has impossible limits, a repeated name, no branch or a body that can be empty |
+| `Template(parts)` | `Refusal` | The two parts that clash and a character that they share, two branches that could end together, or the part that has impossible limits (which include a stand-in that isn't allowed), a repeated name, no branch or a body that can be empty |
 | `print` | `Misfit` | Which value, as in `stains[1].stain` or `route.post.id`, and what's wrong with it |
 | `parse` | `Mismatch` | The byte offset of the part that didn't match, and what was expected there |
 | `values.int(name)` and the like | `NoSuchValue` | The name and kind that weren't found |
@@ -217,4 +248,4 @@ The first three are compared with models, on thousands of random templates.
 - That a table of 1,000 routes is built in well under a second, and that a long field which they all
   share is read just once.
 - That a program which imports the package can be released, since it proves some of these claims
-  again. test/importers.sh releases five, and two are the examples above.
+  again. test/importers.sh releases six, and three are the examples above.

@@ -41,6 +41,17 @@ diff - printed <<'END'
 at byte 1, expected "posts/" or "pages/" or the end of the text
 END
 
+new_importer search
+readme_example 3 >src/main.stet
+stet release
+out/main >printed
+diff - printed <<'END'
+/search?q=red+fox
+/search?q=C%2B%2B+jobs
+red fox
+red fox
+END
+
 # The demo makes every kind of part.
 new_importer demo
 for file in "$package"/demo/*; do
