@@ -1,6 +1,6 @@
 // The kinds of field: which values each holds, and how it spells them.
 
-part proofs/fields
+part proofs/fields, proofs/stand_ins
 
 import json
 import ./chars
@@ -29,6 +29,7 @@ data Word { alphabet: AsciiSet, min_size: Int, max_size: Int }
 data Escaped { kept: AsciiSet, alphabet: AsciiSet, allowed: Texts, stand_in: Char? }
   where not kept.has('%')
     and covers_spellings(alphabet, kept, stand_in)
+    and swaps_safely(alphabet, kept, stand_in)
     and not (allowed is :segments and (alphabet.has('/') or alphabet.has('\\') or alphabet.has(0)))
 
 // Which texts a field with escapes holds.
@@ -42,6 +43,14 @@ fn covers_spellings(alphabet: AsciiSet, kept: AsciiSet, stand_in: Char?) -> Bool
     alphabet.has(byte)
       or byte == ' ' and stand_in is not none
       or not (kept.has(byte) or byte is '%' | '0'..='9' | 'A'..='F')
+  }
+}
+
+// Whether a stand-in that's allowed is read, and is printed for nothing but a space.
+fn swaps_safely(alphabet: AsciiSet, kept: AsciiSet, stand_in: Char?) -> Bool {
+  every byte in u8(0)..128 {
+    not (stand_in == Char(byte) and byte is '+' | '-' | '_' | '.')
+      or alphabet.has(byte) and not kept.has(byte)
   }
 }
 
@@ -117,7 +126,7 @@ pub spec fn Field.is_sound(self) -> Bool {
       0 <= number.min <= number.max and signed_decimal(number.max).size <= number.width
     }
     :word(word) => 0 <= word.min_size <= word.max_size and word.alphabet != ascii_set("")
-    :text(_) => true
+    :text(escaped) => escaped.stand_in is none | some('+' | '-' | '_' | '.')
     :choice(words) => words.size > 0
   }
 }
@@ -161,7 +170,7 @@ pub spec fn Field.spells(self, value: Value, token: [u8]) -> Bool {
     }
     (:text(escaped), :text(text)) => {
       (every byte in token { escaped.alphabet.has(byte) })
-        and token.percent_decoded(false) == some(text.bytes)
+        and escaped.meaning(token) == some(text.bytes)
     }
     (_, :text(text)) => token == text.bytes
     else => false
@@ -176,10 +185,32 @@ pub spec fn are_digits(bytes: [u8]) -> Bool {
 pub spec fn Field.spelling(self, value: Value) -> [u8] {
   match (@format, value) {
     (:int(number) | :digits(number), :int(n)) => zero_padded(n, number.width)
-    (:text(escaped), :text(text)) => text.bytes.percent_encoded(escaped.kept, false)
+    (:text(escaped), :text(text)) => escaped.spelling(text.bytes)
     (_, :text(text)) => text.bytes
     else => []
   }
+}
+
+spec fn Escaped.spelling(self, text: [u8]) -> [u8] {
+  encoded = text.percent_encoded(@kept, false)
+  stand_in = @stand_in else return encoded
+  token = encoded.replace(" ", "{stand_in}")
+  if @allowed is :segments and looks_like_dots(token) {
+    text.percent_encoded(ascii_set(""), false)
+  } else {
+    token
+  }
+}
+
+// The bytes that a token stands for, if any.
+spec fn Escaped.meaning(self, token: [u8]) -> [u8]? {
+  stand_in = @stand_in else return token.percent_decoded(false)
+  if @allowed is :segments and looks_like_dots(token) { return none }
+  token.replace("{stand_in}", " ").percent_decoded(false)
+}
+
+spec fn looks_like_dots(token: [u8]) -> Bool {
+  token.percent_decoded(false) is some(seen) and (seen == "." or seen == "..")
 }
 
 // Whether the empty text is a spelling.
@@ -316,6 +347,8 @@ fn Escaped.has(self, text: Str) -> Bool {
 }
 
 fn Escaped.encode(self, text: Str) -> Text {
+  claim result == @spelling(text)
+
   encoded = text.percent_encode(@kept)
   stand_in = @stand_in else return encoded
   token = encoded.replace(" ", "{stand_in}")
@@ -323,6 +356,9 @@ fn Escaped.encode(self, text: Str) -> Text {
 }
 
 fn Escaped.decode(self, token: Str) -> Text? {
+  claim (result is not none) == (@meaning(token) is some(bytes) and is_utf8(bytes))
+  claim if result is some(text) { @meaning(token) == some(text.bytes) }
+
   stand_in = @stand_in else return token.percent_decode()
   if @is_dot_segment(token) { return none }
   token.replace("{stand_in}", " ").percent_decode()

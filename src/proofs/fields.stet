@@ -68,6 +68,9 @@ pub proof fn printed_is_spelling(field: Field, value: Value) {
   claim field.spells(value, field.spelling(value))
 
   if field.format is :digits(number) and value is :int(n) { fewer_digits(n, number.max) }
+  if field.format is :text(escaped) and escaped.stand_in is some(c) and value is :text(text) {
+    stand_ins_read_back(escaped, c, text)
+  }
 }
 
 // `may_start` and `may_be_empty` allow for every spelling.
@@ -102,10 +105,19 @@ pub proof fn start_has_spelling(field: Field, c: Char) {
       token = repeated_byte(u8(Int(c)), max(word.min_size, 1))
       starts_with_example(field, :text(token), token, c)
     }
-    :text(_) => if c == '%' {
-      starts_with_example(field, :text("%"), "%25", c)
-    } else {
-      starts_with_example(field, :text("{c}0"), "{c}0", c)  // A dot alone isn't a segment.
+    :text(escaped) => {
+      if escaped.stand_in is some(stand_in) {
+        stand_ins_are_swapped("%25", stand_in)
+        stand_ins_are_swapped("{c}0", stand_in)
+      }
+
+      if c == '%' {
+        starts_with_example(field, :text("%"), "%25", c)
+      } else if c == escaped.stand_in {
+        starts_with_example(field, :text(" 0"), "{c}0", c)
+      } else {
+        starts_with_example(field, :text("{c}0"), "{c}0", c)  // A dot alone isn't a segment.
+      }
     }
     :choice(words) => if words.first_where(word => chars.lead(word) == c) is some(word) {
       starts_with_example(field, :text(word), word, c)
