@@ -1,6 +1,7 @@
 // The laws that relate several calls, and what the arguments of a part mean. This file is only here
 // for its proofs.
 
+import ./src/fields { swapped, written }
 import ./src/meaning { spells }
 import ./src/proofs/order { reordered }
 import ./src/soundness
@@ -191,10 +192,16 @@ pub proof fn word_holds_its_alphabet(
         and every byte in text.bytes { alphabet.has(byte) })
 }
 
-pub proof fn text_holds_any_text(name: Str, keep: AsciiSet, may_be_empty: Bool, value: Value) {
-  claim twoway.text(name, keep, may_be_empty) is :field(field)
+pub proof fn text_holds_any_text(
+  name: Str,
+  keep: AsciiSet,
+  may_be_empty: Bool,
+  stand_in: Char?,
+  value: Value,
+) {
+  claim twoway.text(name, keep, may_be_empty, stand_in) is :field(field)
     and field.name == name
-    and field.is_sound()
+    and field.is_sound() == is_allowed(stand_in)
     and field.holds(value) == (value is :text(text) and (may_be_empty or text.size > 0))
 }
 
@@ -229,10 +236,15 @@ pub proof fn text_reads_only_what_it_keeps(
         and every byte in token { is_alphanumeric(byte) or keep.has(byte) or byte == '%' })
 }
 
-pub proof fn segment_holds_all_other_texts(name: Str, keep: AsciiSet, value: Value) {
-  claim twoway.segment(name, keep) is :field(field)
+pub proof fn segment_holds_all_other_texts(
+  name: Str,
+  keep: AsciiSet,
+  stand_in: Char?,
+  value: Value,
+) {
+  claim twoway.segment(name, keep, stand_in) is :field(field)
     and field.name == name
-    and field.is_sound()
+    and field.is_sound() == is_allowed(stand_in)
     and field.holds(value) == (value is :text(text) and stays_in_its_folder(text.bytes))
 }
 
@@ -252,13 +264,31 @@ pub proof fn segment_reads_only_what_it_keeps(name: Str, keep: AsciiSet, text: T
         and every byte in token { segment_keeps(byte, keep) or byte == '%' })
 }
 
-// The harm to rule out: neither a segment's value nor its text in the path leads to another folder.
-// All that's printed or parsed is a spelling, so this covers both directions.
-pub proof fn segment_never_leaves_its_folder(name: Str, keep: AsciiSet, value: Value, token: [u8]) {
-  claim twoway.segment(name, keep) is :field(field)
+// The harm to rule out: neither a segment's value nor its text in the path leads to another folder,
+// even for a browser, which undoes escapes but knows nothing of stand-ins. All that's printed or
+// parsed is a spelling, so this covers both directions.
+pub proof fn segment_never_leaves_its_folder(
+  name: Str,
+  keep: AsciiSet,
+  stand_in: Char?,
+  value: Value,
+  token: [u8],
+) {
+  require is_allowed(stand_in)
+
+  claim twoway.segment(name, keep, stand_in) is :field(field)
     and if field.spells(value, token) {
-      value is :text(text) and stays_in_its_folder(text.bytes) and stays_in_its_folder(token)
+      value is :text(text)
+        and stays_in_its_folder(text.bytes)
+        and stays_in_its_folder(token)
+        and token.percent_decoded(false) is some(seen)
+        and stays_in_its_folder(seen)
     }
+
+  if stand_in is some(c) {
+    fields.stand_ins_are_swapped(token, c)
+    fields.swapping_only_adds_spaces(token, u8(Int(c)))
+  }
 }
 
 pub proof fn choice_holds_its_words(name: Str, words: List<Text>, value: Value) {
@@ -270,6 +300,108 @@ pub proof fn choice_holds_its_words(name: Str, words: List<Text>, value: Value) 
 pub proof fn alphabets_match_their_names(byte: u8) {
   claim twoway.letters.has(byte) == (byte is 'A'..='Z' | 'a'..='z')
   claim twoway.letters_and_digits.has(byte) == is_alphanumeric(byte)
+}
+
+// ## A stand-in is for spaces, and nothing else
+
+pub proof fn text_prints_its_stand_in(
+  name: Str,
+  keep: AsciiSet,
+  may_be_empty: Bool,
+  mark: u8,
+  text: Text,
+) {
+  require is_allowed(Char(mark))
+
+  claim twoway.text(name, keep, may_be_empty, Char(mark)) is :field(field)
+    and field.spelling(:text(text)) == written(text, keep, mark)
+
+  fields.swapping_writes(fields.text(name, keep, may_be_empty, Char(mark)), text, keep, mark)
+}
+
+pub proof fn segment_prints_its_stand_in(name: Str, keep: AsciiSet, mark: u8, text: Text) {
+  require is_allowed(Char(mark)), stays_in_its_folder(text)
+
+  spec usual = written(text, keep, mark)
+
+  claim twoway.segment(name, keep, Char(mark)) is :field(field)
+    and field.spelling(:text(text))
+      == if is_dots_to_a_browser(usual) {
+        text.bytes.percent_encoded(ascii_set(""), false)
+      } else {
+        usual
+      }
+
+  fields.swapping_writes(fields.segment(name, keep, Char(mark)), text, keep, mark)
+}
+
+pub proof fn text_reads_its_stand_in(
+  name: Str,
+  keep: AsciiSet,
+  may_be_empty: Bool,
+  mark: u8,
+  text: Text,
+  token: [u8],
+) {
+  require is_allowed(Char(mark))
+
+  claim twoway.text(name, keep, may_be_empty, Char(mark)) is :field(field)
+    and field.spells(:text(text), token)
+      == (field.holds(:text(text))
+        and swapped(token, mark, ' ').percent_decoded(false) == some(text.bytes)
+        and every byte in token {
+          is_alphanumeric(byte) or keep.has(byte) or byte == '%' or byte == mark
+        })
+
+  fields.stand_ins_are_swapped(token, Char(mark))
+}
+
+pub proof fn segment_reads_its_stand_in(
+  name: Str,
+  keep: AsciiSet,
+  mark: u8,
+  text: Text,
+  token: [u8],
+) {
+  require is_allowed(Char(mark))
+
+  claim twoway.segment(name, keep, Char(mark)) is :field(field)
+    and field.spells(:text(text), token)
+      == (field.holds(:text(text))
+        and not is_dots_to_a_browser(token)
+        and swapped(token, mark, ' ').percent_decoded(false) == some(text.bytes)
+        and every byte in token { segment_keeps(byte, keep) or byte == '%' or byte == mark })
+
+  fields.stand_ins_are_swapped(token, Char(mark))
+}
+
+// The harm to rule out: giving a field a stand-in breaks a link that already exists, such as one
+// with %20. Only a link that has the stand-in's own character, unescaped, may read differently.
+pub proof fn old_links_still_read(
+  name: Str,
+  keep: AsciiSet,
+  may_be_empty: Bool,
+  mark: u8,
+  value: Value,
+  token: [u8],
+) {
+  require is_allowed(Char(mark)), not token.has(mark)
+
+  claim twoway.text(name, keep, may_be_empty) is :field(plain)
+    and twoway.text(name, keep, may_be_empty, Char(mark)) is :field(field)
+    and field.spells(value, token) == plain.spells(value, token)
+  claim twoway.segment(name, keep) is :field(plain)
+    and twoway.segment(name, keep, Char(mark)) is :field(field)
+    and field.spells(value, token) == plain.spells(value, token)
+
+  fields.stand_ins_are_swapped(token, Char(mark))
+  prove swapped(token, mark, ' ') == token
+}
+
+spec fn is_allowed(stand_in: Char?) -> Bool { stand_in is none | some('+' | '-' | '_' | '.') }
+
+spec fn is_dots_to_a_browser(token: [u8]) -> Bool {
+  token.percent_decoded(false) is some(seen) and (seen == "." or seen == "..")
 }
 
 spec fn is_alphanumeric(byte: u8) -> Bool { byte is '0'..='9' | 'A'..='Z' | 'a'..='z' }
