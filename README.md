@@ -193,8 +193,8 @@ parts, fix the first one's size, or move the shared character out in front of bo
 
 ## What's proved
 The laws are in proved.stet, and most of the rest are claims in twoway.stet. A *spelling* of some
-values is their printed text, or that text with other leading zeros, a minus before zero, or other
-escapes. `spells` in src/meaning.stet defines it.
+values is their printed text, or that text with other leading zeros, a minus before zero, other
+escapes, or another way of writing a space. `spells` in src/meaning.stet defines it.
 
 For every template that's accepted:
 - Printed text always parses, and gives back the same values. So different values never print alike.
@@ -223,11 +223,18 @@ For building templates and values:
   does. This leaves out a number's first digit, and a word whose `max_size` is 0 or whose `min_size`
   is over 2^40.
 - Each kind of field holds just the values that its arguments allow, and the other parts keep their
-  arguments as they're given. `text` escapes all but letters, digits and `keep`, and reads no other
-  character unescaped. Making a `text` or a `segment` never panics.
+  arguments as they're given. With no stand-in, `text` escapes all but letters, digits and `keep`,
+  and reads no other character unescaped. Making a `text` or a `segment` never panics.
 - A segment that's printed or parsed is never empty, `.` or `..`, and never has a slash, a backslash
-  or a NUL. That's true of both its value and its spelling, whatever it's told to keep. It holds every
-  other text. It escapes and reads as `text` does, except that it never keeps those three characters.
+  or a NUL. That's true of its value, its spelling, and that spelling with just its escapes undone,
+  whatever it keeps and whatever its stand-in. It holds every other text. It escapes and reads as
+  `text` does, except that it never keeps those three characters. And where stand-ins would spell it
+  as `.` or `..`, with or without escapes, it's printed wholly in escapes, and that spelling isn't read.
+- A stand-in is allowed exactly if it's `+`, `-`, `_` or `.`. Each space is then printed as one
+  stand-in, the stand-in's own character is escaped, and the rest is kept or escaped as usual. Each
+  stand-in is read as one space.
+- Giving a field a stand-in doesn't change what a spelling means, unless it has that character
+  unescaped. So `%20` is still a space.
 - `letters` and `letters_and_digits` have what their names say.
 - The `with_` methods of Values add just their value, at the end. The others return the first value
   of that name, and fail if there's none or it's of another kind.
@@ -240,6 +247,7 @@ The first three are compared with models, on thousands of random templates.
 - A `Mismatch`'s offset, and its list of what was expected.
 - That the order of branches doesn't move a `Mismatch`'s offset. It does set the order of its list,
   and may change which fault a `Refusal` reports.
+- That a segment with a stand-in prints `%20` only for the four values under "Readable spaces".
 - A `Misfit`'s path and problem, the wording of every failure, and the defaults of arguments.
 - That large inputs stay quick, up to a million items or several megabytes in one field, and that a
   template may be nested a thousand deep.
