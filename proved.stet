@@ -285,10 +285,7 @@ pub proof fn segment_never_leaves_its_folder(
         and stays_in_its_folder(seen)
     }
 
-  if stand_in is some(c) {
-    fields.stand_ins_are_swapped(token, c)
-    fields.swapping_only_adds_spaces(token, u8(Int(c)))
-  }
+  if stand_in is some(c) { fields.swapping_only_adds_spaces(token, u8(Int(c))) }
 }
 
 pub proof fn choice_holds_its_words(name: Str, words: List<Text>, value: Value) {
@@ -352,8 +349,6 @@ pub proof fn text_reads_its_stand_in(
         and every byte in token {
           is_alphanumeric(byte) or keep.has(byte) or byte == '%' or byte == mark
         })
-
-  fields.stand_ins_are_swapped(token, Char(mark))
 }
 
 pub proof fn segment_reads_its_stand_in(
@@ -371,8 +366,6 @@ pub proof fn segment_reads_its_stand_in(
         and not is_dots_to_a_browser(token)
         and swapped(token, mark, ' ').percent_decoded(false) == some(text.bytes)
         and every byte in token { segment_keeps(byte, keep) or byte == '%' or byte == mark })
-
-  fields.stand_ins_are_swapped(token, Char(mark))
 }
 
 // The harm to rule out: giving a field a stand-in breaks a link that already exists, such as one

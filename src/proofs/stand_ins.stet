@@ -26,22 +26,11 @@ spec fn is_left_alone(byte: u8, keep: AsciiSet, mark: u8) -> Bool {
   byte is '0'..='9' | 'A'..='Z' | 'a'..='z' or keep.has(byte) and byte != '%' and byte != mark
 }
 
-proof fn replacing_swaps(bytes: [u8], a: u8, b: u8) {
-  decreases bytes.size
-
-  claim bytes.replace([a], [b]) == swapped(bytes, a, b)
-
-  if bytes.find_bytes([a]) is some(i) { replacing_swaps(bytes[i + 1..], a, b) }
-}
-
 pub proof fn stand_ins_are_swapped(bytes: [u8], c: Char) {
   require Int(c) < 128
 
   claim bytes.replace(" ", "{c}") == swapped(bytes, ' ', u8(Int(c)))
   claim bytes.replace("{c}", " ") == swapped(bytes, u8(Int(c)), ' ')
-
-  replacing_swaps(bytes, ' ', u8(Int(c)))
-  replacing_swaps(bytes, u8(Int(c)), ' ')
 }
 
 proof fn stand_ins_read_back(escaped: Escaped, c: Char, text: [u8]) {
@@ -66,8 +55,6 @@ proof fn swapping_is_undone(text: [u8], kept: AsciiSet, c: Char) {
 
   claim token.replace("{c}", " ").percent_decoded(false) == some(text)
 
-  stand_ins_are_swapped(encoded, c)
-  stand_ins_are_swapped(token, c)
   prove token.replace("{c}", " ") == encoded
 }
 
@@ -80,7 +67,6 @@ proof fn escapes_still_read(text: [u8], kept: AsciiSet, c: Char) {
   claim token.percent_decoded(false) == some(text)
   claim token.replace("{c}", " ").percent_decoded(false) == some(text)
 
-  stand_ins_are_swapped(token, c)
   prove token.replace("{c}", " ") == token
 }
 
@@ -97,10 +83,7 @@ pub proof fn swapping_only_adds_spaces(token: [u8], mark: u8) {
   }
 
   step = if token.starts_with("%") { 3 } else { 1 }
-  if token.size >= step {
-    swapping_only_adds_spaces(token[step..], mark)
-    prove swapped(token, mark, ' ')[step..] == swapped(token[step..], mark, ' ')
-  }
+  if token.size >= step { swapping_only_adds_spaces(token[step..], mark) }
 }
 
 // Escaping a whole text and then swapping its spaces is the same as writing it a byte at a time.
@@ -113,10 +96,7 @@ pub proof fn swapping_writes(field: Field, text: [u8], keep: AsciiSet, mark: u8)
     and text.percent_encoded(escaped.kept, false).replace(" ", "{Char(mark)}")
       == written(text, keep, mark)
 
-  if field.format is :text(escaped) {
-    each_byte_is_written(text, escaped.kept, keep, mark)
-    stand_ins_are_swapped(text.percent_encoded(escaped.kept, false), Char(mark))
-  }
+  if field.format is :text(escaped) { each_byte_is_written(text, escaped.kept, keep, mark) }
 }
 
 proof fn each_byte_is_written(text: [u8], kept: AsciiSet, keep: AsciiSet, mark: u8) {
