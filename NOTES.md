@@ -24,7 +24,7 @@
 8. A text never belongs to two branches. Their order never changes whether my template is accepted,
    what a text reads as, or what I print.
 9. A space that's spelled `%20` reads as a space, with a stand-in or without.
-10. If I give no stand-in, my program needs no change for them, and they change none of its answers.
+10. If I give no stand-in, my program needs no change, and gets the same answers as before.
 
 ## Other rules
 - Values are given in the template's order, and printing refuses any other. They're read back by

@@ -229,7 +229,7 @@ For building templates and values:
   or a NUL. That's true of its value, its spelling, and that spelling with just its escapes undone,
   whatever it keeps and whatever its stand-in. It holds every other text. It escapes and reads as
   `text` does, except that it never keeps those three characters. And where stand-ins would spell it
-  as `.` or `..`, with or without escapes, it's printed wholly in escapes, and that spelling isn't read.
+  as `.` or `..`, with or without escapes, that spelling is refused, and it's printed all in escapes.
 - A stand-in is allowed exactly if it's `+`, `-`, `_` or `.`. Each space is then printed as one
   stand-in, the stand-in's own character is escaped, and the rest is kept or escaped as usual. Each
   stand-in is read as one space.
