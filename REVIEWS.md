@@ -42,3 +42,46 @@ The owner has since settled all of these, and NOTES.md has the rules.
 
 The other named gaps did no harm. The check is cautious about a number's first digit and about a
 word of size 0, which the spec allows. The run-time check in `text` is now proved never to fail.
+
+## 2027-01-06, after segments, alternatives and stand-ins
+Read the spec, the code and the claims. Compared an importing program with a separate reader that
+tries every way to cut a text, on 61,000 accepted random templates and 368,000 texts, with odd
+characters, bad escapes, the ends of Int and every stand-in. They agreed on what parses, its values
+and how it's printed again, and no text had two readings. Also tried a table of routes as a constant,
+as a key and from several tasks, `text` and `segment` passed as functions before and after stand-ins,
+10 MB fields, tables of many shapes, and the gaps that README.md and NOTES.md name.
+
+### Bugs
+1. **Branches that share a large `choice` take minutes where a second would do.**
+   - Input: `gene` is a choice of the 20,000 words `GENE0` to `GENE19999`. There are 50 branches, and
+     branch i is `[gene, literal("_t{i}.tif")]`. Parse one file name for each gene, such as
+     `GENE7_t7.tif`.
+   - Right: about a second. README.md says that a shared field is read just once, and that this
+     choice takes about 35 µs. With `gene` in front of the alternatives, the same names take 0.7 s.
+   - Seen: 184 s, or 9 ms for each name. A name that doesn't match, such as `notes.txt`, is as slow.
+     With 1,000 routes that share the choice, one path takes 0.36 s, and building the table takes
+     3.7 s, where NOTES.md says about a second or less. With only 250 words, as for countries, a path
+     in that table takes 2.5 ms, against README.md's 0.2 ms.
+2. **A segment that keeps a space, `?` or `#` can print a link to the folder above.**
+   - Input: `/users/bob/` and then `segment("name", keep: ascii_set(". "))`, with the value `".. "`
+     (two dots and a space). Or the same with `keep: "#"` and the value `..#`.
+   - Right: a link that stays under `/users/bob/`. README.md says that a segment is never spelled so
+     that a browser would take it for `.` or `..`, and twoway.stet that it can't leave its folder.
+   - Seen: they print as `"/users/bob/.. "` and `/users/bob/%2E%2E#`. `url.resolve` takes the second
+     to `/users/#`, and the first to `/users/` once `url.repair` has trimmed it, as browsers do. With
+     `.` and `?` kept, `..?` does the same. No real browser was tried. It needs a `keep` that's odd
+     for a link, though a space and a dot are natural for a file name that's also linked to.
+
+### For the owner to decide
+- **Should a stand-in that's also in `keep` be refused?** This is NOTES.md's first open question.
+  Add the stand-in `-` to a field that keeps `-`, and the existing `Jean-Paul%20Sartre.tif` reads as
+  `Jean Paul Sartre`, with no failure. Only README.md warns of it.
+- **Should a stand-in be able to start a file name?** A segment with the stand-in `.` prints
+  `.htaccess` safely as `%2Ehtaccess`, but a stranger's `" htaccess"` as `.htaccess`. A `text` with
+  that stand-in prints two spaces as `..`, and with `-` it prints `" rf"` as `-rf`. The ticket asks
+  for this, but a program that relied on escaping for safe file names loses that.
+- **Should a segment refuse names that are special on Windows?** With nothing kept, it still reads
+  `CON`, and reads `C%3Ax` as `C:x`, which names a drive there. README.md recommends a segment for
+  naming a file, and only warns of reserved names.
+- **Should a bad stand-in's message say what's wrong?** With `~`, it's "the field q (part 0) has
+  limits that can't be met", though the field was given no limits.
