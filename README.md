@@ -219,25 +219,34 @@ For building templates and values:
   can both continue a part and start what follows it, no body can be empty, names differ, and limits
   can be met. Alternatives have at least one branch, and where any two fork, no character can start
   both and they can't both end.
-- Where that rule says that a field may be empty or start with a character, one of its spellings
-  does. This leaves out a number's first digit, and a word whose `max_size` is 0 or whose `min_size`
-  is over 2^40.
+- The rule doesn't overstate how a field can begin: if it says that a field may be empty, or may
+  start with some character, then one of the field's spellings does. This leaves out a number's first
+  digit, and a word whose `max_size` is 0 or whose `min_size` is over 2^40.
 - Each kind of field holds just the values that its arguments allow, and the other parts keep their
-  arguments as they're given. With no stand-in, `text` escapes all but letters, digits and `keep`,
-  and reads no other character unescaped. Making a `text` or a `segment` never panics.
-- A segment that's printed or parsed is never empty, `.` or `..`, and never has a slash, a backslash
-  or a NUL. That's true of its value, its spelling, and that spelling with just its escapes undone,
-  whatever it keeps and whatever its stand-in. It holds every other text. It escapes and reads as
-  `text` does, except that it never keeps those three characters. And where stand-ins would spell it
-  as `.` or `..`, with or without escapes, that spelling is refused, and it's printed all in escapes.
-- A stand-in is allowed exactly if it's `+`, `-`, `_` or `.`. Each space is then printed as one
-  stand-in, the stand-in's own character is escaped, and the rest is kept or escaped as usual. Each
-  stand-in is read as one space.
-- Giving a field a stand-in doesn't change what a spelling means, unless it has that character
-  unescaped. So `%20` is still a space.
+  arguments as they're given. Making a `text` or a `segment` never panics.
 - `letters` and `letters_and_digits` have what their names say.
 - The `with_` methods of Values add just their value, at the end. The others return the first value
   of that name, and fail if there's none or it's of another kind.
+
+For escapes, stand-ins and segments:
+- With no stand-in, `text` escapes all but letters, digits and `keep`, and reads no other character
+  unescaped.
+- A stand-in is allowed exactly if it's `+`, `-`, `_` or `.`. `text` then prints each space as one
+  stand-in, escapes the stand-in's own character, and keeps or escapes the rest as usual. It reads
+  each stand-in as one space.
+- A segment's value is never empty, `.` or `..`, and never has a slash, a backslash or a NUL. The
+  same goes for its spelling, even with the escapes undone. A segment holds every other text.
+- A segment is printed and read as `text` is, with two exceptions. It never keeps a slash, a
+  backslash or a NUL. And where stand-ins would spell it as `.` or `..`, with or without escapes,
+  that spelling is a Mismatch, and the value is printed all in escapes.
+- When you give a field a stand-in, its old spellings mean what they did, unless they have that
+  character unescaped. So `%20` is still a space. That's about the field alone: its template is
+  refused if the stand-in makes a clash.
+
+That a browser never takes a segment for `.` or `..` is proved only where the browser reads the whole
+spelling as one segment. It may not if you keep `?` or `#`, which end a path, or a space or a control
+character, which it may drop. With `#` kept, `..#` prints as `%2E%2E#`, a link to the folder above.
+So keep none of those in a link.
 
 ## What's only tested
 The first three are compared with models, on thousands of random templates.
