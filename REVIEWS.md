@@ -85,3 +85,39 @@ as a key and from several tasks, `text` and `segment` passed as functions before
   naming a file, and only warns of reserved names.
 - **Should a bad stand-in's message say what's wrong?** With `~`, it's "the field q (part 0) has
   limits that can't be met", though the field was given no limits.
+
+## 2027-01-06, a second look at the same code
+Looked where the last review didn't, and found no new bug. Its two are still open.
+
+Checked what failures point to against a separate reader, on 120,000 random templates. That's the
+parts and characters of 58,000 Refusals, the offsets and lists of 580,000 Mismatches, and the paths
+of 186,000 Misfits, and none was wrong. Also tried a template behind Stet's HTTP server, segments in
+relative links, constants of 1,000 routes and of 20,000 words, changing an accepted template from
+outside, and a stranger's megabyte against repetitions. Released four more importers, with
+`must only panic explicitly` or claims of their own. The tests pass as JavaScript. As Wasm, one of
+those that can run fails, since alternatives nested a thousand deep fill the stack there.
+
+### For the owner to decide
+- **Should README.md tell a router to parse the path before it's decoded?** In Stet's own server,
+  `request.path` is already decoded, so the obvious `route.parse(request.path, …)` decodes twice.
+  With `/users/` and a segment, the links for `Zoë`, `a b` and `50%` are then a Mismatch. The link
+  for `%41`, which is `/users/%2541`, reads as `A` with no failure. Plain names work, so a first test
+  passes. `request.target()` read them all rightly, but its query has to be cut off first.
+- **Should a segment that keeps `:` be able to start a link?** The template is just
+  `segment("title", keep: ":")`, for a wiki's relative links. `Help:Contents` prints as it is, which
+  `url.resolve` takes for a URL with the scheme `help`. A stranger's title `javascript:alert(1)`
+  prints as `javascript:alert%281%29`, and resolves to that. No real browser was tried. Rule 7 holds,
+  but twoway.stet says that a segment can't leave its folder, and `:` isn't among the characters
+  that README.md says not to keep. A literal `./` in front is enough to stop it.
+- **Should README.md tell a program that reads strangers' texts to give a repetition a `max`?** Each
+  item pays for its whole body, even the parts that it leaves out. With an item of `,` and 20
+  options, a megabyte of commas parses into 2.3 GB. With `,` and one option that holds 1,000
+  branches, it takes 15 s, though no branch is ever entered.
+- **Should the search example read an empty search?** A form with an empty box sends `/search?q=`,
+  which README.md's template refuses, since it lacks `may_be_empty`. Callers will copy it.
+- **Should a Mismatch say which characters need an escape?** With nothing kept, `/files/.env` gets
+  "expected name (a segment that isn't empty, "." or ".." and has no slash, backslash or NUL, with
+  valid % escapes)". `.env` seems to meet all of that, and README.md calls it fine.
+- **Should a clash at the end of alternatives name the branches?** Put `/feed` after README.md's
+  table, and the Refusal only says that `/` "could continue the alternatives route (part 0)". In a
+  large table, nothing leads to `post` and `edit_post`.
