@@ -288,6 +288,20 @@ pub proof fn segment_never_leaves_its_folder(
   if stand_in is some(c) { fields.swapping_only_adds_spaces(token, u8(Int(c))) }
 }
 
+// The harm to rule out: a stranger's name steers a link to the folder that it's printed after, or to
+// the one above.
+pub proof fn segment_prints_a_link_into_its_folder(
+  name: Str,
+  keep: AsciiSet,
+  stand_in: Char?,
+  value: Value,
+) {
+  require is_allowed(stand_in)
+
+  claim twoway.segment(name, keep, stand_in) is :field(field)
+    and if field.holds(value) { not names_a_folder(field.spelling(value)) }
+}
+
 pub proof fn choice_holds_its_words(name: Str, words: List<Text>, value: Value) {
   claim twoway.choice(name, words) is :field(field)
     and field.name == name
@@ -395,6 +409,15 @@ spec fn is_allowed(stand_in: Char?) -> Bool { stand_in is none | some('+' | '-' 
 
 spec fn is_dots_to_a_browser(token: [u8]) -> Bool {
   token.percent_decoded(false) is some(seen) and (seen == "." or seen == "..")
+}
+
+// Whether a link that has this after a folder's slash may lead to that folder, or to the one above.
+// A browser ends the path at a ? or a #, and may drop any space or control character.
+spec fn names_a_folder(token: [u8]) -> Bool {
+  path = token[..token.find_where(byte => byte == '?' or byte == '#') else token.size]
+  path.filter(byte => byte > ' ').percent_decoded(false) is some(seen)
+    and seen.size <= 2
+    and every byte in seen { byte == '.' }
 }
 
 spec fn is_alphanumeric(byte: u8) -> Bool { byte is '0'..='9' | 'A'..='Z' | 'a'..='z' }

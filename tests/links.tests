@@ -1,6 +1,8 @@
 // Whatever a segment keeps, it never prints a link to its own folder or to one above.
 
 import twoway { Template, Values, literal, segment }
+import url
+import ./shapes { all_texts, is_segment }
 
 const folder = "/users/bob/"
 
@@ -42,4 +44,40 @@ test "it's the spelling with its stand-ins that's judged" {
 test "a spelling that's no longer printed is still read" {
   (keep, text) = each((". ", ".. "), ("#", "#3"))
   expect in_folder(keep).parse_values("{folder}{text}") == name(text)
+}
+
+// The path that a browser asks for. It trims a link, takes out its tabs and line breaks, and ends
+// its path at a ? or a #.
+fn followed(link: Str) -> Text {
+  blanks = ascii_set_where(c => c <= ' ')
+  cleaned = link.trim_chars(blanks).split_in(ascii_set("\t\n\r")).list().join("")
+  url.remove_dot_segments(cleaned.cut('#').0.cut('?').0)
+}
+
+fn expect_links_stay_inside(template: Template, texts: [Text]) {
+  for text in texts {
+    if not is_segment(text) { continue }
+    link = template.print_values(name(text))
+    expect template.parse_values(link) == name(text)
+    for path in [followed(link), followed("{link}/edit")] {
+      expect path.strip_prefix(folder) is some(inside) and inside.cut('/').0 != ""
+    }
+  }
+}
+
+test "a link stays inside its folder, whichever character is kept" {
+  stand_in: Char? = each(none, '.', '+')
+  for byte in u8(0)..128 {
+    kept = "{Char(byte)}"
+    texts = all_texts([kept, ".", " "], 3)
+    for keep in [kept, "{kept}.", "{kept}. "] {
+      expect_links_stay_inside(in_folder(keep, stand_in), texts)
+    }
+  }
+}
+
+test "or if all of them are" {
+  everything = List.filled_by(128, byte => "{Char(u8(byte))}").join("")
+  texts = all_texts([".", " ", "\t", "\n", "\u{1}", "?", "#", "%2E", "a"], 4)
+  expect_links_stay_inside(in_folder(everything, each(none, '+', '-', '_', '.')), texts)
 }

@@ -2,7 +2,7 @@
 
 import twoway { FieldSummary, Misfit, Mismatch, Template, Values, literal, repeated, segment, text }
 import ./helpers { misfit, printed, reprinted, verdict }
-import ./shapes { field_value, is_segment }
+import ./shapes { all_texts, field_value, is_segment }
 
 const rule = `a segment that isn't empty, "." or ".." and has no slash, backslash or NUL`
 
@@ -62,12 +62,6 @@ test "a slash, a backslash, a NUL or a % is never kept" {
 
 test "an unescaped backslash or NUL ends a segment, so the mismatch comes after it" {
   expect reprinted(posts, "/users/a{each("\\", "\0")}b/posts") == `at byte 8, expected "/posts"`
-}
-
-// Every text that's made of up to `count` of the pieces.
-fn all_texts(pieces: [Str], count: Int) -> List<Text> {
-  if count == 0 { return [""] }
-  [""] + all_texts(pieces, count - 1).flat_map(rest => pieces.map(piece => "{piece}{rest}"))
 }
 
 fn expect_agreement(keep: Str, stand_in: Char?, texts: [Text]) {

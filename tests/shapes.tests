@@ -164,6 +164,12 @@ fn greatest_digits(width: Int, max: Int?) -> Int {
   max else "9".repeat(width).to_int() else unlimited
 }
 
+// Every text that's made of up to `count` of the pieces.
+pub fn all_texts(pieces: [Str], count: Int) -> List<Text> {
+  if count == 0 { return [""] }
+  [""] + all_texts(pieces, count - 1).flat_map(rest => pieces.map(piece => "{piece}{rest}"))
+}
+
 // ## Random templates, values and texts
 
 pub fn random_text(edit rng: Rng, from: [Text], min: Int, max: Int) -> Text {
