@@ -1,13 +1,7 @@
 # Notes
 
 ## Open questions
-- What if a field's stand-in is also in `keep`? Keeping it would print `a-b` and `a b` alike, against
-  rules 1 and 2. For now it's ignored in `keep`, so `a-b` prints as `a%2Db`. Should the template be
-  refused instead?
-- What if a segment's stand-in is `.`? One space, two spaces, and a space before or after a dot would
-  print as `.`, `..`, `.%2E` and `%2E.`, which are all `.` or `..` to a browser, against rule 7. For
-  now those four values are printed with `%20`, and those four texts are a Mismatch, with `%2e` too.
-  Should a segment refuse that stand-in instead?
+None.
 
 ## Rules that must always hold
 1. Whatever I print, I can parse, and I get the same values back.
@@ -24,7 +18,11 @@
 8. A text never belongs to two branches. Their order never changes whether my template is accepted,
    what a text reads as, or what I print.
 9. A space that's spelled `%20` reads as a space, with a stand-in or without.
-10. If I give no stand-in, my program needs no change, and gets the same answers as before.
+10. My program needs no change, and each template that was accepted still is, and reads the same
+    texts as the same values. If I give no stand-in, I get the same answers as before, except where
+    rule 11 respells a segment.
+11. Whatever a segment keeps, printing it after a folder's `/` never makes a link to that folder
+    itself or to one above.
 
 ## Other rules
 - Values are given in the template's order, and printing refuses any other. They're read back by
@@ -42,6 +40,10 @@
 - A segment's escapes are undone once, and rule 7 applies to the value that results. A value that
   breaks it is a Misfit, or however it's spelled, a Mismatch at the start of the field. Both messages
   say what a segment may not be.
+- For rule 11, a segment's usual spelling is cut at its first unescaped `?` or `#`, and its unescaped
+  spaces and characters below U+0020 are dropped. If that leaves nothing, `.` or `..`, with `%2E` as a
+  dot, the value is printed as if nothing were kept and there were no stand-in. The rule is only for
+  printing, since files with the usual spellings exist.
 - An unescaped backslash or NUL simply ends a segment, so the Mismatch comes after the segment.
 - An integer is read with any number of leading zeros, and `-0` is 0 where negatives are allowed. A
   `+` is never read. A minus sign counts toward `width`.
@@ -71,9 +73,11 @@
 - A `text` or a `segment` has no stand-in for the space unless it's given one. Any but `+`, `-`, `_`
   and `.` is refused at that field, as `invalid_limits`. A new case of Refusal would break rule 10.
 - Each U+0020 is printed as one stand-in, wherever it is, and each stand-in is read as one space. The
-  only exceptions are in the second open question.
-- Where a value has the stand-in's own character, that's always escaped, and its escape reads as that
-  character.
+  only exceptions are a segment's, for rules 7 and 11.
+- A segment may have the stand-in `.`, but `.`, `..`, `.%2E` and `%2E.` are still a Mismatch, with
+  `%2e` too.
+- Where a value has the stand-in's own character, that's always escaped, even if it's in `keep`, and
+  its escape reads as that character.
 - A field that keeps the space and has a stand-in prints the stand-in, and still reads a bare space.
 - A stand-in can start or continue its field, so it clashes as a kept character does. Fields with
   different stand-ins have different settings, so branches don't share them.

@@ -132,9 +132,24 @@ Since a stand-in reads as a space, its own character is always escaped, even if 
 choose one that your old links and files don't have: with the stand-in `-`, an existing `Jean-Paul`
 reads as `Jean Paul`.
 
-A segment is never spelled so that a browser would take it for `.` or `..`. With the stand-in `.`,
-that would happen to a value that's just one space, two spaces, or a space and a dot in either order.
-Those are printed with `%20`, and `.`, `..`, `.%2E` and `%2E.` are still a Mismatch.
+With the stand-in `.`, a segment that's just one space, two spaces, or a space and a dot in either
+order would be spelled as `.` or `..`. Those are printed with `%20`, as "Segments in links" explains,
+and `.`, `..`, `.%2E` and `%2E.` are still a Mismatch.
+
+## Segments in links
+Whatever a segment keeps, printing it after a folder's `/` never makes a link to that folder or to one
+above. A browser ends a path at `?` or `#`, may drop spaces and characters below U+0020, and reads
+`%2E` as a dot. If that would leave nothing of a spelling, or just `.` or `..`, the value is printed as
+if nothing were kept and there were no stand-in. So with `#` kept, `#3` prints as `%233`, and `plate#3`
+as it is.
+
+That has three limits:
+- **A segment that keeps `:` and begins a relative link can print another scheme,** such as
+  `javascript:`. A template can't know that it's such a link, so put `literal("./")` in front.
+- It's only about printing. Where `#` is kept, the texts `#3` and `..#` are still read, since files
+  may have those names. To link to what you've parsed, print it again.
+- A link may still miss its own page. To a browser, `plate#3` is a place in `plate`. So keep `?`, `#`,
+  spaces and control characters only where a file's name needs them.
 
 ## Parts
 Parts and templates are plain data, which you can copy, compare, and keep in a record or a constant.
@@ -164,7 +179,7 @@ a folder. It holds any text except the empty text, `.`, `..`, and one that has a
 or a NUL. Printing one of those is a Misfit, and reading one is a Mismatch, however it's spelled.
 Other names with dots, such as `...` and `.env`, are fine. Escapes are undone once, so `%252E%252E`
 gives the name `%2E%2E`, which you mustn't decode again. A segment knows nothing of the names that a
-system reserves, such as `CON`.
+system treats specially, such as `CON` or `C:x` on Windows.
 
 Choose `text` where any text has to get through, as in a query. It doesn't protect a path. The values
 `.` and `..` move a link to another page even when they're escaped, since browsers read `%2E` as a
@@ -236,17 +251,15 @@ For escapes, stand-ins and segments:
   each stand-in as one space.
 - A segment's value is never empty, `.` or `..`, and never has a slash, a backslash or a NUL. The
   same goes for its spelling, even with the escapes undone. A segment holds every other text.
-- A segment is printed and read as `text` is, with two exceptions. It never keeps a slash, a
-  backslash or a NUL. And where stand-ins would spell it as `.` or `..`, with or without escapes,
-  that spelling is a Mismatch, and the value is printed all in escapes.
+- What a segment prints is never empty, `.` or `..` once it's cut at `?` or `#`, its spaces and
+  characters below U+0020 are dropped, and its escapes are undone. No real browser was tried.
+- A segment is printed and read as `text` is, with three exceptions. It never keeps a slash, a
+  backslash or a NUL. Just where the usual spelling would break the rule above, it's printed with
+  only letters and digits unescaped. And where stand-ins would spell the whole of it as `.` or `..`,
+  with or without escapes, that spelling is a Mismatch.
 - When you give a field a stand-in, its old spellings mean what they did, unless they have that
   character unescaped. So `%20` is still a space. That's about the field alone: its template is
   refused if the stand-in makes a clash.
-
-That a browser never takes a segment for `.` or `..` is proved only where the browser reads the whole
-spelling as one segment. It may not if you keep `?` or `#`, which end a path, or a space or a control
-character, which it may drop. With `#` kept, `..#` prints as `%2E%2E#`, a link to the folder above.
-So keep none of those in a link.
 
 ## What's only tested
 The first three are compared with models, on thousands of random templates.
@@ -256,7 +269,7 @@ The first three are compared with models, on thousands of random templates.
 - A `Mismatch`'s offset, and its list of what was expected.
 - That the order of branches doesn't move a `Mismatch`'s offset. It does set the order of its list,
   and may change which fault a `Refusal` reports.
-- That a segment with a stand-in prints `%20` only for the four values under "Readable spaces".
+- That a printed link stays in its folder when it's trimmed and resolved as a browser would do it.
 - A `Misfit`'s path and problem, the wording of every failure, and the defaults of arguments.
 - That large inputs stay quick, up to a million items or several megabytes in one field, and that a
   template may be nested a thousand deep.

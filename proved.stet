@@ -251,9 +251,24 @@ pub proof fn segment_holds_all_other_texts(
 pub proof fn segment_escapes_all_but_what_it_keeps(name: Str, keep: AsciiSet, text: Text) {
   claim twoway.segment(name, keep) is :field(field)
     and (every byte in field.spelling(:text(text)) { segment_keeps(byte, keep) or byte == '%' })
-    and if every byte in text.bytes { segment_keeps(byte, keep) } {
+    and if not names_a_folder(text) and every byte in text.bytes { segment_keeps(byte, keep) } {
       field.spelling(:text(text)) == text.bytes
     }
+}
+
+pub proof fn segment_prints_as_text_does(name: Str, keep: AsciiSet, text: Text) {
+  require stays_in_its_folder(text)
+
+  claim twoway.segment(name, keep) is :field(field)
+    and twoway.text(name, keep) is :field(usual)
+    and field.spelling(:text(text))
+      == if names_a_folder(usual.spelling(:text(text))) {
+        text.bytes.percent_encoded(twoway.letters_and_digits, false)
+      } else {
+        usual.spelling(:text(text))
+      }
+
+  fields.escapes_agree(fields.segment(name, keep, none), fields.text(name, keep, false, none), text)
 }
 
 pub proof fn segment_reads_only_what_it_keeps(name: Str, keep: AsciiSet, text: Text, token: [u8]) {
@@ -264,9 +279,10 @@ pub proof fn segment_reads_only_what_it_keeps(name: Str, keep: AsciiSet, text: T
         and every byte in token { segment_keeps(byte, keep) or byte == '%' })
 }
 
-// The harm to rule out: neither a segment's value nor its text in the path leads to another folder,
-// even for a browser, which undoes escapes but knows nothing of stand-ins. All that's printed or
-// parsed is a spelling, so this covers both directions.
+// The harm to rule out: neither a segment's value nor its spelling, taken whole, leads to another
+// folder, even for a reader that undoes escapes but knows nothing of stand-ins. All that's printed
+// or parsed is a spelling, so this covers both directions. A browser may not take it whole, and the
+// next law covers that for printing alone.
 pub proof fn segment_never_leaves_its_folder(
   name: Str,
   keep: AsciiSet,
@@ -288,8 +304,8 @@ pub proof fn segment_never_leaves_its_folder(
   if stand_in is some(c) { fields.swapping_only_adds_spaces(token, u8(Int(c))) }
 }
 
-// The harm to rule out: a stranger's name steers a link to the folder that it's printed after, or to
-// the one above.
+// The harm to rule out: a stranger's name steers a link to the folder that it's printed after, or
+// to the one above.
 pub proof fn segment_prints_a_link_into_its_folder(
   name: Str,
   keep: AsciiSet,
@@ -337,8 +353,8 @@ pub proof fn segment_prints_its_stand_in(name: Str, keep: AsciiSet, mark: u8, te
 
   claim twoway.segment(name, keep, Char(mark)) is :field(field)
     and field.spelling(:text(text))
-      == if is_dots_to_a_browser(usual) {
-        text.bytes.percent_encoded(ascii_set(""), false)
+      == if names_a_folder(usual) {
+        text.bytes.percent_encoded(twoway.letters_and_digits, false)
       } else {
         usual
       }

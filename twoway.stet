@@ -96,14 +96,18 @@ pub fn text(
   :field(fields.text(name, keep, may_be_empty, stand_in))
 }
 
-// One segment of a path, which can't leave its folder: any text but the empty text, "." and "..",
-// with no slash, backslash or NUL. It's written as `text` is, but those three are ignored in
-// `keep`. Escapes are undone once, and the rule applies to the value that results.
+// One segment of a path: any text but the empty text, "." and "..", with no slash, backslash or
+// NUL. It's written as `text` is, but those three are ignored in `keep`. Escapes are undone once,
+// and the rule applies to the value that results.
 //
-// Nor is it ever spelled as "." or "..", with or without escapes. Where the stand-in "." would do
-// that, as for a lone space, %20 is printed instead, and the dots aren't read.
+// Printed after a folder's slash, it never links to that folder or to one above. A browser ends a
+// path at a ? or a #, and may drop spaces and control characters. Where that would leave "", "." or
+// "..", the value is printed as if nothing were kept and there were no stand-in. The other spelling
+// is still read, unless the whole of it is "." or "..", with or without escapes.
 //
-// It knows nothing of the names that a system reserves, such as CON.
+// Careful: if it keeps ":" and begins a relative link, it can print another scheme, such as
+// javascript:. Put "./" in front. And it knows nothing of the names that a system treats specially,
+// such as CON or C:x.
 pub fn segment(name: Str, keep: AsciiSet = ascii_set(""), stand_in: Char? = none) -> Part {
   claim never panics  // As for `text`.
 

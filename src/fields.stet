@@ -8,6 +8,8 @@ import ./values { Value }
 
 const decimal_digits = ascii_set("0123456789")
 const digits_and_minus = ascii_set("-0123456789")
+const always_kept = ascii_set_where(c => c.is_letter() or c.is_digit())
+const path_ends = ascii_set("?#")
 
 // A named place in a template that holds one integer or one text.
 pub type Field { pub readonly name: Text, format: Format }
@@ -42,7 +44,7 @@ fn covers_spellings(alphabet: AsciiSet, kept: AsciiSet, stand_in: Char?) -> Bool
   every byte in u8(0)..128 {
     alphabet.has(byte)
       or byte == ' ' and stand_in is not none
-      or not (kept.has(byte) or byte is '%' | '0'..='9' | 'A'..='F')
+      or not (kept.has(byte) or always_kept.has(byte) or byte == '%')
   }
 }
 
@@ -193,10 +195,9 @@ pub spec fn Field.spelling(self, value: Value) -> [u8] {
 
 spec fn Escaped.spelling(self, text: [u8]) -> [u8] {
   encoded = text.percent_encoded(@kept, false)
-  stand_in = @stand_in else return encoded
-  token = encoded.replace(" ", "{stand_in}")
-  if @allowed is :segments and looks_like_dots(token) {
-    text.percent_encoded(ascii_set(""), false)
+  token = if @stand_in is some(stand_in) { encoded.replace(" ", "{stand_in}") } else { encoded }
+  if @allowed is :segments and looks_like_a_folder(token) {
+    text.percent_encoded(always_kept, false)
   } else {
     token
   }
@@ -211,6 +212,12 @@ spec fn Escaped.meaning(self, token: [u8]) -> [u8]? {
 
 spec fn looks_like_dots(token: [u8]) -> Bool {
   token.percent_decoded(false) is some(seen) and (seen == "." or seen == "..")
+}
+
+spec fn looks_like_a_folder(token: [u8]) -> Bool {
+  path = token[..token.find_where(byte => byte is '?' | '#') else token.size]
+  visible = path.filter(byte => byte > ' ')
+  visible.size == 0 or looks_like_dots(visible)
 }
 
 // Whether the empty text is a spelling.
@@ -349,10 +356,26 @@ fn Escaped.has(self, text: Str) -> Bool {
 fn Escaped.encode(self, text: Str) -> Text {
   claim result == @spelling(text)
 
-  encoded = text.percent_encode(@kept)
-  stand_in = @stand_in else return encoded
-  token = encoded.replace(" ", "{stand_in}")
-  if @is_dot_segment(token) { text.percent_encode(ascii_set("")) } else { token }
+  var token = text.percent_encode(@kept)
+  if @stand_in is some(stand_in) { token = token.replace(" ", "{stand_in}") }
+  if @allowed is :segments and links_to_a_folder(token) {
+    text.percent_encode(always_kept)
+  } else {
+    token
+  }
+}
+
+// Whether a browser could take this spelling of a segment for "", "." or "..". It ends a path at a
+// ? or a #, and may drop spaces and control characters.
+fn links_to_a_folder(token: [u8]) -> Bool {
+  claim result == looks_like_a_folder(token)
+
+  path = token[..token.find_in(path_ends) else token.size]
+
+  // Nearly every name is settled here, without being copied.
+  if path.any(byte => byte > ' ' and byte is not '.' | '%' | '2' | 'E' | 'e') { return false }
+  path.filter(byte => byte > ' ').percent_decode() is some(seen)
+    and (seen == "" or seen == "." or seen == "..")
 }
 
 fn Escaped.decode(self, token: Str) -> Text? {
@@ -360,14 +383,10 @@ fn Escaped.decode(self, token: Str) -> Text? {
   claim if result is some(text) { @meaning(token) == some(text.bytes) }
 
   stand_in = @stand_in else return token.percent_decode()
-  if @is_dot_segment(token) { return none }
-  token.replace("{stand_in}", " ").percent_decode()
-}
 
-// Whether it's a segment that a browser would take for "." or "..". With dots for its spaces, a
-// harmless value such as " ." could be spelled that way.
-fn Escaped.is_dot_segment(self, token: Str) -> Bool {
-  @allowed is :segments and token.percent_decode() is some("." | "..")
+  // With dots for its spaces, a harmless value such as " ." could be spelled as "..".
+  if @allowed is :segments and token.percent_decode() is some("." | "..") { return none }
+  token.replace("{stand_in}", " ").percent_decode()
 }
 
 // How many of the first `limit` bytes of `input` are in `chars`, before one that isn't.

@@ -2,7 +2,7 @@
 
 import twoway { Template, Values, literal, segment }
 import url
-import ./shapes { all_texts, is_segment }
+import ./shapes { all_texts, is_segment, segment_spelling }
 
 const folder = "/users/bob/"
 
@@ -46,6 +46,14 @@ test "a spelling that's no longer printed is still read" {
   expect in_folder(keep).parse_values("{folder}{text}") == name(text)
 }
 
+test "a kept colon is printed as it is, so a relative link needs ./ in front" {
+  script = name("javascript:go")
+  expect Template([segment("name", ":")]).print_values(script) == "javascript:go"
+
+  link = Template([literal("./"), segment("name", ":")]).print_values(script)
+  expect url.resolve("https://example.com/wiki/", link) == "https://example.com/wiki/javascript:go"
+}
+
 // The path that a browser asks for. It trims a link, takes out its tabs and line breaks, and ends
 // its path at a ? or a #.
 fn followed(link: Str) -> Text {
@@ -54,11 +62,12 @@ fn followed(link: Str) -> Text {
   url.remove_dot_segments(cleaned.cut('#').0.cut('?').0)
 }
 
-fn expect_links_stay_inside(template: Template, texts: [Text]) {
+fn expect_links_stay_inside(keep: Str, stand_in: Char?, texts: [Text]) {
+  template = in_folder(keep, stand_in)
   for text in texts {
     if not is_segment(text) { continue }
     link = template.print_values(name(text))
-    expect template.parse_values(link) == name(text)
+    expect_both_ways(template, text, segment_spelling(text, keep, stand_in))
     for path in [followed(link), followed("{link}/edit")] {
       expect path.strip_prefix(folder) is some(inside) and inside.cut('/').0 != ""
     }
@@ -70,14 +79,12 @@ test "a link stays inside its folder, whichever character is kept" {
   for byte in u8(0)..128 {
     kept = "{Char(byte)}"
     texts = all_texts([kept, ".", " "], 3)
-    for keep in [kept, "{kept}.", "{kept}. "] {
-      expect_links_stay_inside(in_folder(keep, stand_in), texts)
-    }
+    for keep in [kept, "{kept}.", "{kept}. "] { expect_links_stay_inside(keep, stand_in, texts) }
   }
 }
 
 test "or if all of them are" {
   everything = List.filled_by(128, byte => "{Char(u8(byte))}").join("")
   texts = all_texts([".", " ", "\t", "\n", "\u{1}", "?", "#", "%2E", "a"], 4)
-  expect_links_stay_inside(in_folder(everything, each(none, '+', '-', '_', '.')), texts)
+  expect_links_stay_inside(everything, each(none, '+', '-', '_', '.'), texts)
 }

@@ -4,8 +4,8 @@ import random { Rng }
 import twoway { Chosen, Entry, Part, Template, Value, Values }
 import ./helpers { verdict }
 import ./shapes {
-  Shape, characters, damaged, field_value, is_kept, parts_of, random_shapes, random_text,
-  random_values, segment_keeps,
+  Shape, characters, damaged, escaped, field_value, is_kept, parts_of, random_shapes, random_text,
+  random_values, segment_spelling,
 }
 
 // ## The model
@@ -76,12 +76,7 @@ fn text_of(shapes: [Shape], values: Values) -> Text {
         :field(:text(keep, _, stand_in)) => {
           escaped(values.text(name), stand_in, c => is_kept(c, keep))
         }
-        :field(:segment(_, some('.'))) if values.text(name) is " " | "  " | " ." | ". " => {
-          escaped(values.text(name), none, _ => false)
-        }
-        :field(:segment(keep, stand_in)) => {
-          escaped(values.text(name), stand_in, c => segment_keeps(c, keep))
-        }
+        :field(:segment(keep, stand_in)) => segment_spelling(values.text(name), keep, stand_in)
         :field(:word(_, _, _) | :choice(_)) => copy values.text(name)
         :optional(body) => values.optional(name).map(inner => text_of(body, inner)) else ""
         :repeated(body, separator, _, _) => {
@@ -95,15 +90,6 @@ fn text_of(shapes: [Shape], values: Values) -> Text {
           )
         }
       }
-    })
-    .join("")
-}
-
-fn escaped(text: Str, stand_in: Char?, keeps: fn(u8) -> Bool) -> Text {
-  text.bytes
-    .map(c => {
-      if c == ' ' and stand_in is some(mark) { return "{mark}" }
-      if keeps(c) and Char(c) != stand_in { "{Char(c)}" } else { "%{Int(c).hex(2).upper_ascii()}" }
     })
     .join("")
 }

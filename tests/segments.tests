@@ -1,4 +1,4 @@
-// A segment is text that can't leave its folder.
+// A segment is text that's one step of a path. links.tests has what a browser makes of it.
 
 import twoway { FieldSummary, Misfit, Mismatch, Template, Values, literal, repeated, segment, text }
 import ./helpers { misfit, printed, reprinted, verdict }

@@ -109,6 +109,25 @@ pub fn is_kept(c: u8, keep: Str) -> Bool {
 
 pub fn segment_keeps(c: u8, keep: Str) -> Bool { is_kept(c, keep) and not "/\\\0".has(c) }
 
+pub fn escaped(text: Str, stand_in: Char?, keeps: fn(u8) -> Bool) -> Text {
+  text.bytes
+    .map(c => {
+      if c == ' ' and stand_in is some(mark) { return "{mark}" }
+      if keeps(c) and Char(c) != stand_in { "{Char(c)}" } else { "%{Int(c).hex(2).upper_ascii()}" }
+    })
+    .join("")
+}
+
+pub fn segment_spelling(text: Str, keep: Str, stand_in: Char?) -> Text {
+  usual = escaped(text, stand_in, c => segment_keeps(c, keep))
+  left = usual.cut('?').0.cut('#').0.char_list().filter(c => c > ' ').map(c => "{c}").join("")
+  if left.replace("%2E", ".") is "" | "." | ".." {
+    escaped(text, none, c => is_kept(c, ""))
+  } else {
+    usual
+  }
+}
+
 pub fn is_segment(text: Str) -> Bool {
   not (["", ".", ".."].has(text) or text.has('/') or text.has('\\') or text.has(0))
 }
@@ -131,7 +150,7 @@ pub fn can_start(shape: Shape, c: Char) -> Bool {
     :field(:digits(_, _, _)) => c.is_digit()
     :field(:word(alphabet, _, _)) => alphabet.contains("{c}")
     :field(:choice(words)) => words.any(word => word.starts_with("{c}"))
-    :field(escaped) => may_spell_with(escaped, c)
+    :field(field) => may_spell_with(field, c)
     :optional(_) | :repeated(_, _, _, _) | :alternatives(_) => panic("it starts as a body does")
   }
 }

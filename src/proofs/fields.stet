@@ -73,6 +73,37 @@ pub proof fn printed_is_spelling(field: Field, value: Value) {
   }
 }
 
+// So a segment never prints a spelling that it won't read.
+proof fn dots_look_like_a_folder(token: [u8]) {
+  claim if looks_like_dots(token) { looks_like_a_folder(token) }
+
+  if looks_like_dots(token) {
+    prove every byte in token { byte is '.' | '%' | '2' | 'E' | 'e' }
+    prove token.filter(byte => byte > ' ') == token
+  }
+}
+
+// It doesn't matter how two fields treat the characters that a text doesn't have.
+pub proof fn escapes_agree(a: Field, b: Field, text: [u8]) {
+  require a.format is :text(x)
+    and b.format is :text(y)
+    and every byte in text { x.kept.has(byte) == y.kept.has(byte) }
+
+  claim a.format is :text(x)
+    and b.format is :text(y)
+    and text.percent_encoded(x.kept, false) == text.percent_encoded(y.kept, false)
+
+  if a.format is :text(x) and b.format is :text(y) { same_escapes(text, x.kept, y.kept) }
+}
+
+proof fn same_escapes(text: [u8], a: AsciiSet, b: AsciiSet) {
+  require every byte in text { a.has(byte) == b.has(byte) }
+
+  claim text.percent_encoded(a, false) == text.percent_encoded(b, false)
+
+  if text.size > 0 { same_escapes(text[1..], a, b) }
+}
+
 // `may_start` and `may_be_empty` allow for every spelling.
 pub proof fn spelling_is_foreseen(field: Field, value: Value, token: [u8]) {
   require field.is_sound(), field.spells(value, token)

@@ -42,7 +42,8 @@ proof fn stand_ins_read_back(escaped: Escaped, c: Char, text: [u8]) {
 
   // These are lemmas of their own, since an importer's search doesn't find the proof all at once.
   swapping_is_undone(text, escaped.kept, c)
-  escapes_still_read(text, ascii_set(""), c)
+  escapes_still_read(text, always_kept, c)
+  dots_look_like_a_folder(text.percent_encoded(escaped.kept, false).replace(" ", "{c}"))
   stand_ins_are_swapped(text.percent_encoded(escaped.kept, false), c)
 }
 
