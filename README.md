@@ -47,6 +47,38 @@ fn main() {
 }
 ```
 
+**Parse the path as it was sent, with the query cut off.** A template undoes escapes itself, so a path
+that's already decoded gets decoded twice. Plain names still work, but the link for `Zoë` is then a
+Mismatch, and the link for `%41` silently reads as `A`. In Stet's own server, `request.path` is
+already decoded, so use `request.target()`:
+
+```stet
+import error
+import settings
+import local/twoway { Template, literal, segment }
+import server/auth
+import server/http
+import server/verbs { Verbs }
+
+const route = Template([literal("/users/"), segment("name")]) catch _ { panic("it has no clash") }
+
+fn greet(_: http.Anyone, request: http.Request) -> http.Response {
+  (path, _) = request.target().cut('?')  // Not request.path, which is already decoded.
+  name = route.parse(path, values => copy values.text("name")) catch _ { fail error.not_found() }
+  http.text(200, "Hello, {name}")
+}
+
+fn main() {
+  port = settings.port("PORT") else 8080
+  http.serve("127.0.0.1", port, http.Config {}, auth.no_sign_in, http.json_errors, router => {
+    router.read("GET /*", greet)
+  })
+}
+```
+
+That server gives a `;` as `%3B`, which a `text` or a `segment` reads but a literal doesn't. It also
+refuses some paths before a handler sees them, such as those with `%2F` or a control character.
+
 ## A table of routes
 With `alternatives`, one template holds all your routes. If two of them could match the same path,
 you're told when you build it.
@@ -278,4 +310,5 @@ The first three are compared with models, on thousands of random templates.
 - That a table of 1,000 routes is built in well under a second, and that a long field which they all
   share is read just once.
 - That a program which imports the package can be released, since it proves some of these claims
-  again. test/importers.sh releases six, and three are the examples above.
+  again. test/importers.sh releases six, and three are examples above.
+- That the server above reads the names in its links. test/server.sh sends it real requests.

@@ -199,6 +199,8 @@ pub fn Template.print_values(self, values: Values) -> Text fails Misfit {
 }
 
 // Parses the whole of `text` as a record of yours. `from_values` is only called if it matches.
+//
+// Careful: this undoes escapes, so give it a URL's path as it was sent, and not a decoded one.
 pub fn Template.parse<Record: Owned, E>(
   self,
   text: Str,

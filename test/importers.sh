@@ -19,7 +19,7 @@ readme_example() {
   awk -v wanted="$1" '/^```/ { inside = /stet/ && ++count == wanted; next } inside' "$package/README.md"
 }
 
-# The README's examples print what their comments say.
+# The README's examples print what their comments say. The second is in server.sh.
 new_importer readme
 readme_example 1 >src/main.stet
 stet release
@@ -32,7 +32,7 @@ at byte 18, expected "/page/" or the end of the text
 END
 
 new_importer routes
-readme_example 2 >src/main.stet
+readme_example 3 >src/main.stet
 stet release
 out/main >printed
 diff - printed <<'END'
@@ -42,7 +42,7 @@ at byte 1, expected "posts/" or "pages/" or the end of the text
 END
 
 new_importer search
-readme_example 3 >src/main.stet
+readme_example 4 >src/main.stet
 stet release
 out/main >printed
 diff - printed <<'END'
