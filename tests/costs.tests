@@ -4,7 +4,7 @@
 import random
 import tasks { Limits }
 import twoway { Template, Values }
-import ./helpers { verdict }
+import ./helpers { ends_within, parsing_work, verdict }
 import ./shapes { Shape, damaged, parts_of, random_shapes, random_values }
 
 // The same shapes, with `extra` added to each choice.
@@ -65,4 +65,60 @@ test "building or refusing a template takes work in proportion to its choices' w
   }
 
   expect accepted > 50 and refused > 50
+}
+
+// The same shapes, but each branch that has only literals and fields becomes `count` branches,
+// which share all of it. Those of different branches are mixed together.
+fn fanned_out(shapes: [Shape], count: Int) -> List<Shape> {
+  shapes.map(shape => match shape {
+    :optional(body) => Shape.optional(fanned_out(body, count))
+    :repeated(body, separator, min, max) => :repeated(fanned_out(body, count), separator, min, max)
+    :alternatives(bodies) => {
+      var all = bodies.filter(body => not is_flat(body)).map(body => fanned_out(body, count))
+      for i in 0..count {
+        all += bodies.filter(body => is_flat(body)).map(body => body + [Shape.literal("¤{i};")])
+      }
+
+      :alternatives(all)
+    }
+    else => shape
+  })
+}
+
+fn is_flat(shapes: [Shape]) -> Bool { shapes.all(shape => shape is :literal(_) | :field(_)) }
+
+test "parsing doesn't pay for a choice's words again for each branch that shares it" {
+  // The words all start alike, or all differently, or are all empty.
+  catalogue = each(
+    List.filled_by(2000, i => "§{i}"),
+    List.filled_by(2000, i => "{Char.of(u32(0x4E00 + i)) else panic("it's an ideograph")}"),
+    List<Text>.filled(2000, ""),
+  )
+
+  var rng = random.new(10), tried = 0
+  while tried < 30 {
+    shapes = random_shapes(edit rng, 2, with_branches: true)
+    (narrow, wide) = (fanned_out(shapes, 1), fanned_out(shapes, 30))
+    if count_choices(wide) == count_choices(narrow) { continue }
+    few_words = Template(parts_of(with_words(wide, catalogue[..100]))) catch _ { continue }
+    few_branches = Template(parts_of(with_words(narrow, catalogue)))
+    many_of_both = Template(parts_of(with_words(wide, catalogue)))
+    tried += 1
+
+    // The costs of the branches and of the words should add up, and not multiply.
+    good = few_branches.print_values(random_values(edit rng, narrow))
+    for text in [good, damaged(edit rng, good), "", "?"] {
+      work = parsing_work(few_words, text) + parsing_work(few_branches, text)
+      expect ends_within(work * 2, many_of_both, text)
+    }
+  }
+}
+
+fn count_choices(shapes: [Shape]) -> Int {
+  shapes.sum(shape => match shape {
+    :field(:choice(_)) => 1
+    :optional(body) | :repeated(body, _, _, _) => count_choices(body)
+    :alternatives(bodies) => bodies.sum(body => count_choices(body))
+    else => 0
+  })
 }

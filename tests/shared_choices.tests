@@ -1,59 +1,47 @@
-// Branches that share a choice pay for its words about once. A test counts work in steps, so these
-// limits don't depend on the machine.
+// Branches that share a choice pay for its words about once.
 
-import tasks { Limits }
 import twoway {
   FieldSummary, Mismatch, Part, Template, Values, alternatives, branch, choice, literal, optional,
+  segment,
+}
+import ./helpers { ends_within, parsing_work }
+
+fn gene() -> Part { choice("gene", List.filled_by(20_000, i => "GENE{i}")) }
+
+fn images(shared: List<Part>) -> Part {
+  alternatives("image", List.filled_by(50, i => branch("t{i}", shared + [literal("_t{i}.tif")])))
 }
 
-fn images() -> Part {
-  gene = choice("gene", List.filled_by(20_000, i => "GENE{i}"))
-  alternatives("image", List.filled_by(50, i => branch("t{i}", [gene, literal("_t{i}.tif")])))
-}
-
-fn image(time: Int, gene: Str) -> Values {
-  Values().with_branch("image", "t{time}", Values().with_text("gene", gene))
-}
-
-test "a name for each of 20,000 genes is parsed in a few seconds" {
-  template = Template([images()])
-  expect template.parse_values("GENE57_t7.tif") == image(7, "GENE57")
-  tasks.isolated(limits: Limits { cpu: :total(5s) }, () => {
-    for i in 0..20_000 {
-      expect template.parse_values("GENE{i}_t{i % 50}.tif") == image(i % 50, "GENE{i}")
+test "a name for each of 20,000 genes is parsed, and one that doesn't match lists the choice once" {
+  template = Template([images([gene()])])
+  for i in 0..20_000 {
+    expect template.parse_values("GENE{i}_t{i % 50}.tif")
+      == Values().with_branch("image", "t{i % 50}", Values().with_text("gene", "GENE{i}"))
+    expect template.parse_values("notes.txt") fails Mismatch {
+      offset: 0,
+      expected: [:field(FieldSummary { name: "gene", .. })],
     }
-  })
+  }
 }
 
-test "so are as many names that don't match, and each lists the choice once" {
-  template = Template([images()])
-  tasks.isolated(limits: Limits { cpu: :total(5s) }, () => {
-    for _ in 0..20_000 {
-      expect template.parse_values("notes.txt") fails Mismatch {
-        offset: 0,
-        expected: [:field(FieldSummary { name: "gene", .. })],
-      }
-    }
-  })
+test "a shared choice costs about what one in front does, if it's read, refused or left out" {
+  once = parsing_work(Template([gene(), images([])]), "GENE57_t7.tif")
+  shared = images([gene()])
+  template = Template([each(shared, optional("scan", [shared]))])
+  for text in ["GENE57_t7.tif", "GENE57_x", "GENEx", "notes.txt", ""] {
+    expect ends_within(once * 2, template, text)
+  }
 }
 
-test "so are as many that leave the alternatives out" {
-  template = Template([optional("scan", [images()]), literal("!")])
-  tasks.isolated(limits: Limits { cpu: :total(5s) }, () => {
-    for _ in 0..20_000 { expect template.parse_values("!").optional("scan") is none }
-  })
+fn routes(country: Part) -> Template {
+  branches = List.filled_by(1000, i => branch("r{i}", [literal("/"), country, literal("/r{i}/x")]))
+  Template([alternatives("route", branches)])
 }
 
-test "a table of 1,000 routes is no slower for sharing a choice of countries" {
+test "a table of 1,000 routes is about as quick with a shared choice as with a shared segment" {
   codes = List.filled_by(250, i => "{Char('a' + u8(i / 26))}{Char('a' + u8(i % 26))}")
-  routes = List.filled_by(1000, i => {
-    branch("r{i}", [literal("/"), choice("country", codes), literal("/r{i}/x")])
-  })
-
-  template = Template([alternatives("route", routes)])
-  tasks.isolated(limits: Limits { cpu: :total(200us * 1000) }, () => {
-    for i in 0..1000 {
-      expect template.parse_values("/{codes[i % 250]}/r{i}/x").branch("route").name == "r{i}"
-    }
-  })
+  template = routes(choice("country", codes))
+  path = "/de/r777/x"
+  expect template.parse_values(path).branch("route").name == "r777"
+  expect ends_within(parsing_work(routes(segment("country")), path) * 11 / 10, template, path)
 }
