@@ -102,4 +102,7 @@ None.
   the `ages/` of `/pages/` as well as the `osts` of `/posts`.
 - Printing a branch that doesn't exist is a Misfit at the alternatives, which names the branch. A
   Misfit inside a branch has a path such as `route.post.id`.
-- A table of 1,000 routes is built in about a second or less.
+- Parsing pays for a shared choice's words about once, however many branches share it, and whether
+  the text matches, fails or leaves those alternatives out.
+- A table of 1,000 routes is built in about a second or less, unless it has large choices. Building
+  may take time in proportion to all the words of all the branches.

@@ -217,12 +217,17 @@ Choose `text` where any text has to get through, as in a query. It doesn't prote
 `.` and `..` move a link to another page even when they're escaped, since browsers read `%2E` as a
 dot. And a parsed value may have any character, as `%2E%2E%2Fetc` gives `../etc`.
 
-Each time that a `choice` is read or left out, all its words are tried. That takes about 35 µs for
-20,000 words. For a list much longer than that, read a `word` and look it up yourself.
+Each time that a `choice` is read, all its words are tried. That takes about 50 µs for 20,000 words.
+For a list much longer than that, read a `word` and look it up yourself.
 
 Alternatives read a field that their branches share just once, but at each fork they look at every
 branch that's still possible. A table of 1,000 routes takes about 5 ms to build, and 0.2 ms to match
 a path.
+
+Parsing pays for a shared choice's words once, however many branches share it. But each branch holds
+its own copy, so building takes time and memory in proportion to all the words of all the branches.
+With 20,000 words, that's about 0.1 s for 50 branches, and 3 s for 1,000. If every branch begins with
+the choice, you can save that by putting it in front of the alternatives.
 
 ## Failures
 | Call | Fails with | Which says |
@@ -309,6 +314,8 @@ The first three are compared with models, on thousands of random templates.
   don't copy all of a choice's words.
 - That a table of 1,000 routes is built in well under a second, and that a long field which they all
   share is read just once.
+- That parsing pays for a shared choice's words about once, whether the text matches, fails or leaves
+  those alternatives out.
 - That a program which imports the package can be released, since it proves some of these claims
   again. test/importers.sh releases six, and three are examples above.
 - That the server above reads the names in its links. test/server.sh sends it real requests.

@@ -16,12 +16,23 @@ pub type Field { pub readonly name: Text, format: Format }
 
 pub Field is Equal
 
-type Format = int(Number) | digits(Number) | word(Word) | text(Escaped) | choice(List<Text>)
+type Format = int(Number) | digits(Number) | word(Word) | text(Escaped) | choice(Choice)
 
 // An `int` is padded to at least `width` characters, and `digits` to exactly that many.
 data Number { min: Int, max: Int, width: Int }
 
 data Word { alphabet: AsciiSet, min_size: Int, max_size: Int }
+
+// Each branch that shares a choice has its own copy. So what the parser asks of every branch is
+// worked out in advance, and only reading a value goes through the words.
+type Choice { words: List<Text>, starts: List<Char>, has_empty_word: Bool, listing: Text }
+  claim @starts.is_sorted()
+  claim every c: Char {
+    @starts.has(c) == any word in @words { chars.lead(word) == c }
+  }
+  claim @has_empty_word == any word in @words { word.size == 0 }
+
+Choice is Equal
 
 // Text with percent escapes. The alphabet has all that a spelling may hold, so that the end of one
 // can be found without decoding it. The rule is a `where`, because as a claim it was proved in this
@@ -94,13 +105,35 @@ fn Escaped.new(keep: AsciiSet, allowed: Texts, stand_in: Char?) -> Escaped {
   Escaped { kept, alphabet, allowed, stand_in }
 }
 
-pub fn choice(name: Str, take words: List<Text>) -> Field { Field { name, format: :choice(words) } }
+pub fn choice(name: Str, take words: List<Text>) -> Field {
+  var starts = words.filter_map(word => chars.first_char(word))
+  starts.sort()
+  starts.dedup()
+
+  has_empty_word = words.any(word => word.is_empty())
+  listing = listing_of(words)
+  Field { name, format: :choice(Choice { words, starts, has_empty_word, listing }) }
+}
 
 // Whether the two are of the same kind and have the same settings, whatever their names.
 pub fn Field.is_like(self, other: Field) -> Bool {
   claim result == @has_settings_of(other)
 
   @format == other.format
+}
+
+// A quick `is_like`, which doesn't go through a choice's words. It's only wrong about two choices
+// that can start with the same character, and those would clash at a fork.
+pub fn seem_alike(a: Field, b: Field) -> Bool {
+  claim result == a.has_settings_of(b)
+    or result and any c: Char { a.may_start(c) and b.may_start(c) }
+
+  :choice(x) = a.format else return a.is_like(b)
+  :choice(y) = b.format else return false
+  if x.starts.first() is some(c) { return y.starts.first() == c }
+
+  // If neither can start with anything, all their words are empty.
+  y.starts.is_empty() and x.words.size == y.words.size and x.listing == y.listing
 }
 
 // Whether the field's limits make sense: some value meets them, and all that do can be spelled.
@@ -112,7 +145,7 @@ pub fn Field.has_valid_limits(self) -> Bool {
     :digits(number) => 0 <= number.min <= number.max and "{number.max}".size <= number.width
     :word(word) => 0 <= word.min_size <= word.max_size and word.alphabet != ascii_set("")
     :text(escaped) => escaped.stand_in is none | some('+' | '-' | '_' | '.')
-    :choice(words) => not words.is_empty()
+    :choice(Choice { words, .. }) => not words.is_empty()
   }
 }
 
@@ -129,7 +162,7 @@ pub spec fn Field.is_sound(self) -> Bool {
     }
     :word(word) => 0 <= word.min_size <= word.max_size and word.alphabet != ascii_set("")
     :text(escaped) => escaped.stand_in is none | some('+' | '-' | '_' | '.')
-    :choice(words) => words.size > 0
+    :choice(Choice { words, .. }) => words.size > 0
   }
 }
 
@@ -149,7 +182,7 @@ pub spec fn Field.holds(self, value: Value) -> Bool {
       :nonempty => text.size > 0
       :segments => is_segment(text.bytes)
     }
-    :choice(words) => value is :text(text) and words.has(text)
+    :choice(Choice { words, .. }) => value is :text(text) and words.has(text)
   }
 }
 
@@ -226,7 +259,7 @@ pub spec fn Field.may_be_empty(self) -> Bool {
     :int(_) | :digits(_) => false
     :word(word) => word.min_size <= 0
     :text(escaped) => escaped.allowed is :all
-    :choice(words) => any word in words { word.size == 0 }
+    :choice(Choice { words, .. }) => any word in words { word.size == 0 }
   }
 }
 
@@ -236,7 +269,7 @@ pub spec fn Field.may_start(self, c: Char) -> Bool {
     :int(number) | :digits(number) => c.is_digit() or c == '-' and number.min < 0
     :word(word) => chars.is_in(c, word.alphabet)
     :text(escaped) => chars.is_in(c, escaped.alphabet)
-    :choice(words) => any word in words { chars.lead(word) == c }
+    :choice(Choice { words, .. }) => any word in words { chars.lead(word) == c }
   }
 }
 
@@ -247,7 +280,7 @@ pub spec fn Field.may_continue(self, c: Char) -> Bool {
     :digits(_) => false
     :word(word) => word.min_size != word.max_size and chars.is_in(c, word.alphabet)
     :text(escaped) => chars.is_in(c, escaped.alphabet)
-    :choice(words) => any word in words {
+    :choice(Choice { words, .. }) => any word in words {
       any longer in words {
         longer.starts_with(word) and chars.lead(longer.bytes[word.size..]) == c
       }
@@ -272,7 +305,7 @@ pub fn Field.print(self, value: Value) -> Text? {
     (:int(number) | :digits(number), :int(n)) if number.has(n) => n.zero_pad(number.width)
     (:word(word), :text(text)) if word.has(text) => text
     (:text(escaped), :text(text)) if escaped.has(text) => escaped.encode(text)
-    (:choice(words), :text(text)) if words.has(text) => text
+    (:choice(Choice { words, .. }), :text(text)) if words.has(text) => text
     else => none
   }
 }
@@ -311,7 +344,7 @@ fn Field.token_size(self, input: Str) -> Size {
     :digits(number) => run_size(input, decimal_digits, number.width)
     :word(word) => run_size(input, word.alphabet, word.max_size)
     :text(escaped) => input.bytes.skip(0, escaped.alphabet)
-    :choice(words) => longest_match(input, words)
+    :choice(Choice { words, .. }) => longest_match(input, words)
   }
 }
 
@@ -330,7 +363,7 @@ fn Field.decode(self, token: Str) -> Value? {
       text = try escaped.decode(token)
       if escaped.has(text) { :text(text) } else { none }
     }
-    :choice(words) => if words.any(word => word == token) { :text(token) } else { none }
+    :choice(choice) => if choice.words.any(word => word == token) { :text(token) } else { none }
   }
 }
 
@@ -415,7 +448,7 @@ pub fn Field.can_be_empty(self) -> Bool {
     :int(_) | :digits(_) => false
     :word(word) => word.min_size <= 0
     :text(escaped) => escaped.allowed is :all
-    :choice(words) => words.any(word => word.is_empty())
+    :choice(choice) => choice.has_empty_word
   }
 }
 
@@ -427,7 +460,7 @@ pub fn Field.can_start(self, c: Char) -> Bool {
     :int(number) | :digits(number) => c.is_digit() or c == '-' and number.min < 0
     :word(word) => chars.is_member(c, word.alphabet)
     :text(escaped) => chars.is_member(c, escaped.alphabet)
-    :choice(words) => words.any(word => chars.first_char(word) == c)
+    :choice(Choice { starts, .. }) => starts.get(starts.partition_point(start => start < c)) == c
   }
 }
 
@@ -441,7 +474,7 @@ pub fn Field.starts(self) -> List<Char> {
     }
     :word(word) => chars.members(word.alphabet)
     :text(escaped) => chars.members(escaped.alphabet)
-    :choice(words) => words.filter_map(word => chars.first_char(word))
+    :choice(Choice { words, .. }) => words.filter_map(word => chars.first_char(word))
   }
 }
 
@@ -454,7 +487,7 @@ pub fn Field.continuations(self) -> List<Char> {
     :digits(_) => []
     :word(word) => if word.min_size == word.max_size { [] } else { chars.members(word.alphabet) }
     :text(escaped) => chars.members(escaped.alphabet)
-    :choice(words) => extensions(words)
+    :choice(Choice { words, .. }) => extensions(words)
   }
 }
 
@@ -521,7 +554,7 @@ pub fn Field.description(self) -> Text {
       :nonempty => "text that isn't empty"
       :segments => `a segment that isn't empty, "." or ".." and has no slash, backslash or NUL`
     }
-    :choice(words) => "one of {listing(words)}"
+    :choice(choice) => "one of {choice.listing}"
   }
 }
 
@@ -530,7 +563,7 @@ pub fn Field.spelling_description(self) -> Text {
   if @format is :text(_) { "{@description()}, with valid % escapes" } else { @description() }
 }
 
-fn listing(words: [Text]) -> Text {
+fn listing_of(words: [Text]) -> Text {
   var out = ""
   for index, word in words {
     if index > 0 { out.add(", ") }

@@ -48,20 +48,32 @@ fn rest_of(text: Str, parts: [Part]) -> Rest {
 }
 
 // Whether the two share their next character, or their next field.
-pub fn begin_alike(a: Rest, b: Rest) -> Bool {
+fn begin_alike(a: Rest, b: Rest) -> Bool {
   claim result == share_next(a, b)
 
   if chars.first_char(a.text) is some(c) { return chars.first_char(b.text) == c }
   next_field(a) is some(field) and next_field(b) is some(other) and field.is_like(other)
 }
 
+// The same for branches that have passed the check, whose choices needn't be compared word by word.
+pub fn go_together(a: Rest, b: Rest) -> Bool {
+  proved require a == b or fork_is_settled(a, b)
+
+  claim result == share_next(a, b)
+
+  if chars.first_char(a.text) is some(c) { return chars.first_char(b.text) == c }
+  next_field(a) is some(field) and next_field(b) is some(other) and fields.seem_alike(field, other)
+}
+
 pub fn next_field(take rest: Rest) -> read Field? {
   if rest.text.is_empty() and rest.parts.first() is some(:field(field)) { field } else { none }
 }
 
-// The field that all the cursors have next, or as much as they share of the literals that they're
-// in. It's none at a fork, and if there aren't two of them.
+// The next step of branches that have passed the check. It's none at a fork, and if there aren't
+// two of them.
 pub fn shared_step(cursors: [Cursor]) -> Step? {
+  proved require are_checked(cursors)
+
   claim if result is some(step) {
     cursors.size >= 2 and all_take(cursors, step)
   } else {
@@ -70,7 +82,18 @@ pub fn shared_step(cursors: [Cursor]) -> Step? {
 
   if cursors.size < 2 { return none }
   first = cursors[0].rest
-  if not cursors.all(cursor => begin_alike(first, cursor.rest)) { return none }
+  if cursors.all(cursor => go_together(first, cursor.rest)) { next_step(cursors) } else { none }
+}
+
+// The field that all the cursors have next, or as much as they share of the literals that they're
+// in.
+fn next_step(cursors: [Cursor]) -> Step {
+  proved require cursors.size > 0
+    and every cursor in cursors { share_next(cursors[0].rest, cursor.rest) }
+
+  claim all_take(cursors, result)
+
+  first = cursors[0].rest
   if first.text.is_empty() { return :field }
 
   var text = first.text
@@ -116,11 +139,12 @@ pub fn ways(take cursors: List<Cursor>) -> List<List<Cursor>> {
 
   if cursors.size < 2 { return [] }
   var left = cursors
-  while shared_step(left) is some(step) {
+  while left.all(cursor => begin_alike(left[0].rest, cursor.rest)) {
     decreases (left[0].rest.parts.size, left[0].rest.text.size)
     invariant fork_alike(left, old cursors)  // Passing what they all share moves no fork.
 
     spec before = left
+    step = next_step(left)
     left = past(left, step)
     proof step_keeps_forks(left, before, step)
   }

@@ -264,9 +264,9 @@ fn Reader.read_branch(edit self, alternatives: Alternatives) -> Value fails Mism
   // The branches that are still possible are read together, so that a field that they share is
   // read once. Its value gets a name when only one of them is left.
   var cursors = forks.start(alternatives.branches), shared = List<Value>()
-  add_next(edit @passed, cursors)
   spec start = @rest.bytes
   proof branches.start_is_right(Progress { alternatives, start, cursors, shared, input: @rest })
+  add_next(edit @passed, cursors)
   loop {
     // Each step reads some of a literal, or adds a value.
     decreases (@rest.size, Size.largest() - shared.size)
@@ -277,10 +277,7 @@ fn Reader.read_branch(edit self, alternatives: Alternatives) -> Value fails Mism
     spec at = Progress { alternatives, start, cursors, shared, input: @rest }
     proof branches.some_branch_leads(at)
     leader = cursors[pick(cursors, @rest) else fail @mismatch(none)]
-    cursors.retain(cursor => {
-      cursor.index == leader.index or forks.begin_alike(leader.rest, cursor.rest)
-    })
-
+    keep_followers(edit cursors, leader)
     proof branches.only_followers_matter(at, leader, cursors)
     spec picked = Progress { ..at, cursors }
     step = forks.shared_step(cursors) else {
@@ -316,6 +313,21 @@ fn pick(cursors: [Cursor], input: Str) -> Size? {
   }
 
   cursors.find_where(cursor => lookahead.can_end(cursor.rest))
+}
+
+// Drops the branches that fork from the leader here.
+fn keep_followers(edit cursors: List<Cursor>, leader: Cursor) {
+  proved require forks.are_checked(cursors) and cursors.has(leader)
+
+  claim every cursor in cursors {
+    (old cursors).has(cursor) and branches.follows(cursor, leader)
+  }
+
+  claim every cursor in old cursors { cursors.has(cursor) or not branches.follows(cursor, leader) }
+
+  cursors.retain(cursor => {
+    cursor.index == leader.index or forks.go_together(leader.rest, cursor.rest)
+  })
 }
 
 // Reads what several branches have next, as `rest` has it, and returns the value if it's a field.
@@ -395,6 +407,7 @@ fn named(parts: [Part], take values: List<Value>) -> List<Entry> {
 // Decides from the next character whether an item comes next, after its separator if it has one.
 fn Reader.enters_item(edit self, separator: Str, body: [Part]) -> Bool {
   from separator, body
+  proved require is_sound(body)
 
   claim result == opens_item(separator, body, @rest) and @rest == old @rest
 
@@ -407,6 +420,7 @@ fn Reader.enters_item(edit self, separator: Str, body: [Part]) -> Bool {
 // Decides from the next character whether `parts` come next.
 fn Reader.enters(edit self, parts: [Part]) -> Bool {
   from parts
+  proved require is_sound(parts)
 
   claim result == opens(parts, @rest) and @rest == old @rest
 
@@ -434,6 +448,7 @@ fn Reader.mismatch(self, needed: Sought?) -> Mismatch {
 // Adds each literal and field that a text of `parts` could begin with.
 fn add_beginnings(edit passed: List<Sought>, parts: [Part]) {
   from parts
+  proved require is_sound(parts)
 
   decreases (weight(parts), 0)
 
@@ -445,7 +460,7 @@ fn add_beginnings(edit passed: List<Sought>, parts: [Part]) {
       :optional(_) | :repeated(_) => add_beginnings(edit passed, part.body())
       :alternatives(alternatives) => {
         cursors = forks.start(alternatives.branches)
-        proof branches.start_is_lighter(cursors, alternatives)
+        proof branches.start_keeps_parts(cursors, alternatives)
         add_next(edit passed, cursors)
       }
     }
@@ -457,6 +472,9 @@ fn add_beginnings(edit passed: List<Sought>, parts: [Part]) {
 // Adds what each of the branches has next. Before they fork, a literal only counts as far as they
 // all share it.
 fn add_next(edit passed: List<Sought>, take cursors: List<Cursor>) {
+  proved require forks.are_checked(cursors)
+  proved require every cursor in cursors { is_sound(cursor.rest.parts) }
+
   decreases (heaviest(cursors), 1)
 
   claim terminates
@@ -465,10 +483,14 @@ fn add_next(edit passed: List<Sought>, take cursors: List<Cursor>) {
   var left = cursors
   while forks.shared_step(left) is some(step) {
     decreases left[0].rest.parts.size
-    invariant every cursor in left { weight(cursor.rest.parts) <= heaviest(old cursors) }
+    invariant forks.are_checked(left)
+    invariant every cursor in left {
+      is_sound(cursor.rest.parts) and weight(cursor.rest.parts) <= heaviest(old cursors)
+    }
 
     prove every cursor in left {
-      weight(forks.past_step(cursor.rest, step).parts) <= weight(cursor.rest.parts)
+      parts = forks.past_step(cursor.rest, step).parts
+      is_sound(parts) and weight(parts) <= weight(cursor.rest.parts)
     } by {
       branches.step_keeps_parts(cursor.rest, step)
     }
@@ -480,7 +502,9 @@ fn add_next(edit passed: List<Sought>, take cursors: List<Cursor>) {
     }
 
     if not lookahead.part_can_be_empty(first.parts[0]) { return }
+    spec before = left
     left = forks.past(left, step)
+    proof forks.step_keeps_forks(left, before, step)
   }
 
   for cursor in left {

@@ -45,3 +45,9 @@ test "a table of 1,000 routes is about as quick with a shared choice as with a s
   expect template.parse_values(path).branch("route").name == "r777"
   expect ends_within(parsing_work(routes(segment("country")), path) * 11 / 10, template, path)
 }
+
+test "choices that differ only in their last word aren't shared" {
+  other = choice("gene", List.filled_by(20_000, i => if i < 19_999 { "GENE{i}" } else { "GENE" }))
+  branches = [branch("a", [gene(), literal("_a")]), branch("b", [other, literal("_b")])]
+  expect Template([alternatives("image", branches)]) fails :clash(_)
+}

@@ -125,13 +125,15 @@ pub proof fn start_is_right(at: Progress) {
   }
 }
 
-pub proof fn start_is_lighter(cursors: [Cursor], alternatives: Alternatives) {
-  require are_at_start(cursors, alternatives.branches)
+pub proof fn start_keeps_parts(cursors: [Cursor], alternatives: Alternatives) {
+  require part_is_sound(:alternatives(alternatives)), are_at_start(cursors, alternatives.branches)
 
   claim heaviest(cursors) < part_weight(:alternatives(alternatives))
+  claim every cursor in cursors { is_sound(cursor.rest.parts) }
 
   prove every cursor in cursors {
-    weight(cursor.rest.parts) < part_weight(:alternatives(alternatives))
+    is_sound(cursor.rest.parts)
+      and weight(cursor.rest.parts) < part_weight(:alternatives(alternatives))
   } by {
     settling_keeps_parts(Rest { text: "", parts: cursor.branch.body })
   }

@@ -14,7 +14,7 @@ pub spec fn Field.reach(self, input: [u8]) -> Int {
     :digits(number) => run(input, decimal_digits, number.width)
     :word(word) => run(input, word.alphabet, word.max_size)
     :text(escaped) => run(input, escaped.alphabet, input.size)
-    :choice(words) => longest_word(input, words)
+    :choice(Choice { words, .. }) => longest_word(input, words)
   }
 }
 
@@ -150,7 +150,7 @@ pub proof fn start_has_spelling(field: Field, c: Char) {
         starts_with_example(field, :text("{c}0"), "{c}0", c)  // A dot alone isn't a segment.
       }
     }
-    :choice(words) => if words.first_where(word => chars.lead(word) == c) is some(word) {
+    :choice(choice) => if choice.words.first_where(word => chars.lead(word) == c) is some(word) {
       starts_with_example(field, :text(word), word, c)
     }
   }
@@ -177,7 +177,7 @@ pub proof fn spelling_reads_back(field: Field, value: Value, token: [u8], rest: 
   claim field.after(value, token + rest) == rest
 
   input = token + rest
-  if field.format is :choice(words) and value is :text(word) {
+  if field.format is :choice(Choice { words, .. }) and value is :text(word) {
     prove every longer in words {
       if input.starts_with(longer) { longer.size <= word.size }
     } by {

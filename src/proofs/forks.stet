@@ -20,6 +20,13 @@ pub spec fn all_settled(cursors: [Cursor]) -> Bool {
   }
 }
 
+// As `all_settled`, but without counting on the indexes to differ.
+pub spec fn are_checked(cursors: [Cursor]) -> Bool {
+  every a in cursors {
+    every b in cursors { a.rest == b.rest or fork_is_settled(a.rest, b.rest) }
+  }
+}
+
 pub spec fn some_continues(cursors: [Cursor], c: Char) -> Bool {
   any a in cursors {
     any b in cursors { a.index != b.index and fork_continues(a.rest, b.rest, c) }
