@@ -14,13 +14,19 @@ awk 'BEGIN { RS = "```" } sub(/^stet\n/, "") && /http\.serve/' "$package/README.
 test -s src/main.stet || { echo "README.md shows no server" >&2; exit 1; }
 stet build src/main.stet --dev -o server
 
-timeout 60 ./server &
+# It picks a free port, and prints it when it's ready.
+PORT=0 timeout 60 ./server >ready &
 server=$!
+until test -s ready; do
+  kill -0 "$server"
+  sleep 0.1
+done
+port=$(tr -cd 0-9 <ready)
 
-get() { curl --silent --show-error --retry 20 --retry-delay 1 --retry-connrefused "$@"; }
+get() { curl --silent --show-error --noproxy '*' "http://127.0.0.1:$port$@"; }
 
 for name in bob Zo%C3%AB %2541 'bob?tab=2' 50%25 'why%3F?a=%3F'; do
-  get "$URL/users/$name"
+  get "/users/$name"
   echo
 done >replies
 
@@ -33,4 +39,4 @@ Hello, 50%
 Hello, why?
 END
 
-test "$(get --output reply --write-out '%{http_code}' "$URL/posts/7")" = 404
+test "$(get /posts/7 --output reply --write-out '%{http_code}')" = 404
