@@ -1,4 +1,4 @@
-import twoway { Mismatch, NoSuchValue, Template, Values, int, literal, text }
+import twoway { Mismatch, NoSuchValue, Template, Values, int, literal, segment, text }
 import ./helpers { reprinted }
 
 data Post { user: Int, post: Int }
@@ -29,6 +29,18 @@ test "a mismatch says where it is and what was expected" {
 test "a malformed escape is reported at the start of its field" {
   expect reprinted(Template([literal("/"), text("tag")]), each("/100%", "/a%FFb"))
     == "at byte 1, expected tag (text that isn't empty, with valid % escapes)"
+}
+
+test "a mismatch says which characters a text or a segment reads unescaped" {
+  expect reprinted(Template([literal("/files/"), segment("name")]), "/files/.env")
+    == `at byte 7, expected name (a segment that isn't empty, "." or ".." and has no slash,`
+      + " backslash or NUL, with valid % escapes, where only ASCII letters and digits may be"
+      + " unescaped)"
+
+  search = Template([literal("/search?q="), text("q", ascii_set("*-._"), stand_in: '+')])
+  expect reprinted(search, "/search?q=~x")
+    == "at byte 10, expected q (text that isn't empty, with valid % escapes, where only ASCII"
+      + ` letters, digits and characters in "*+-._" may be unescaped)`
 }
 
 test "offsets count bytes" {
