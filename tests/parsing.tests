@@ -1,3 +1,4 @@
+import json
 import twoway { Mismatch, NoSuchValue, Template, Values, int, literal, segment, text }
 import ./helpers { reprinted }
 
@@ -55,4 +56,29 @@ test "a conversion's own failure reaches the caller" {
 test "an empty template matches only the empty text" {
   expect Template([]).parse_values("") == Values()
   expect reprinted(Template([]), " ") == "at byte 0, expected the end of the text"
+}
+
+// The characters besides letters and digits that a message says may be unescaped.
+fn said_to_be_read(message: Str) -> Text? {
+  named = try (try message.cut_text("only ASCII letters").1).strip_suffix(" may be unescaped)")
+  if named == " and digits" { return "" }
+  json.decode<Text>(try named.strip_prefix(", digits and characters in "))
+}
+
+test "the characters that a mismatch names are just those that the field is found to read" {
+  stand_in: Char? = each(none, '+', '-', '_', '.')
+  ascii = List<Text>.filled_by(128, byte => "{Char(u8(byte))}")
+  others = ascii.filter(c => not c[0].is_letter() and not c[0].is_digit())
+  for kept in ascii + ["", ascii.join("")] {
+    keep = ascii_set_where(c => kept.has(c))
+    for field in [
+      text("f", keep, false, stand_in),
+      text("f", keep, true, stand_in),
+      segment("f", keep, stand_in),
+    ] {
+      template = Template([field])
+      found = others.filter(c => reprinted(template, "x{c}x").starts_with("x"))
+      expect said_to_be_read(reprinted(template, "%")) == found.join("")
+    }
+  }
 }
