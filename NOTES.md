@@ -20,7 +20,7 @@ None.
 9. A space that's spelled `%20` reads as a space, with a stand-in or without.
 10. My program needs no change, and each template that was accepted still is, and reads the same
     texts as the same values. If I give no stand-in, I get the same answers as before, except where
-    rule 11 respells a segment.
+    rule 11 respells a segment, and in how a Mismatch describes a text or a segment.
 11. Whatever a segment keeps, printing it after a folder's `/` never makes a link to that folder
     itself or to one above.
 
@@ -58,6 +58,8 @@ None.
   those parts, the list ends with the part that then failed, unless that's among branches.
 - A failure names a field and describes it. For a choice, it lists about 500 bytes of the words, and
   then says how many there are.
+- Wherever a Mismatch lists a text or a segment, it says which characters that field reads unescaped.
+  Those include its stand-in, and nothing in `keep` that's ignored. A Misfit doesn't say this.
 - In looking for a clash, any digit counts as starting a number, whatever its range, and a minus
   sign only if `min` is negative. A word's alphabet counts even if `max_size` is 0.
 - A separator never comes after the last item.

@@ -209,9 +209,10 @@ The last column names the method of Values that reads the value. The one that ad
 Choose `segment` over `text` for a value that's a step in a URL's path, or that will name a file or
 a folder. It holds any text except the empty text, `.`, `..`, and one that has a slash, a backslash
 or a NUL. Printing one of those is a Misfit, and reading one is a Mismatch, however it's spelled.
-Other names with dots, such as `...` and `.env`, are fine. Escapes are undone once, so `%252E%252E`
-gives the name `%2E%2E`, which you mustn't decode again. A segment knows nothing of the names that a
-system treats specially, such as `CON` or `C:x` on Windows.
+Other names with dots, such as `...` and `.env`, are fine, though a dot has to be escaped unless it's
+kept. Escapes are undone once, so `%252E%252E` gives the name `%2E%2E`, which you mustn't decode
+again. A segment knows nothing of the names that a system treats specially, such as `CON` or `C:x` on
+Windows.
 
 Choose `text` where any text has to get through, as in a query. It doesn't protect a path. The values
 `.` and `..` move a link to another page even when they're escaped, since browsers read `%2E` as a
@@ -234,7 +235,7 @@ the choice, you can save that by putting it in front of the alternatives.
 |-|-|-|
 | `Template(parts)` | `Refusal` | The two parts that clash and a character that they share, two branches that could end together, or the part that has impossible limits (which include a stand-in that isn't allowed), a repeated name, no branch or a body that can be empty |
 | `print` | `Misfit` | Which value, as in `stains[1].stain` or `route.post.id`, and what's wrong with it |
-| `parse` | `Mismatch` | The byte offset of the part that didn't match, and what was expected there |
+| `parse` | `Mismatch` | The byte offset of the part that didn't match, and what was expected there. For a `text` or a `segment`, that includes the characters that it reads unescaped |
 | `values.int(name)` and the like | `NoSuchValue` | The name and kind that weren't found |
 
 A failure in your own conversion is passed on to you.

@@ -9,6 +9,7 @@ import ./values { Value }
 const decimal_digits = ascii_set("0123456789")
 const digits_and_minus = ascii_set("-0123456789")
 const always_kept = ascii_set_where(c => c.is_letter() or c.is_digit())
+const least_alphabet = ascii_set_where(c => always_kept.has(c) or c == '%')
 const path_ends = ascii_set("?#")
 
 // A named place in a template that holds one integer or one text.
@@ -558,9 +559,20 @@ pub fn Field.description(self) -> Text {
   }
 }
 
-// What the field reads. For text, that's less than it holds, since an escape may be malformed.
+// What the field reads. For text, that's less than it holds, since most characters need an escape.
 pub fn Field.spelling_description(self) -> Text {
-  if @format is :text(_) { "{@description()}, with valid % escapes" } else { @description() }
+  :text(escaped) = @format else return @description()
+  "{@description()}, with valid % escapes, where only {escaped.alphabet_words()} may be unescaped"
+}
+
+fn Escaped.alphabet_words(self) -> Text {
+  if @alphabet == least_alphabet { return "ASCII letters and digits" }
+  var others = ""
+  for byte in u8(0)..128 {
+    if @alphabet.has(byte) and not least_alphabet.has(byte) { others.push_char(Char(byte)) }
+  }
+
+  "ASCII letters, digits and characters in {json.quote(others)}"
 }
 
 fn listing_of(words: [Text]) -> Text {

@@ -44,7 +44,8 @@ test "a mismatch lists the options that were passed over there, and no earlier o
 
 test "a mismatch lists a field that was read as empty" {
   expect reprinted(Template([text("query", may_be_empty: true), literal(".")]), "!")
-    == `at byte 0, expected query (text, with valid % escapes) or "."`
+    == "at byte 0, expected query (text, with valid % escapes, where only ASCII letters and digits"
+      + ` may be unescaped) or "."`
 }
 
 test "a mismatch lists all that an option could begin with" {

@@ -29,7 +29,8 @@ test "a mismatch says where it is and what was expected" {
 
 test "a malformed escape is reported at the start of its field" {
   expect reprinted(Template([literal("/"), text("tag")]), each("/100%", "/a%FFb"))
-    == "at byte 1, expected tag (text that isn't empty, with valid % escapes)"
+    == "at byte 1, expected tag (text that isn't empty, with valid % escapes, where only ASCII"
+      + " letters and digits may be unescaped)"
 }
 
 test "a mismatch says which characters a text or a segment reads unescaped" {

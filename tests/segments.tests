@@ -39,7 +39,8 @@ test "a value that isn't a segment is a misfit, which gives the rule" {
 test "however it's spelled, it's a mismatch at the start of the field, which gives the rule" {
   spelling = each("..", "%2e%2E", ".%2E", "%2Fetc", "a%5Cb", "a%00", ".", "", "%C0%AF")
   expect reprinted(posts, "/users/{spelling}/posts")
-    == "at byte 7, expected author ({rule}, with valid % escapes)"
+    == "at byte 7, expected author ({rule}, with valid % escapes, where only ASCII letters,"
+      + ` digits and characters in "-._" may be unescaped)`
 }
 
 test "each item of a path is a segment" {
