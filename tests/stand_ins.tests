@@ -67,6 +67,11 @@ test "any other stand-in is refused, and the refusal points to its field" {
   })
 }
 
+test "the refusal blames the stand-in, and gives the four that are allowed" {
+  expect verdict([literal("/"), text("q", stand_in: '~')])
+    == `the stand-in "~" of the field q (part 1) must be "+", "-", "_" or "."`
+}
+
 test "a stand-in's own character is escaped even if it's kept" {
   field = text("q", ascii_set("-_"), stand_in: '-')
   expect_both_ways(Template([field]), query("a-b c_d"), "a%2Db-c_d")
