@@ -131,11 +131,22 @@ fn has_impossible_limits(shape: Shape) -> Bool {
   match shape {
     :field(:int(min, max, _)) => min > max
     :field(:digits(width, min, some(max))) => min > max or "{max}".size > width
-    :field(:text(_, _, some(stand_in)) | :segment(_, some(stand_in))) => {
-      not "+-_.".contains("{stand_in}")
-    }
     :repeated(_, _, min, max) => min > max or max == 0
     else => false
+  }
+}
+
+fn bad_stand_in(shape: Shape) -> Char? {
+  :field(:text(_, _, some(c)) | :segment(_, some(c))) = shape else return none
+  if "+-_.".contains("{c}") { none } else { c }
+}
+
+fn shape_at(shapes: [Shape], path: [Int]) -> Shape {
+  match shapes[path[0]] {
+    shape if path.size == 1 => shape
+    :optional(body) | :repeated(body, _, _, _) => shape_at(body, path[1..])
+    :alternatives(bodies) => shape_at(bodies[path[1]], path[2..])
+    else => panic("it has no parts inside it")
   }
 }
 
@@ -150,6 +161,11 @@ fn faults(shapes: [Shape], outer: [Int], beyond: [Place], c: Char) -> List<Refus
     if shapes[index + 1..].all(later => can_be_empty(later)) { next.extend(beyond) }
 
     if has_impossible_limits(shape) { found.push(:invalid_limits(here)) }
+    if bad_stand_in(shape) is some(mark) {
+      description = "the stand-in \"{mark}\" of {here.description}"
+      found.push(:invalid_limits(Place { path, description }))
+    }
+
     if hesitates(shape, c) {
       found += next.map(second => Refusal.clash(Clash { first: here, second, character: c }))
     }
@@ -181,6 +197,12 @@ fn faults(shapes: [Shape], outer: [Int], beyond: [Place], c: Char) -> List<Refus
 // Returns why the template was refused, if it was.
 fn expect_agreement(shapes: [Shape]) -> Refusal? {
   _ = Template(parts_of(shapes)) catch refusal {
+    if refusal is :invalid_limits(at) {
+      shape = shape_at(shapes, at.path)
+      expect "{refusal}".contains("limits") == has_impossible_limits(shape)
+      expect "{refusal}".contains(`"+", "-", "_" or "."`) == (bad_stand_in(shape) is not none)
+    }
+
     c = if refusal is :clash(clash) { clash.character } else { 'a' }
     expect faults(shapes, [], [], c).has(refusal)
     return refusal
