@@ -73,7 +73,9 @@ None.
 
 ### Stand-ins
 - A `text` or a `segment` has no stand-in for the space unless it's given one. Any but `+`, `-`, `_`
-  and `.` is refused at that field, as `invalid_limits`. A new case of Refusal would break rule 10.
+  and `.` is refused at that field, as `invalid_limits`. The message names the field, the stand-in
+  and those four. The stand-in is in the Place's description, since a new case of Refusal or a new
+  field of Place would break rule 10.
 - Each U+0020 is printed as one stand-in, wherever it is, and each stand-in is read as one space. The
   only exceptions are a segment's, for rules 7 and 11.
 - A segment may have the stand-in `.`, but `.`, `..`, `.%2E` and `%2E.` are still a Mismatch, with

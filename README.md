@@ -139,7 +139,7 @@ demo/ has a longer program, whose router and lab instrument use every kind of pa
 
 ## Readable spaces
 A space is printed as `%20`, unless you give a `text` or a `segment` a *stand-in* for it. That's one
-of `+`, `-`, `_` and `.`. With any other, the template is refused for that field's limits.
+of `+`, `-`, `_` and `.`. With any other, the template is refused at that field.
 
 ```stet
 import local/twoway { Template, Values, literal, text }
@@ -233,7 +233,7 @@ the choice, you can save that by putting it in front of the alternatives.
 ## Failures
 | Call | Fails with | Which says |
 |-|-|-|
-| `Template(parts)` | `Refusal` | The two parts that clash and a character that they share, two branches that could end together, or the part that has impossible limits (which include a stand-in that isn't allowed), a repeated name, no branch or a body that can be empty |
+| `Template(parts)` | `Refusal` | The two parts that clash and a character that they share, two branches that could end together, or the part that has impossible limits, a stand-in that isn't allowed (both are `invalid_limits`), a repeated name, no branch or a body that can be empty |
 | `print` | `Misfit` | Which value, as in `stains[1].stain` or `route.post.id`, and what's wrong with it |
 | `parse` | `Mismatch` | The byte offset of the part that didn't match, and what was expected there. For a `text` or a `segment`, that includes the characters that it reads unescaped |
 | `values.int(name)` and the like | `NoSuchValue` | The name and kind that weren't found |

@@ -1,6 +1,7 @@
 // Decides whether a list of parts may become a template.
 
 import json
+import ./fields { Field }
 import ./forks { Cursor, way_may_start }
 import ./lookahead
 import ./parts { Branch, Part, Repeated }
@@ -13,7 +14,7 @@ pub data Place { path: List<Int>, description: Text }
 
 // Why a template was refused.
 pub type Refusal =
-  | invalid_limits(Place)
+  | invalid_limits(Place)  // This is also for a stand-in that isn't allowed.
   | duplicate_name(Place)
   | empty_body(Place)  // Its body can print as nothing, which would look as if it were left out.
   | clash(Clash)
@@ -22,6 +23,10 @@ pub type Refusal =
 
 // On seeing `character`, a parser couldn't tell whether it's for `first` or starts `second`.
 pub data Clash { first: Place, second: Place, character: Char }
+
+// How a stand-in's Place begins, and no other's can. A new case or field would break the patterns
+// in callers' programs, so this is all that tells its refusal from one for limits.
+const stand_in_words = "the stand-in"
 
 Place is Shown {
   fn text(self) -> Text {
@@ -32,6 +37,9 @@ Place is Shown {
 Refusal is Shown {
   fn text(self) -> Text {
     match self {
+      :invalid_limits(place) if place.description.starts_with(stand_in_words) => {
+        "{place} must be \"+\", \"-\", \"_\" or \".\""
+      }
       :invalid_limits(place) => "{place} has limits that can't be met"
       :duplicate_name(place) => "{place} has the same name as a part before it"
       :empty_body(place) => "{place} has a body that can be empty"
@@ -84,7 +92,9 @@ fn check_part(part: Part, path: [Int]) fails Refusal {
 
   match part {
     :literal(_) => {}
-    :field(field) => if not field.has_valid_limits() { fail :invalid_limits(place(part, path)) }
+    :field(field) => if not field.has_valid_limits() {
+      fail :invalid_limits(limits_place(field, path))
+    }
     :optional(option) => {
       check_parts(option.body, path)
       if lookahead.can_be_empty(option.body) { fail :empty_body(place(part, path)) }
@@ -295,6 +305,13 @@ fn continued_inside(body: [Part], outer: [Int], c: Char) -> Place? {
 }
 
 fn place(part: Part, path: [Int]) -> Place { Place { path, description: part.description() } }
+
+// A field with a stand-in has no other setting that could be wrong.
+fn limits_place(field: Field, path: [Int]) -> Place {
+  whole = place(:field(field), path)
+  stand_in = fields.stand_in_of(field) else return whole
+  Place { path, description: "{stand_in_words} {json.quote("{stand_in}")} of {whole.description}" }
+}
 
 fn branch_place(branch: Branch, index: Size, outer: [Int]) -> Place {
   Place { path: outer + [index], description: "the branch {branch.name}" }

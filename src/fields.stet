@@ -150,6 +150,10 @@ pub fn Field.has_valid_limits(self) -> Bool {
   }
 }
 
+pub fn stand_in_of(field: Field) -> Char? {
+  if field.format is :text(escaped) { escaped.stand_in } else { none }
+}
+
 // ## What the claims mean
 //
 // These call none of the code that they judge, so that a slip there can't change them too.

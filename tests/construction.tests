@@ -10,6 +10,8 @@ test "a name is used only once" {
 test "limits that can't be met are refused" {
   expect verdict([literal("/"), each(int("n", 5, 4), digits("n", 2, max: 100), digits("n", 0))])
     == "the field n (part 1) has limits that can't be met"
+  expect verdict([int("the stand-in", 5, 4)])
+    == "the field the stand-in (part 0) has limits that can't be met"
 }
 
 test "templates are plain data" {

@@ -1,5 +1,6 @@
 // A stand-in is written for each space of a text or a segment.
 
+import json
 import twoway {
   Misfit, Mismatch, Place, Template, Values, alternatives, branch, digits, literal, optional,
   segment, text,
@@ -61,10 +62,9 @@ test "any other stand-in is refused, and the refusal points to its field" {
   // The last is U+012B, and + is 2B.
   stand_in: Char = each('x', '%', '2', ' ', '/', '~', '\0', 'ī')
   field = each(text("q", stand_in: stand_in), segment("q", stand_in: stand_in))
-  expect Template([literal("/"), field]) fails :invalid_limits(Place {
-    path: [1],
-    description: "the field q",
-  })
+  expect Template([literal("/"), field]) fails :invalid_limits(Place { path: [1], description: _ })
+  expect verdict([field])
+    .starts_with("the stand-in {json.quote("{stand_in}")} of the field q (part 0)")
 }
 
 test "the refusal blames the stand-in, and gives the four that are allowed" {
