@@ -51,7 +51,7 @@ and how it's printed again, and no text had two readings. Also tried a table of 
 as a key and from several tasks, `text` and `segment` passed as functions before and after stand-ins,
 10 MB fields, tables of many shapes, and the gaps that README.md and NOTES.md name.
 
-### Bugs
+### Bugs, both fixed
 1. **Branches that share a large `choice` take minutes where a second would do.**
    - Input: `gene` is a choice of the 20,000 words `GENE0` to `GENE19999`. There are 50 branches, and
      branch i is `[gene, literal("_t{i}.tif")]`. Parse one file name for each gene, such as
@@ -73,6 +73,7 @@ as a key and from several tasks, `text` and `segment` passed as functions before
      for a link, though a space and a dot are natural for a file name that's also linked to.
 
 ### For the owner to decide
+The owner has since settled these. Only the last one changed anything.
 - **Should a stand-in that's also in `keep` be refused?** This is NOTES.md's first open question.
   Add the stand-in `-` to a field that keeps `-`, and the existing `Jean-Paul%20Sartre.tif` reads as
   `Jean Paul Sartre`, with no failure. Only README.md warns of it.
@@ -87,7 +88,7 @@ as a key and from several tasks, `text` and `segment` passed as functions before
   limits that can't be met", though the field was given no limits.
 
 ## 2027-01-06, a second look at the same code
-Looked where the last review didn't, and found no new bug. Its two are still open.
+Looked where the last review didn't, and found no new bug. Its two were still open then.
 
 Checked what failures point to against a separate reader, on 120,000 random templates. That's the
 parts and characters of 58,000 Refusals, the offsets and lists of 580,000 Mismatches, and the paths
@@ -98,6 +99,8 @@ outside, and a stranger's megabyte against repetitions. Released four more impor
 those that can run fails, since alternatives nested a thousand deep fill the stack there.
 
 ### For the owner to decide
+The owner has since settled these. README.md now answers the first two, a Mismatch says which
+characters may be unescaped, and the others changed nothing.
 - **Should README.md tell a router to parse the path before it's decoded?** In Stet's own server,
   `request.path` is already decoded, so the obvious `route.parse(request.path, …)` decodes twice.
   With `/users/` and a segment, the links for `Zoë`, `a b` and `50%` are then a Mismatch. The link
