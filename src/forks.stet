@@ -101,6 +101,7 @@ fn next_step(cursors: [Cursor]) -> Step {
     invariant text.size > 0 and first.text.starts_with(text)
     invariant every earlier in cursors[..index] { earlier.rest.text.starts_with(text) }
 
+    // They all have the same first character, so what they share is never empty.
     proof chars.same_start_same_lead(text, first.text, text.size)
     text = chars.common_start(text, cursor.rest.text)
   }
@@ -172,7 +173,6 @@ fn grouped(take cursors: List<Cursor>) -> List<List<Cursor>> {
       left.has(cursor) or any way in found { way.has(cursor) }
     }
 
-    invariant every cursor in left { (old cursors).has(cursor) }
     invariant every way in found { part_here(way, left) }
     invariant if found.size == 0 { left == old cursors } else { left.size < (old cursors).size }
 

@@ -483,7 +483,7 @@ fn add_next(edit passed: List<Sought>, take cursors: List<Cursor>) {
   var left = cursors
   while forks.shared_step(left) is some(step) {
     decreases left[0].rest.parts.size
-    invariant forks.are_checked(left)
+    invariant forks.are_checked(left)  // So their choices still needn't be compared word by word.
     invariant every cursor in left {
       is_sound(cursor.rest.parts) and weight(cursor.rest.parts) <= heaviest(old cursors)
     }

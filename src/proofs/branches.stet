@@ -210,9 +210,6 @@ pub proof fn only_followers_matter(at: Progress, leader: Cursor, kept: [Cursor])
     if at.cursors.first_where(cursor => cursor.branch.name == chosen.name) is some(own) {
       if follows(own, leader) {
         prove kept.first_where(cursor => cursor.branch.name == chosen.name) == own
-        prove every other in at.cursors {
-          if not follows(other, leader) { not is_rival(other.rest, own.rest, at.input) }
-        }
 
         prove at.is_unrivalled(own) == now.is_unrivalled(own)
       } else {

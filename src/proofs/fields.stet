@@ -79,7 +79,7 @@ proof fn dots_look_like_a_folder(token: [u8]) {
 
   if looks_like_dots(token) {
     prove every byte in token { byte is '.' | '%' | '2' | 'E' | 'e' }
-    prove token.filter(byte => byte > ' ') == token
+    prove token.filter(byte => byte > ' ') == token  // So a browser drops none of it.
   }
 }
 
@@ -92,16 +92,6 @@ pub proof fn escapes_agree(a: Field, b: Field, text: [u8]) {
   claim a.format is :text(x)
     and b.format is :text(y)
     and text.percent_encoded(x.kept, false) == text.percent_encoded(y.kept, false)
-
-  if a.format is :text(x) and b.format is :text(y) { same_escapes(text, x.kept, y.kept) }
-}
-
-proof fn same_escapes(text: [u8], a: AsciiSet, b: AsciiSet) {
-  require every byte in text { a.has(byte) == b.has(byte) }
-
-  claim text.percent_encoded(a, false) == text.percent_encoded(b, false)
-
-  if text.size > 0 { same_escapes(text[1..], a, b) }
 }
 
 // `may_start` and `may_be_empty` allow for every spelling.

@@ -167,7 +167,7 @@ proof fn same_fork(a: Rest, b: Rest, other_a: Rest, other_b: Rest) {
 
   if not share_next(a, other_a) { return }
   same_next(a, b)
-  same_next(other_a, other_b)
+  same_next(other_a, other_b)  // Both branches take the step, in either order.
   same_fork(past_next(a), past_next(b), past_next(other_a), past_next(other_b))
 }
 

@@ -55,8 +55,6 @@ proof fn swapping_is_undone(text: [u8], kept: AsciiSet, c: Char) {
   spec token = encoded.replace(" ", "{c}")
 
   claim token.replace("{c}", " ").percent_decoded(false) == some(text)
-
-  prove token.replace("{c}", " ") == encoded
 }
 
 // With no stand-in in the token, there's nothing to swap back.
