@@ -1,7 +1,13 @@
 # Notes
 
 ## Open questions
-None.
+- **May a large constant Template stop being releasable?** That falls short of rule 10. A release
+  proves a constant's claims from its value, within a limit that large templates always went over.
+  The claims that keep a shared choice quick use some of it, so a few constants that were just under
+  it are now over: three routes that share 12 words, a choice of 500 two-letter words, or one of 250
+  words that all start differently. Such a program still compiles and runs. To be released, it has
+  to call `Template(parts)` when it starts. Avoiding that would mean giving up those claims, and
+  checking a choice's first characters again wherever it's used.
 
 ## Rules that must always hold
 1. Whatever I print, I can parse, and I get the same values back.

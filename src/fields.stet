@@ -26,10 +26,16 @@ data Word { alphabet: AsciiSet, min_size: Int, max_size: Int }
 
 // Each branch that shares a choice has its own copy. So what the parser asks of every branch is
 // worked out in advance, and only reading a value goes through the words.
+//
+// A program with a choice in a constant has to prove these claims from its value. That works if
+// they just go through the lists, but not with `is_sorted` or `every c: Char`.
 type Choice { words: List<Text>, starts: List<Char>, has_empty_word: Bool, listing: Text }
-  claim @starts.is_sorted()
-  claim every c: Char {
-    @starts.has(c) == any word in @words { chars.lead(word) == c }
+  claim every i in 1..@starts.size { @starts[i - 1] <= @starts[i] }
+  claim every word in @words {
+    if chars.lead(word) is some(c) { @starts.has(c) }
+  }
+  claim every c in @starts {
+    any word in @words { chars.lead(word) == c }
   }
   claim @has_empty_word == any word in @words { word.size == 0 }
 
