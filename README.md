@@ -187,8 +187,8 @@ That has three limits:
 Parts and templates are plain data, which you can copy, compare, and keep in a record or a constant.
 They can't be saved as JSON or bytes.
 
-A release proves again that a constant Template has no clash, and may give up on a large one, such as
-a choice of 200 words, or a few branches that share a dozen. If it does, keep just the parts in a
+A release proves again that a constant Template has no clash, and may give up on a large one, such
+as a choice of 200 words, or a few branches that share a dozen. If it does, keep just the parts in a
 constant, and call `Template(parts)` when your program starts.
 
 Templates are written by the programmer and get no limits, so a huge `width` or very deep nesting can
@@ -322,5 +322,6 @@ The first three are compared with models, on thousands of random templates.
 - That parsing pays for a shared choice's words about once, whether the text matches, fails or leaves
   those alternatives out.
 - That a program which imports the package can be released, since it proves some of these claims
-  again. test/importers.sh releases seven. Three are examples above, and one has constant templates.
+  again. test/importers.sh releases six, and three are examples above. test/constants.sh releases
+  one that keeps templates in constants.
 - That the server above reads the names in its links. test/server.sh sends it real requests.

@@ -102,50 +102,6 @@ test "$(out/main)" = "3,4
 /a
 .env"
 
-# A release proves a type's claims of each constant, from its value alone. These have every kind of
-# part, and choices whose words start alike and differently. The README's way round that proof is
-# to keep just the parts in a constant.
-new_importer constant
-cat >src/main.stet <<'END'
-import local/twoway {
-  Template, alternatives, branch, choice, digits, int, letters, literal, optional, repeated,
-  segment, text, word,
-}
-
-const genes = Template([
-  choice("gene", List.filled_by(250, i => "GENE{i}")),
-  literal(".tif"),
-]) catch _ { panic("it has no clash") }
-
-const countries = Template([
-  choice("code", List.filled_by(250, i => "{Char('a' + u8(i / 26))}{Char('a' + u8(i % 26))}")),
-  literal("/"),
-]) catch _ { panic("it has no clash") }
-
-const any_gene = choice("gene", List.filled_by(20_000, i => "GENE{i}"))
-
-const routes = Template([
-  alternatives("route", [
-    branch("day", [literal("/"), choice("country", ["de", "at"]), digits("day", 2)]),
-    branch("file", [literal("/files/"), segment("name", ".", stand_in: '_')]),
-  ]),
-  optional("query", [literal("?"), word("key", letters), literal("="), text("value")]),
-  repeated("marks", [literal("#"), int("line")]),
-]) catch _ { panic("it has no clash") }
-
-fn main() {
-  Console.print(genes.parse_values("GENE57.tif").text("gene"))
-  Console.print(countries.parse_values("de/").text("code"))
-  Console.print(Template([any_gene]).parse_values("GENE19999").text("gene"))
-  Console.print(routes.print_values(routes.parse_values("/files/a%20b?q=x#07")))
-}
-END
-stet release
-test "$(out/main)" = "GENE57
-de
-GENE19999
-/files/a_b?q=x#7"
-
 # The package's claims don't stop a conversion from printing, panicking or looping.
 new_importer unruly
 cat >src/main.stet <<'END'
