@@ -98,7 +98,7 @@ fn next_step(cursors: [Cursor]) -> Step {
 
   var text = first.text
   for index, cursor in cursors {
-    invariant text.size > 0 and first.text.starts_with(text)
+    invariant text.size > 0 and first.text.starts_with(text)  // It only ever gets shorter.
     invariant every earlier in cursors[..index] { earlier.rest.text.starts_with(text) }
 
     // They all have the same first character, so what they share is never empty.

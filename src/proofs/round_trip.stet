@@ -182,6 +182,7 @@ proof fn value_is_foreseen(part: Part, value: Value, text: [u8], rest: [u8]) {
     lead(text + rest) is some(c) and part_may_start(part, c)
   }
 
+  // A field has a lemma of its own. The other kinds of part follow from their bodies.
   if part is :field(field) { fields.spelling_is_foreseen(field, value, text) }
 
   if part is :optional(option) and value is :optional(some(values)) {
