@@ -1,8 +1,8 @@
 // Branches that begin alike.
 
 import twoway {
-  Branch, Chosen, Clash, Mismatch, Part, Template, Values, alternatives, branch, choice, digits,
-  int, letters, literal, optional, repeated, segment, text, word,
+  Branch, Chosen, Clash, Mismatch, Part, Place, Template, Values, alternatives, branch, choice,
+  digits, int, letters, literal, optional, repeated, segment, text, word,
 }
 import ./helpers { printed, reprinted, verdict }
 
@@ -135,6 +135,37 @@ test "fields are shared only if they have the same kind and settings" {
   )
 
   expect (verdict([pair([a, literal("!")], [b, literal("?")])]) == "accepted") == is_shared
+}
+
+test "a shared choice has each branch's own name" {
+  a = [choice("lang", ["fr", "de"]), literal("/x")]
+  template = Template([pair(a, [choice("land", ["fr", "de"]), literal("/y")])])
+  expect template.parse_values("de/y")
+    == Values().with_branch("route", "b", Values().with_text("land", "de"))
+  expect reprinted(template, "it/y")
+    == `at byte 0, expected lang (one of "fr", "de") or land (one of "fr", "de")`
+}
+
+test "choices with different words clash over a first character, taken in the words' order" {
+  a = [choice("lang", ["fr", "de"]), literal("/x")]
+  b = [choice("land", ["fr", "de", "it"]), literal("/y")]
+  expect Template([pair(a, b)]) fails :clash(Clash {
+    first: Place { path: [0, 0, 0], .. },
+    second: Place { path: [0, 1, 0], .. },
+    character: 'f',
+  })
+}
+
+test "choices of only empty words are shared if they have as many" {
+  a = [choice("e", [""]), literal("-x")]
+  template = Template([pair(a, [choice("e", [""]), literal("-y")])])
+  expect template.parse_values("-y").branch("route").name == "b"
+  expect reprinted(template, "?") == `at byte 0, expected e (one of "") or "-"`
+  expect Template([pair(a, [choice("e", ["", ""]), literal("-y")])]) fails :clash(Clash {
+    first: Place { path: [0, 0, 1], .. },
+    second: Place { path: [0, 1, 1], .. },
+    character: '-',
+  })
 }
 
 test "sharing stops at an option, a repetition or inner alternatives" {

@@ -1,6 +1,6 @@
 import sim
 import tasks
-import twoway { Misfit, Part, Template, Values }
+import twoway { Misfit, Mismatch, Part, Template, Values }
 
 // Each of these returns what a user would be told.
 
@@ -15,6 +15,11 @@ pub fn printed(template: Template, values: Values) -> Text {
 
 pub fn misfit(template: Template, values: Values) -> Misfit? {
   _ = template.print_values(values) catch e { return e }
+  none
+}
+
+pub fn mismatch(template: Template, text: Str) -> Mismatch? {
+  _ = template.parse_values(text) catch e { return e }
   none
 }
 

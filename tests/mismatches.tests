@@ -3,6 +3,7 @@
 
 import random { Rng }
 import twoway { Expected, FieldSummary, Mismatch, Part, Template }
+import ./helpers { mismatch }
 import ./shapes {
   FieldShape, Shape, are_shared, can_be_empty, can_start, characters, damaged, field_value,
   may_spell_with, parts_of, random_shapes, random_text, random_values,
@@ -200,11 +201,6 @@ fn model_mismatch(nodes: [Node], text: Str) -> Mismatch? {
       left[0] = :listed(copy rests)
     }
   }
-}
-
-fn mismatch(template: Template, text: Str) -> Mismatch? {
-  _ = template.parse_values(text) catch e { return e }
-  none
 }
 
 // Compares the two on some texts that nearly match, and returns their mismatches.

@@ -1,4 +1,4 @@
-import twoway { Template, Values, int, letters, literal, optional, repeated, text, word }
+import twoway { Template, Values, choice, int, letters, literal, optional, repeated, text, word }
 import ./helpers { printed, reprinted, verdict }
 
 fn listing() -> Template {
@@ -61,6 +61,12 @@ test "a mismatch lists all that an option could begin with" {
 
   expect reprinted(template, "!")
     == `at byte 0, expected "~" or "+" or unit (0 or more of "A-Za-z") or n (an integer from 0 up) or the end of the text`
+}
+
+test "a mismatch keeps its repeats where there are no branches" {
+  e = choice("e", [""])
+  expect reprinted(Template([optional("o", [e, literal("x")]), e, literal("y")]), "?")
+    == `at byte 0, expected e (one of "") or "x" or e (one of "") or "y"`
 }
 
 test "once an option has started, it has to finish" {

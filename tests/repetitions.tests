@@ -1,5 +1,7 @@
-import twoway { Template, Values, digits, int, literal, optional, repeated, text }
-import ./helpers { printed, reprinted, verdict }
+import twoway {
+  Expected, Mismatch, Template, Values, digits, int, literal, optional, repeated, text,
+}
+import ./helpers { mismatch, printed, reprinted, verdict }
 
 fn numbers(min: Int, max: Int) -> Template {
   Template([literal("["), repeated("list", [int("n")], ", ", min, max), literal("]")])
@@ -30,6 +32,14 @@ test "a mismatch offers another item only while the count allows one" {
   expect reprinted(numbers(0, 2), "[1x") == `at byte 2, expected ", " or "]"`
   expect reprinted(numbers(0, 2), "[1, 2, 3]") == `at byte 5, expected "]"`
   expect reprinted(numbers(2, 2), "[1]") == `at byte 2, expected ", "`
+}
+
+test "a long text is refused as soon as a repetition has all the items that it may" {
+  names = "abcdefghijklmnopqrst".char_list().map(c => "{c}")
+  item = [literal(",")] + names.map(name => optional(name, [literal(name)]))
+  expected = names.map(name => Expected.literal(name)) + [Expected.end]
+  template = Template([repeated("items", item, max: 100)])
+  expect mismatch(template, ",".repeat(200_000)) == Mismatch { offset: 100, expected }
 }
 
 test "a separator has to be followed by an item" {

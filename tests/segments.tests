@@ -50,6 +50,13 @@ test "each item of a path is a segment" {
   expect printed(files, path(["docs", ".."])) == "path[1].name must be {rule}"
 }
 
+test "each item of a path is spelled on its own" {
+  template = Template([literal("/files/"), repeated("path", [segment("name", "#")], "/")])
+  items = path(["a#1", "#2"])
+  expect template.print_values(items) == "/files/a#1/%232"
+  expect template.parse_values(each("/files/a#1/%232", "/files/a#1/#2")) == items
+}
+
 test "a segment clashes over what it keeps" {
   expect verdict([segment("name", "."), literal(".tif")])
     == `"." could continue the field name (part 0) or start the literal ".tif" (part 1)`

@@ -34,6 +34,12 @@ test "%20 is still read as a space, and a bare space still isn't" {
   expect search.parse_values("/search?q=red fox") fails Mismatch { offset: 13, .. }
 }
 
+test "a search that may be empty tells an empty box from one with a space" {
+  form = Template([literal("/search?q="), text("q", ascii_set("*-._"), true, '+')])
+  expect_both_ways(form, query(""), "/search?q=")
+  expect_both_ways(form, query(" "), "/search?q=+")
+}
+
 test "a stand-in can't be part of an escape" {
   expect search.parse_values("/search?q={each("%+20", "%2+", "%C3+%BC")}") fails Mismatch {
     offset: 10,
@@ -70,6 +76,14 @@ test "any other stand-in is refused, and the refusal points to its field" {
 test "the refusal blames the stand-in, and gives the four that are allowed" {
   expect verdict([literal("/"), text("q", stand_in: '~')])
     == `the stand-in "~" of the field q (part 1) must be "+", "-", "_" or "."`
+}
+
+test "a bad stand-in is found inside a branch" {
+  b = branch("b", [literal("b"), segment("q", stand_in: '~')])
+  route = alternatives("route", [branch("a", [literal("a")]), b])
+  expect Template([route]) fails :invalid_limits(_)
+  expect verdict([route])
+    == `the stand-in "~" of the field q (part 0.1.1) must be "+", "-", "_" or "."`
 }
 
 test "a stand-in's own character is escaped even if it's kept" {
