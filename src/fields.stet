@@ -1,5 +1,6 @@
 // The kinds of field: which values each holds, and how it spells them.
 
+part fields/meaning, fields/messages
 part proofs/fields, proofs/stand_ins
 
 import json
@@ -158,151 +159,6 @@ pub fn Field.has_valid_limits(self) -> Bool {
 
 pub fn stand_in_of(field: Field) -> Char? {
   if field.format is :text(escaped) { escaped.stand_in } else { none }
-}
-
-// ## What the claims mean
-//
-// These call none of the code that they judge, so that a slip there can't change them too.
-
-// Whether a template may have this field.
-pub spec fn Field.is_sound(self) -> Bool {
-  match @format {
-    :int(number) => number.min <= number.max and number.width >= 0
-    :digits(number) => {
-      0 <= number.min <= number.max and signed_decimal(number.max).size <= number.width
-    }
-    :word(word) => 0 <= word.min_size <= word.max_size and word.alphabet != ascii_set("")
-    :text(escaped) => escaped.stand_in is none | some('+' | '-' | '_' | '.')
-    :choice(Choice { words, .. }) => words.size > 0
-  }
-}
-
-pub spec fn Field.has_settings_of(self, other: Field) -> Bool { @format == other.format }
-
-// Whether the value fits the field.
-pub spec fn Field.holds(self, value: Value) -> Bool {
-  match @format {
-    :int(number) | :digits(number) => value is :int(n) and number.min <= n <= number.max
-    :word(word) => {
-      value is :text(text)
-        and word.min_size <= text.size <= word.max_size
-        and every byte in text.bytes { word.alphabet.has(byte) }
-    }
-    :text(escaped) => value is :text(text) and match escaped.allowed {
-      :all => true
-      :nonempty => text.size > 0
-      :segments => is_segment(text.bytes)
-    }
-    :choice(Choice { words, .. }) => value is :text(text) and words.has(text)
-  }
-}
-
-spec fn is_segment(text: [u8]) -> Bool {
-  text.size > 0
-    and text != "."
-    and text != ".."
-    and every byte in text { byte is not '/' | '\\' | 0 }
-}
-
-// Whether `token` is one of the ways to write the value.
-pub spec fn Field.spells(self, value: Value, token: [u8]) -> Bool {
-  @holds(value) and match (@format, value) {
-    (:int(number), :int(n)) => {
-      sign_size = if number.min < 0 and token.starts_with("-") { 1 } else { 0 }
-      are_digits(token[sign_size..]) and parsed_int(token) == n
-    }
-    (:digits(number), :int(n)) => {
-      token.size == number.width and are_digits(token) and parsed_int(token) == n
-    }
-    (:text(escaped), :text(text)) => {
-      (every byte in token { escaped.alphabet.has(byte) })
-        and escaped.meaning(token) == some(text.bytes)
-    }
-    (_, :text(text)) => token == text.bytes
-    else => false
-  }
-}
-
-pub spec fn are_digits(bytes: [u8]) -> Bool {
-  every byte in bytes { '0' <= byte <= '9' }
-}
-
-// The one way that a value is printed.
-pub spec fn Field.spelling(self, value: Value) -> [u8] {
-  match (@format, value) {
-    (:int(number) | :digits(number), :int(n)) => zero_padded(n, number.width)
-    (:text(escaped), :text(text)) => escaped.spelling(text.bytes)
-    (_, :text(text)) => text.bytes
-    else => []
-  }
-}
-
-spec fn Escaped.spelling(self, text: [u8]) -> [u8] {
-  encoded = text.percent_encoded(@kept, false)
-  token = if @stand_in is some(stand_in) { encoded.replace(" ", "{stand_in}") } else { encoded }
-  if @allowed is :segments and looks_like_a_folder(token) {
-    text.percent_encoded(always_kept, false)
-  } else {
-    token
-  }
-}
-
-// The bytes that a token stands for, if any.
-spec fn Escaped.meaning(self, token: [u8]) -> [u8]? {
-  stand_in = @stand_in else return token.percent_decoded(false)
-  if @allowed is :segments and looks_like_dots(token) { return none }
-  token.replace("{stand_in}", " ").percent_decoded(false)
-}
-
-spec fn looks_like_dots(token: [u8]) -> Bool {
-  token.percent_decoded(false) is some(seen) and (seen == "." or seen == "..")
-}
-
-spec fn looks_like_a_folder(token: [u8]) -> Bool {
-  path = token[..token.find_where(byte => byte is '?' | '#') else token.size]
-  visible = path.filter(byte => byte > ' ')
-  visible.size == 0 or looks_like_dots(visible)
-}
-
-// Whether the empty text is a spelling.
-pub spec fn Field.may_be_empty(self) -> Bool {
-  match @format {
-    :int(_) | :digits(_) => false
-    :word(word) => word.min_size <= 0
-    :text(escaped) => escaped.allowed is :all
-    :choice(Choice { words, .. }) => any word in words { word.size == 0 }
-  }
-}
-
-// Whether a spelling may start with `c`.
-pub spec fn Field.may_start(self, c: Char) -> Bool {
-  match @format {
-    :int(number) | :digits(number) => c.is_digit() or c == '-' and number.min < 0
-    :word(word) => chars.is_in(c, word.alphabet)
-    :text(escaped) => chars.is_in(c, escaped.alphabet)
-    :choice(Choice { words, .. }) => any word in words { chars.lead(word) == c }
-  }
-}
-
-// Whether `c`, coming right after a whole spelling, could be read as more of the field.
-pub spec fn Field.may_continue(self, c: Char) -> Bool {
-  match @format {
-    :int(_) => c.is_digit()
-    :digits(_) => false
-    :word(word) => word.min_size != word.max_size and chars.is_in(c, word.alphabet)
-    :text(escaped) => chars.is_in(c, escaped.alphabet)
-    :choice(Choice { words, .. }) => any word in words {
-      any longer in words {
-        longer.starts_with(word) and chars.lead(longer.bytes[word.size..]) == c
-      }
-    }
-  }
-}
-
-// What's left of `input`, if all that the field takes from its start spells the value.
-pub spec fn Field.after(self, value: Value, input: [u8]) -> [u8]? {
-  size = @reach(input)
-  if @spells(value, input[..size]) { input[size..] } else { none }
 }
 
 // ## Printing and reading
@@ -542,70 +398,5 @@ fn chars_after_words(longer: Str, words: Set<Text>, sizes: [Int]) -> List<Char> 
 spec fn follows_a_word(c: Char, longer: Str, words: Set<Text>) -> Bool {
   any word: Text {
     words.has(word) and longer.starts_with(word) and chars.lead(longer.bytes[word.size..]) == c
-  }
-}
-
-// ## Messages
-
-// What a failure says of a field. It can't hold the field itself, since that would copy all of a
-// choice's words.
-pub data FieldSummary { name: Text, description: Text }
-
-// About how many bytes of a message a choice's words may take.
-const max_listing_size = 500
-
-// What the field holds, as in "an integer from 1 to 12".
-pub fn Field.description(self) -> Text {
-  match @format {
-    :int(number) => "an integer{number.range_words()}"
-    :digits(number) => "{number.width.with_noun("digit", "digits")}{number.range_words()}"
-    :word(word) => "{word.size_words()} of {json.quote(chars.describe(word.alphabet))}"
-    :text(escaped) => match escaped.allowed {
-      :all => "text"
-      :nonempty => "text that isn't empty"
-      :segments => `a segment that isn't empty, "." or ".." and has no slash, backslash or NUL`
-    }
-    :choice(choice) => "one of {choice.listing}"
-  }
-}
-
-// What the field reads. For text, that's less than it holds, since most characters need an escape.
-pub fn Field.spelling_description(self) -> Text {
-  :text(escaped) = @format else return @description()
-  "{@description()}, with valid % escapes, where only {escaped.alphabet_words()} may be unescaped"
-}
-
-fn Escaped.alphabet_words(self) -> Text {
-  if @alphabet == least_alphabet { return "ASCII letters and digits" }
-  var others = ""
-  for byte in u8(0)..128 {
-    if @alphabet.has(byte) and not least_alphabet.has(byte) { others.push_char(Char(byte)) }
-  }
-
-  "ASCII letters, digits and characters in {json.quote(others)}"
-}
-
-fn listing_of(words: [Text]) -> Text {
-  var out = ""
-  for index, word in words {
-    if index > 0 { out.add(", ") }
-    if out.size + word.size > max_listing_size { return "{out}... ({words.size} in all)" }
-    out.add(json.quote(word))
-  }
-
-  out
-}
-
-fn Word.size_words(self) -> Text {
-  if @max_size == Int.max_value() { return "{@min_size} or more" }
-  if @min_size == @max_size { "{@min_size}" } else { "{@min_size} to {@max_size}" }
-}
-
-fn Number.range_words(self) -> Text {
-  match (@min > Int.min_value(), @max < Int.max_value()) {
-    (true, true) => " from {@min} to {@max}"
-    (true, false) => " from {@min} up"
-    (false, true) => " up to {@max}"
-    (false, false) => ""
   }
 }
