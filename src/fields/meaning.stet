@@ -11,7 +11,7 @@ pub spec fn Field.is_sound(self) -> Bool {
       0 <= number.min <= number.max and signed_decimal(number.max).size <= number.width
     }
     :word(word) => 0 <= word.min_size <= word.max_size and word.alphabet != ascii_set("")
-    :text(escaped) => escaped.stand_in is none | some('+' | '-' | '_' | '.')
+    :escaped(escaped) => escaped.stand_in is none | some('+' | '-' | '_' | '.')
     :choice(Choice { words, .. }) => words.size > 0
   }
 }
@@ -27,7 +27,7 @@ pub spec fn Field.holds(self, value: Value) -> Bool {
         and word.min_size <= text.size <= word.max_size
         and every byte in text.bytes { word.alphabet.has(byte) }
     }
-    :text(escaped) => value is :text(text) and match escaped.allowed {
+    :escaped(escaped) => value is :text(text) and match escaped.allowed {
       :all => true
       :nonempty => text.size > 0
       :segments => is_segment(text.bytes)
@@ -53,7 +53,7 @@ pub spec fn Field.spells(self, value: Value, token: [u8]) -> Bool {
     (:digits(number), :int(n)) => {
       token.size == number.width and are_digits(token) and parsed_int(token) == n
     }
-    (:text(escaped), :text(text)) => {
+    (:escaped(escaped), :text(text)) => {
       (every byte in token { escaped.alphabet.has(byte) })
         and escaped.meaning(token) == some(text.bytes)
     }
@@ -70,7 +70,7 @@ pub spec fn are_digits(bytes: [u8]) -> Bool {
 pub spec fn Field.spelling(self, value: Value) -> [u8] {
   match (@format, value) {
     (:int(number) | :digits(number), :int(n)) => zero_padded(n, number.width)
-    (:text(escaped), :text(text)) => escaped.spelling(text.bytes)
+    (:escaped(escaped), :text(text)) => escaped.spelling(text.bytes)
     (_, :text(text)) => text.bytes
     else => []
   }
@@ -108,7 +108,7 @@ pub spec fn Field.may_be_empty(self) -> Bool {
   match @format {
     :int(_) | :digits(_) => false
     :word(word) => word.min_size <= 0
-    :text(escaped) => escaped.allowed is :all
+    :escaped(escaped) => escaped.allowed is :all
     :choice(Choice { words, .. }) => any word in words { word.size == 0 }
   }
 }
@@ -118,7 +118,7 @@ pub spec fn Field.may_start(self, c: Char) -> Bool {
   match @format {
     :int(number) | :digits(number) => c.is_digit() or c == '-' and number.min < 0
     :word(word) => chars.is_in(c, word.alphabet)
-    :text(escaped) => chars.is_in(c, escaped.alphabet)
+    :escaped(escaped) => chars.is_in(c, escaped.alphabet)
     :choice(Choice { words, .. }) => any word in words { chars.lead(word) == c }
   }
 }
@@ -129,7 +129,7 @@ pub spec fn Field.may_continue(self, c: Char) -> Bool {
     :int(_) => c.is_digit()
     :digits(_) => false
     :word(word) => word.min_size != word.max_size and chars.is_in(c, word.alphabet)
-    :text(escaped) => chars.is_in(c, escaped.alphabet)
+    :escaped(escaped) => chars.is_in(c, escaped.alphabet)
     :choice(Choice { words, .. }) => any word in words {
       any longer in words {
         longer.starts_with(word) and chars.lead(longer.bytes[word.size..]) == c

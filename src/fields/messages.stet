@@ -12,7 +12,7 @@ pub fn Field.description(self) -> Text {
     :int(number) => "an integer{number.range_words()}"
     :digits(number) => "{number.width.with_noun("digit", "digits")}{number.range_words()}"
     :word(word) => "{word.size_words()} of {json.quote(chars.describe(word.alphabet))}"
-    :text(escaped) => match escaped.allowed {
+    :escaped(escaped) => match escaped.allowed {
       :all => "text"
       :nonempty => "text that isn't empty"
       :segments => `a segment that isn't empty, "." or ".." and has no slash, backslash or NUL`
@@ -23,9 +23,11 @@ pub fn Field.description(self) -> Text {
 
 // What the field reads. For text, that's less than it holds, since most characters need an escape.
 pub fn Field.spelling_description(self) -> Text {
-  :text(escaped) = @format else return @description()
+  :escaped(escaped) = @format else return @description()
   "{@description()}, with valid % escapes, where only {escaped.alphabet_words()} may be unescaped"
 }
+
+const least_alphabet = ascii_set_where(c => always_kept.has(c) or c == '%')
 
 fn Escaped.alphabet_words(self) -> Text {
   if @alphabet == least_alphabet { return "ASCII letters and digits" }

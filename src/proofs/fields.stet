@@ -13,7 +13,7 @@ pub spec fn Field.reach(self, input: [u8]) -> Int {
     }
     :digits(number) => run(input, decimal_digits, number.width)
     :word(word) => run(input, word.alphabet, word.max_size)
-    :text(escaped) => run(input, escaped.alphabet, input.size)
+    :escaped(escaped) => run(input, escaped.alphabet, input.size)
     :choice(Choice { words, .. }) => longest_word(input, words)
   }
 }
@@ -48,8 +48,14 @@ spec fn Field.has_token_shape(self, token: [u8]) -> Bool {
     :int(number) =>
       are_digits(token[if number.min < 0 and token.starts_with("-") { 1 } else { 0 }..])
     :digits(_) => are_digits(token)
-    :text(escaped) => every byte in token { escaped.alphabet.has(byte) }
+    :escaped(escaped) => every byte in token { escaped.alphabet.has(byte) }
     :word(_) | :choice(_) => true
+  }
+}
+
+spec fn follows_a_word(c: Char, longer: Str, words: Set<Text>) -> Bool {
+  any word: Text {
+    words.has(word) and longer.starts_with(word) and chars.lead(longer.bytes[word.size..]) == c
   }
 }
 
@@ -68,7 +74,7 @@ pub proof fn printed_is_spelling(field: Field, value: Value) {
   claim field.spells(value, field.spelling(value))
 
   if field.format is :digits(number) and value is :int(n) { fewer_digits(n, number.max) }
-  if field.format is :text(escaped) and escaped.stand_in is some(c) and value is :text(text) {
+  if field.format is :escaped(escaped) and escaped.stand_in is some(c) and value is :text(text) {
     stand_ins_read_back(escaped, c, text)
   }
 }
@@ -85,12 +91,12 @@ proof fn dots_look_like_a_folder(token: [u8]) {
 
 // It doesn't matter how two fields treat the characters that a text doesn't have.
 pub proof fn escapes_agree(a: Field, b: Field, text: [u8]) {
-  require a.format is :text(x)
-    and b.format is :text(y)
+  require a.format is :escaped(x)
+    and b.format is :escaped(y)
     and every byte in text { x.kept.has(byte) == y.kept.has(byte) }
 
-  claim a.format is :text(x)
-    and b.format is :text(y)
+  claim a.format is :escaped(x)
+    and b.format is :escaped(y)
     and text.percent_encoded(x.kept, false) == text.percent_encoded(y.kept, false)
 }
 
@@ -126,7 +132,7 @@ pub proof fn start_has_spelling(field: Field, c: Char) {
       token = repeated_byte(u8(Int(c)), max(word.min_size, 1))
       starts_with_example(field, :text(token), token, c)
     }
-    :text(escaped) => {
+    :escaped(escaped) => {
       if escaped.stand_in is some(stand_in) {
         stand_ins_are_swapped("%25", stand_in)
         stand_ins_are_swapped("{c}0", stand_in)

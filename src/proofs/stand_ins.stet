@@ -87,15 +87,15 @@ pub proof fn swapping_only_adds_spaces(token: [u8], mark: u8) {
 
 // Escaping a whole text and then swapping its spaces is the same as writing it a byte at a time.
 pub proof fn swapping_writes(field: Field, text: [u8], keep: AsciiSet, mark: u8) {
-  require field.format is :text(escaped) and mark < 128 and every byte in text {
+  require field.format is :escaped(escaped) and mark < 128 and every byte in text {
     escaped.kept.has(byte) == (byte == ' ' or is_left_alone(byte, keep, mark))
   }
 
-  claim field.format is :text(escaped)
+  claim field.format is :escaped(escaped)
     and text.percent_encoded(escaped.kept, false).replace(" ", "{Char(mark)}")
       == written(text, keep, mark)
 
-  if field.format is :text(escaped) { each_byte_is_written(text, escaped.kept, keep, mark) }
+  if field.format is :escaped(escaped) { each_byte_is_written(text, escaped.kept, keep, mark) }
 }
 
 proof fn each_byte_is_written(text: [u8], kept: AsciiSet, keep: AsciiSet, mark: u8) {
