@@ -36,10 +36,7 @@ pub fn seem_alike(a: Field, b: Field) -> Bool {
 
   :choice(x) = a.format else return a.is_like(b)
   :choice(y) = b.format else return false
-  if x.starts.first() is some(c) { return y.starts.first() == c }
-
-  // If neither can start with anything, all their words are empty.
-  y.starts.is_empty() and x.words.size == y.words.size and x.listing == y.listing
+  x.is_like_once_checked(y)
 }
 
 // Whether the field's limits make sense: some value meets them, and all that do can be spelled.
@@ -154,11 +151,12 @@ pub fn Field.can_start(self, c: Char) -> Bool {
     :int(number) | :digits(number) => c.is_digit() or c == '-' and number.min < 0
     :word(word) => chars.is_member(c, word.alphabet)
     :escaped(escaped) => chars.is_member(c, escaped.alphabet)
-    :choice(Choice { starts, .. }) => starts.get(starts.partition_point(start => start < c)) == c
+    :choice(choice) => choice.can_start(c)
   }
 }
 
-// All the characters that a spelling of the field can start with.
+// All the characters that a spelling of the field can start with. A choice has one for each word
+// that isn't empty, in the words' order.
 pub fn Field.starts(self) -> List<Char> {
   claim every c: Char { result.has(c) == @may_start(c) }
 
@@ -168,7 +166,7 @@ pub fn Field.starts(self) -> List<Char> {
     }
     :word(word) => chars.members(word.alphabet)
     :escaped(escaped) => chars.members(escaped.alphabet)
-    :choice(Choice { words, .. }) => words.filter_map(word => chars.first_char(word))
+    :choice(Choice { words, .. }) => first_chars(words)
   }
 }
 
