@@ -5,6 +5,7 @@ pub module
 import ./src/checker
 import ./src/fields
 import ./src/meaning
+import ./src/mismatches
 import ./src/parser
 import ./src/parts
 import ./src/printer
@@ -39,8 +40,8 @@ pub type Misfit = printer.Misfit
 pub type Problem = printer.Problem
 
 // Why a text isn't parsed.
-pub type Mismatch = parser.Mismatch
-pub type Expected = parser.Expected
+pub type Mismatch = mismatches.Mismatch
+pub type Expected = mismatches.Expected
 
 // What a Misfit or a Mismatch says of a field.
 pub type FieldSummary = fields.FieldSummary

@@ -1,61 +1,20 @@
 // Turns text into values, in one pass from left to right that never goes back.
 
-import json
 import ./chars
-import ./fields { Field, FieldSummary }
+import ./fields { Field }
 import ./forks { Cursor, Step }
 import ./lookahead
 import ./meaning { fit, value_fits }
+import ./mismatches { Mismatch, Tried }
 import ./parts { Alternatives, Optional, Part, Repeated, Rest }
 import ./proofs/branches { Progress, after_cursor, names_of, step_reads }
-import ./proofs/weights { heaviest, part_weight, weight }
+import ./proofs/weights { part_weight, weight }
 import ./reading { after, after_items, after_literal, after_value, opens, opens_item }
 import ./soundness { is_sound, may_be_empty, part_is_sound, part_may_be_empty }
 import ./values { Chosen, Entry, Value, Values }
 
-// Why a text couldn't be parsed. `offset` counts the bytes before the part that didn't match, and
-// `expected` has all that the parser looked for there.
-pub data Mismatch { offset: Size, expected: List<Expected> }
-
-pub type Expected = literal(Text) | field(FieldSummary) | end
-
-Expected is Shown {
-  fn text(self) -> Text {
-    match self {
-      :literal(text) => json.quote(text)
-      :field(field) => "{field.name} ({field.description})"
-      :end => "the end of the text"
-    }
-  }
-}
-
-Mismatch is Shown {
-  fn text(self) -> Text {
-    "at byte {@offset}, expected {@expected.map(each => "{each}").join(" or ")}"
-  }
-}
-
-// What the parser looks for. It borrows from the template, so that a text that matches costs no
-// copies.
-type Sought =
-  | literal(Str)
-  | field(read Field)
-  | end
-  | branches  // This only marks that those after it are for several branches, and so may repeat.
-
-fn Sought.expected(self) -> Expected? {
-  match self {
-    :literal(text) => :literal(text)
-    :field(field) => {
-      :field(FieldSummary { name: field.name, description: field.spelling_description() })
-    }
-    :end => :end
-    :branches => none
-  }
-}
-
-// `passed` has what could have begun at `rest`, but didn't have to. It's only for the Mismatch.
-type Reader { size: Size, rest: Str, passed: List<Sought> = [] } where rest.size <= size
+// `tried` has what's been looked for at `rest`. It's only for the Mismatch.
+type Reader { size: Size, rest: Str, tried: Tried } where rest.size <= size
 
 // The parser never goes back, and only stands still at a part that can be empty.
 spec fn moved_on(before: Str, now: Str, may_stay: Bool) -> Bool {
@@ -77,9 +36,9 @@ pub fn parse(parts: [Part], text: Str) -> Values fails Mismatch {
     }
   }
 
-  var reader = Reader { size: text.size, rest: text }
+  var reader = Reader { size: text.size, rest: text, tried: Tried() }
   values = reader.read_parts(parts)
-  if not reader.rest.is_empty() { fail reader.mismatch(:end) }
+  if not reader.rest.is_empty() { fail reader.tried.mismatch_for(:end, reader.offset()) }
   values
 }
 
@@ -139,7 +98,7 @@ fn Reader.read_literal(edit self, text: Str) fails Mismatch {
     fails
   }
 
-  @move_to(@rest.strip_prefix(text) else fail @mismatch(:literal(text)))
+  @move_to(@rest.strip_prefix(text) else fail @tried.mismatch_for(:literal(text), @offset()))
 }
 
 fn Reader.read_field(edit self, field: Field) -> Value fails Mismatch {
@@ -156,8 +115,8 @@ fn Reader.read_field(edit self, field: Field) -> Value fails Mismatch {
     }
   }
 
-  (value, rest) = field.read(@rest) else fail @mismatch(:field(field))
-  if rest.size == @rest.size { @passed.push(:field(field)) }
+  (value, rest) = field.read(@rest) else fail @tried.mismatch_for(:field(field), @offset())
+  if rest.size == @rest.size { @tried.add(:field(field)) }
   @move_to(rest)
   value
 }
@@ -266,7 +225,7 @@ fn Reader.read_branch(edit self, alternatives: Alternatives) -> Value fails Mism
   var cursors = forks.start(alternatives.branches), shared = List<Value>()
   spec start = @rest.bytes
   proof branches.start_is_right(Progress { alternatives, start, cursors, shared, input: @rest })
-  add_next(edit @passed, cursors)
+  @tried.add_branches(cursors)
   loop {
     // Each step reads some of a literal, or adds a value.
     decreases (@rest.size, Size.largest() - shared.size)
@@ -276,7 +235,7 @@ fn Reader.read_branch(edit self, alternatives: Alternatives) -> Value fails Mism
 
     spec at = Progress { alternatives, start, cursors, shared, input: @rest }
     proof branches.some_branch_leads(at)
-    leader = cursors[pick(cursors, @rest) else fail @mismatch(none)]
+    leader = cursors[pick(cursors, @rest) else fail @tried.mismatch(@offset())]
     keep_followers(edit cursors, leader)
     proof branches.only_followers_matter(at, leader, cursors)
     spec picked = Progress { ..at, cursors }
@@ -293,7 +252,7 @@ fn Reader.read_branch(edit self, alternatives: Alternatives) -> Value fails Mism
     proof branches.step_stays_right(picked, leader, step, shared[at.shared.size..], now)
 
     // What's behind a field that was read as empty has been added already.
-    if @rest.size < size_before { add_next(edit @passed, cursors) }
+    if @rest.size < size_before { @tried.add_branches(cursors) }
   }
 }
 
@@ -356,7 +315,8 @@ fn Reader.read_step(edit self, take rest: Rest, step: Step) -> Value? fails Mism
     step_reads(rest, step, value, @rest) == after_literal(piece, @rest)
   }
 
-  @move_to(@rest.strip_prefix(piece) else fail @mismatch(none))
+  // What each branch has next is among what's been tried, so the piece isn't added.
+  @move_to(@rest.strip_prefix(piece) else fail @tried.mismatch(@offset()))
   none
 }
 
@@ -413,7 +373,7 @@ fn Reader.enters_item(edit self, separator: Str, body: [Part]) -> Bool {
 
   if separator.is_empty() { return @enters(body) }
   if chars.first_char(@rest) == chars.first_char(separator) { return true }
-  @passed.push(:literal(separator))
+  @tried.add(:literal(separator))
   false
 }
 
@@ -425,7 +385,7 @@ fn Reader.enters(edit self, parts: [Part]) -> Bool {
   claim result == opens(parts, @rest) and @rest == old @rest
 
   if chars.first_char(@rest) is some(c) and lookahead.can_start(parts, c) { return true }
-  add_beginnings(edit @passed, parts)
+  @tried.add_beginnings(parts)
   false
 }
 
@@ -433,85 +393,8 @@ fn Reader.move_to(edit self, rest: Str) {
   from rest
   proved require rest.size <= @rest.size
 
-  if rest.size < @rest.size { @passed.clear() }
+  if rest.size < @rest.size { @tried.clear() }
   @rest = rest
 }
 
-// Among branches, nothing more is `needed`, since `passed` has all that they could go on with.
-fn Reader.mismatch(self, needed: Sought?) -> Mismatch {
-  var expected = @passed.filter_map(sought => sought.expected())
-  if needed?.expected() is some(last) { expected.push(last) }
-  if @passed.any(sought => sought is :branches) { expected = Set.of(expected).into_list() }
-  Mismatch { offset: @size - @rest.size, expected }
-}
-
-// Adds each literal and field that a text of `parts` could begin with.
-fn add_beginnings(edit passed: List<Sought>, parts: [Part]) {
-  from parts
-  proved require is_sound(parts)
-
-  decreases (weight(parts), 0)
-
-  for part in parts {
-    match part {
-      :literal(text) => if not text.is_empty() { passed.push(:literal(text)) }
-      :field(field) => passed.push(:field(field))
-      // allow(deep-input): it goes no deeper than the template is nested.
-      :optional(_) | :repeated(_) => add_beginnings(edit passed, part.body())
-      :alternatives(alternatives) => {
-        cursors = forks.start(alternatives.branches)
-        proof branches.start_keeps_parts(cursors, alternatives)
-        add_next(edit passed, cursors)
-      }
-    }
-
-    if not lookahead.part_can_be_empty(part) { return }
-  }
-}
-
-// Adds what each of the branches has next. Before they fork, a literal only counts as far as they
-// all share it.
-fn add_next(edit passed: List<Sought>, take cursors: List<Cursor>) {
-  proved require forks.are_checked(cursors)
-  proved require every cursor in cursors { is_sound(cursor.rest.parts) }
-
-  decreases (heaviest(cursors), 1)
-
-  claim terminates
-
-  passed.push(:branches)
-  var left = cursors
-  while forks.shared_step(left) is some(step) {
-    decreases left[0].rest.parts.size
-    invariant forks.are_checked(left)  // So their choices still needn't be compared word by word.
-    invariant every cursor in left {
-      is_sound(cursor.rest.parts) and weight(cursor.rest.parts) <= heaviest(old cursors)
-    }
-
-    prove every cursor in left {
-      parts = forks.past_step(cursor.rest, step).parts
-      is_sound(parts) and weight(parts) <= weight(cursor.rest.parts)
-    } by {
-      branches.step_keeps_parts(cursor.rest, step)
-    }
-
-    first = left[0].rest
-    if step is :literal(size) { return passed.push(:literal(first.text[..size])) }
-    for cursor in left {
-      passed.push(:field(forks.next_field(cursor.rest) else panic("they share a field")))
-    }
-
-    if not lookahead.part_can_be_empty(first.parts[0]) { return }
-    spec before = left
-    left = forks.past(left, step)
-    proof forks.step_keeps_forks(left, before, step)
-  }
-
-  for cursor in left {
-    if cursor.rest.text.is_empty() {
-      add_beginnings(edit passed, cursor.rest.parts)
-    } else {
-      passed.push(:literal(cursor.rest.text))
-    }
-  }
-}
+fn Reader.offset(self) -> Size { @size - @rest.size }
