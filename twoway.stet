@@ -12,6 +12,7 @@ import ./src/printer
 import ./src/proofs/parsing
 import ./src/proofs/printing
 import ./src/proofs/round_trip
+import ./src/refusals
 import ./src/soundness
 import ./src/values
 
@@ -31,9 +32,9 @@ pub type Kind = values.Kind
 pub type NoSuchValue = values.NoSuchValue
 
 // Why a template is refused.
-pub type Refusal = checker.Refusal
-pub type Clash = checker.Clash
-pub type Place = checker.Place
+pub type Refusal = refusals.Refusal
+pub type Clash = refusals.Clash
+pub type Place = refusals.Place
 
 // Why values aren't printed.
 pub type Misfit = printer.Misfit

@@ -1,57 +1,11 @@
 // Decides whether a list of parts may become a template.
 
-import json
-import ./fields { Field }
 import ./forks { Cursor, way_may_start }
 import ./lookahead
 import ./parts { Branch, Part, Repeated }
-import ./proofs/weights { part_weight, weight }
+import ./places { branch_place, continued_place, fork_clash, limits_place, place, start_place }
+import ./refusals { Clash, Place, Refusal }
 import ./soundness { clashes, has_distinct_names, is_sound, items_clash, may_start, part_is_sound }
-
-// Points to one part of a template. The path has its index, after those of the parts and the
-// branches around it.
-pub data Place { path: List<Int>, description: Text }
-
-// Why a template was refused.
-pub type Refusal =
-  | invalid_limits(Place)  // This is also for a stand-in that isn't allowed.
-  | duplicate_name(Place)
-  | empty_body(Place)  // Its body can print as nothing, which would look as if it were left out.
-  | clash(Clash)
-  | no_branch(Place)
-  | same_end(Place, Place)  // Two branches could both end where they fork.
-
-// On seeing `character`, a parser couldn't tell whether it's for `first` or starts `second`.
-pub data Clash { first: Place, second: Place, character: Char }
-
-// How a stand-in's Place begins, and no other's can. A new case or field would break the patterns
-// in callers' programs, so this is all that tells its refusal from one for limits.
-const stand_in_words = "the stand-in"
-
-Place is Shown {
-  fn text(self) -> Text {
-    "{@description} (part {@path.map(index => "{index}").join(".")})"
-  }
-}
-
-Refusal is Shown {
-  fn text(self) -> Text {
-    match self {
-      :invalid_limits(place) if place.description.starts_with(stand_in_words) => {
-        "{place} must be \"+\", \"-\", \"_\" or \".\""
-      }
-      :invalid_limits(place) => "{place} has limits that can't be met"
-      :duplicate_name(place) => "{place} has the same name as a part before it"
-      :empty_body(place) => "{place} has a body that can be empty"
-      :clash(clash) => {
-        character = json.quote("{clash.character}")
-        "{character} could continue {clash.first} or start {clash.second}"
-      }
-      :no_branch(place) => "{place} must have at least one branch"
-      :same_end(first, second) => "{first} and {second} could both end after the same text"
-    }
-  }
-}
 
 // Checks `parts`, which are the body of the part at `outer`, or the whole template if that's empty.
 pub fn check_parts(parts: [Part], outer: [Int]) fails Refusal {
@@ -221,98 +175,4 @@ fn first_shared(continuations: [Char], starts: [Char]) -> Char? {
 
   known = Set.of(starts)
   continuations.first_where(c => known.has(c))
-}
-
-// ## Pointing to a clash
-
-// Points into a branch of each way, since `c` starts both.
-fn fork_clash(way: [Cursor], other_way: [Cursor], outer: [Int], c: Char) -> Clash {
-  proved require way_may_start(way, c) and way_may_start(other_way, c)
-
-  var (branch, first) = way_start_place(way, outer, c)
-  var (other_branch, second) = way_start_place(other_way, outer, c)
-  first.description = "the branch {branch} with {first.description}"
-  second.description = "{second.description} in the branch {other_branch}"
-  Clash { first, second, character: c }
-}
-
-// The name of a branch that lets `way` start with `c`, and the innermost part of it that does.
-fn way_start_place(way: [Cursor], outer: [Int], c: Char) -> (Text, Place) {
-  proved require way_may_start(way, c)
-
-  cursor = way.first_where(cursor => lookahead.rest_can_start(cursor.rest, c))
-    else panic("one of the branches can go on with c")
-
-  path = outer + [cursor.index]
-  found = if cursor.rest.text.is_empty() {
-    start_place(cursor.rest.parts, cursor.parts_passed(), path, c)
-  } else {
-    place(:literal(cursor.rest.text), path + [cursor.parts_passed() - 1])
-  }
-
-  (cursor.branch.name, found)
-}
-
-// The innermost part that lets `parts` start with `c`. They're counted from `first`.
-fn start_place(parts: [Part], first: Int, outer: [Int], c: Char) -> Place {
-  proved require may_start(parts, c) and first <= Size.largest()
-
-  claim terminates
-
-  index = parts.find_where(part => lookahead.part_can_start(part, c))
-    else panic("one of the parts can start with c")
-
-  part = parts[index]
-  path = outer + [first + index]
-  branches = part.branches()
-  if branches.find_where(branch => lookahead.can_start(branch.body, c)) is some(i) {
-    // allow(deep-input): as below.
-    start_place(branches[i].body, 0, path + [i], c)
-  } else if lookahead.can_start(part.body(), c) {
-    // allow(deep-input): it goes no deeper than the template is nested.
-    start_place(part.body(), 0, path, c)
-  } else {
-    place(part, path)
-  }
-}
-
-// The innermost part that would take `c` as more of `part`.
-fn continued_place(part: Part, path: [Int], c: Char) -> Place {
-  decreases (part_weight(part), 0)
-
-  claim terminates
-
-  for index, branch in part.branches() {
-    if continued_inside(branch.body, path + [index], c) is some(found) { return found }
-  }
-
-  continued_inside(part.body(), path, c) else place(part, path)
-}
-
-fn continued_inside(body: [Part], outer: [Int], c: Char) -> Place? {
-  decreases (weight(body), 1)
-
-  for index, part in reverse body {
-    if lookahead.part_continuations(part).has(c) {
-      // allow(deep-input): it goes no deeper than the template is nested.
-      return continued_place(part, outer + [index], c)
-    }
-
-    if not lookahead.part_can_be_empty(part) { break }
-  }
-
-  none
-}
-
-fn place(part: Part, path: [Int]) -> Place { Place { path, description: part.description() } }
-
-// A field with a stand-in has no other setting that could be wrong.
-fn limits_place(field: Field, path: [Int]) -> Place {
-  whole = place(:field(field), path)
-  stand_in = fields.stand_in_of(field) else return whole
-  Place { path, description: "{stand_in_words} {json.quote("{stand_in}")} of {whole.description}" }
-}
-
-fn branch_place(branch: Branch, index: Size, outer: [Int]) -> Place {
-  Place { path: outer + [index], description: "the branch {branch.name}" }
 }
