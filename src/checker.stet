@@ -1,9 +1,10 @@
 // Decides whether a list of parts may become a template.
 
+import ./fields
 import ./forks { Cursor, way_may_start }
 import ./lookahead
 import ./parts { Branch, Part, Repeated }
-import ./places { branch_place, continued_place, fork_clash, limits_place, place, start_place }
+import ./places { branch_place, continued_place, fork_clash, place, start_place }
 import ./refusals { Clash, Place, Refusal }
 import ./soundness { clashes, has_distinct_names, is_sound, items_clash, may_start, part_is_sound }
 
@@ -46,8 +47,9 @@ fn check_part(part: Part, path: [Int]) fails Refusal {
 
   match part {
     :literal(_) => {}
-    :field(field) => if not field.has_valid_limits() {
-      fail :invalid_limits(limits_place(field, path))
+    :field(field) => {
+      if fields.bad_stand_in(field) is some(c) { fail refusals.for_stand_in(c, place(part, path)) }
+      if not field.has_valid_limits() { fail :invalid_limits(place(part, path)) }
     }
     :optional(option) => {
       check_parts(option.body, path)

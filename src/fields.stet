@@ -40,6 +40,7 @@ pub fn seem_alike(a: Field, b: Field) -> Bool {
 }
 
 // Whether the field's limits make sense: some value meets them, and all that do can be spelled.
+// A text or a segment has none, so for those it's whether the stand-in is allowed.
 pub fn Field.has_valid_limits(self) -> Bool {
   claim result == @is_sound()
 
@@ -47,7 +48,7 @@ pub fn Field.has_valid_limits(self) -> Bool {
     :int(number) => number.min <= number.max and number.width >= 0
     :digits(number) => 0 <= number.min <= number.max and "{number.max}".size <= number.width
     :word(word) => 0 <= word.min_size <= word.max_size and word.alphabet != ascii_set("")
-    :escaped(escaped) => escaped.stand_in is none | some('+' | '-' | '_' | '.')
+    :escaped(_) => bad_stand_in(self) is none
     :choice(Choice { words, .. }) => not words.is_empty()
   }
 }

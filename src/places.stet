@@ -1,25 +1,16 @@
 // Finds the parts that a Refusal points to.
 
-import json
-import ./fields { Field }
 import ./forks { Cursor, way_may_start }
 import ./lookahead
 import ./parts { Branch, Part }
 import ./proofs/weights { part_weight, weight }
-import ./refusals { Clash, Place, stand_in_words }
+import ./refusals { Clash, Place }
 import ./soundness { may_start }
 
 pub fn place(part: Part, path: [Int]) -> Place { Place { path, description: part.description() } }
 
 pub fn branch_place(branch: Branch, index: Size, outer: [Int]) -> Place {
   Place { path: outer + [index], description: "the branch {branch.name}" }
-}
-
-// A field with a stand-in has no other setting that could be wrong.
-pub fn limits_place(field: Field, path: [Int]) -> Place {
-  whole = place(:field(field), path)
-  stand_in = fields.stand_in_of(field) else return whole
-  Place { path, description: "{stand_in_words} {json.quote("{stand_in}")} of {whole.description}" }
 }
 
 // ## Pointing to a clash

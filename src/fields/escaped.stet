@@ -2,6 +2,8 @@
 
 part of fields
 
+pub const allowed_stand_ins: [Char; 4] = ['+', '-', '_', '.']
+
 const always_kept = ascii_set_where(c => c.is_letter() or c.is_digit())
 const path_ends = ascii_set("?#")
 
@@ -30,7 +32,7 @@ fn covers_spellings(alphabet: AsciiSet, kept: AsciiSet, stand_in: Char?) -> Bool
 // Whether a stand-in that's allowed is read, and is printed for nothing but a space.
 fn swaps_safely(alphabet: AsciiSet, kept: AsciiSet, stand_in: Char?) -> Bool {
   every byte in u8(0)..128 {
-    not (stand_in == Char(byte) and byte is '+' | '-' | '_' | '.')
+    not (stand_in == Char(byte) and allowed_stand_ins.has(Char(byte)))
       or alphabet.has(byte) and not kept.has(byte)
   }
 }
@@ -62,8 +64,12 @@ fn Escaped.new(keep: AsciiSet, allowed: Texts, stand_in: Char?) -> Escaped {
 // A slash or a backslash starts another segment of a path, and a NUL cuts the path short.
 fn breaks_segment(byte: u8) -> Bool { byte is '/' | '\\' | 0 }
 
-pub fn stand_in_of(field: Field) -> Char? {
-  if field.format is :escaped(escaped) { escaped.stand_in } else { none }
+// The field's stand-in, if it has one that isn't allowed.
+pub fn bad_stand_in(field: Field) -> Char? {
+  claim (result is not none) == (field.format is :escaped(_) and not field.is_sound())
+
+  :escaped(Escaped { stand_in: some(c), .. }) = field.format else return none
+  if allowed_stand_ins.has(c) { none } else { c }
 }
 
 fn Escaped.has(self, text: Str) -> Bool {
