@@ -245,7 +245,7 @@ pub proof fn segment_holds_all_other_texts(
   claim twoway.segment(name, keep, stand_in) is :field(field)
     and field.name == name
     and field.is_sound() == is_allowed(stand_in)
-    and field.holds(value) == (value is :text(text) and stays_in_its_folder(text.bytes))
+    and field.holds(value) == (value is :text(text) and is_single_name(text.bytes))
 }
 
 pub proof fn segment_escapes_all_but_what_it_keeps(name: Str, keep: AsciiSet, text: Text) {
@@ -257,7 +257,7 @@ pub proof fn segment_escapes_all_but_what_it_keeps(name: Str, keep: AsciiSet, te
 }
 
 pub proof fn segment_prints_as_text_does(name: Str, keep: AsciiSet, text: Text) {
-  require stays_in_its_folder(text)
+  require is_single_name(text)
 
   claim twoway.segment(name, keep) is :field(field)
     and twoway.text(name, keep) is :field(usual)
@@ -279,11 +279,11 @@ pub proof fn segment_reads_only_what_it_keeps(name: Str, keep: AsciiSet, text: T
         and every byte in token { segment_keeps(byte, keep) or byte == '%' })
 }
 
-// The harm to rule out: neither a segment's value nor its spelling, taken whole, leads to another
+// The harm to rule out: a segment's value or its spelling, taken whole, is a path or names a
 // folder, even for a reader that undoes escapes but knows nothing of stand-ins. All that's printed
-// or parsed is a spelling, so this covers both directions. A browser may not take it whole, and the
-// next law covers that for printing alone.
-pub proof fn segment_never_leaves_its_folder(
+// or parsed is a spelling, so this covers both directions. It says nothing of a browser, which cuts
+// the spelling "..#" down to "..". The next law covers that, for printing alone.
+pub proof fn segment_is_a_single_name_however_spelled(
   name: Str,
   keep: AsciiSet,
   stand_in: Char?,
@@ -295,10 +295,10 @@ pub proof fn segment_never_leaves_its_folder(
   claim twoway.segment(name, keep, stand_in) is :field(field)
     and if field.spells(value, token) {
       value is :text(text)
-        and stays_in_its_folder(text.bytes)
-        and stays_in_its_folder(token)
+        and is_single_name(text.bytes)
+        and is_single_name(token)
         and token.percent_decoded(false) is some(seen)
-        and stays_in_its_folder(seen)
+        and is_single_name(seen)
     }
 
   if stand_in is some(c) { fields.swapping_only_adds_spaces(token, u8(Int(c))) }
@@ -347,7 +347,7 @@ pub proof fn text_prints_its_stand_in(
 }
 
 pub proof fn segment_prints_its_stand_in(name: Str, keep: AsciiSet, mark: u8, text: Text) {
-  require is_allowed(Char(mark)), stays_in_its_folder(text)
+  require is_allowed(Char(mark)), is_single_name(text)
 
   spec usual = written(text, keep, mark)
 
@@ -393,7 +393,7 @@ pub proof fn segment_reads_its_stand_in(
   claim twoway.segment(name, keep, Char(mark)) is :field(field)
     and field.spells(:text(text), token)
       == (field.holds(:text(text))
-        and not is_dots_to_a_browser(token)
+        and not decodes_to_dots(token)
         and swapped(token, mark, ' ').percent_decoded(false) == some(text.bytes)
         and every byte in token { segment_keeps(byte, keep) or byte == '%' or byte == mark })
 }
@@ -423,7 +423,8 @@ pub proof fn old_links_still_read(
 
 spec fn is_allowed(stand_in: Char?) -> Bool { stand_in is none | some('+' | '-' | '_' | '.') }
 
-spec fn is_dots_to_a_browser(token: [u8]) -> Bool {
+// Whether the whole token is "." or "..", once its escapes are undone.
+spec fn decodes_to_dots(token: [u8]) -> Bool {
   token.percent_decoded(false) is some(seen) and (seen == "." or seen == "..")
 }
 
@@ -444,6 +445,7 @@ spec fn segment_keeps(byte: u8, keep: AsciiSet) -> Bool {
   is_alphanumeric(byte) or keep.has(byte) and byte != '%' and not breaks_a_path(byte)
 }
 
-spec fn stays_in_its_folder(name: [u8]) -> Bool {
+// Whether it isn't empty, "." or "..", and has no slash, backslash or NUL.
+spec fn is_single_name(name: [u8]) -> Bool {
   not name.any(byte => breaks_a_path(byte)) and (name.size > 2 or name.any(byte => byte != '.'))
 }

@@ -102,7 +102,7 @@ fn check_forks(take cursors: List<Cursor>, path: [Int]) fails Refusal {
 
   decreases cursors.size
 
-  claim succeeds == forks.all_settled(old cursors)
+  claim succeeds == forks.pass_fork_check(old cursors)
   claim terminates
 
   ways = forks.ways(cursors)

@@ -28,9 +28,9 @@ pub fn Field.is_like(self, other: Field) -> Bool {
   @format == other.format
 }
 
-// A quick `is_like`, which doesn't go through a choice's words. It's only wrong about two choices
-// that can start with the same character, and those would clash at a fork.
-pub fn seem_alike(a: Field, b: Field) -> Bool {
+// A quick `is_like` for the parser, which doesn't go through a choice's words. It's only wrong
+// about two choices that can start with the same character, and the check refuses those at a fork.
+pub fn is_like_once_checked(a: Field, b: Field) -> Bool {
   claim result == a.has_settings_of(b)
     or result and any c: Char { a.may_start(c) and b.may_start(c) }
 

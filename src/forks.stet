@@ -5,7 +5,7 @@ part proofs/forks
 import ./chars
 import ./fields { Field }
 import ./parts { Branch, Part, Rest }
-import ./sharing { at_fork, past_next, settled, share_next, whole }
+import ./sharing { at_fork, past_next, normalised, share_next, whole }
 import ./soundness { differ_next, fork_continues, fork_is_settled, may_end, rest_may_start }
 
 // A place in the branch at `index` among some alternatives.
@@ -22,7 +22,7 @@ pub fn start(branches: [Branch]) -> List<Cursor> {
   from branches
 
   claim are_at_start(result, branches) and are_distinct(result)
-  claim all_settled(result) == soundness.are_told_apart(branches)
+  claim pass_fork_check(result) == soundness.are_told_apart(branches)
   claim every c: Char {
     some_continues(result, c) == soundness.some_fork_continues(branches, c)
   }
@@ -36,7 +36,7 @@ pub fn start(branches: [Branch]) -> List<Cursor> {
 fn rest_of(text: Str, parts: [Part]) -> Rest {
   from text, parts
 
-  claim result == settled(Rest { text, parts })
+  claim result == normalised(Rest { text, parts })
 
   var rest = Rest { text, parts }
   while rest.text.is_empty() and rest.parts.size > 0 {
@@ -47,22 +47,27 @@ fn rest_of(text: Str, parts: [Part]) -> Rest {
   rest
 }
 
-// Whether the two share their next character, or their next field.
+// Whether the two share their next character, or their next field. This is for building a template,
+// when nothing is known of the branches yet.
 fn begin_alike(a: Rest, b: Rest) -> Bool {
   claim result == share_next(a, b)
 
-  if chars.first_char(a.text) is some(c) { return chars.first_char(b.text) == c }
-  next_field(a) is some(field) and next_field(b) is some(other) and field.is_like(other)
+  begin_alike_by(a, b, (field, other) => field.is_like(other))
 }
 
-// The same for branches that have passed the check, whose choices needn't be compared word by word.
-pub fn go_together(a: Rest, b: Rest) -> Bool {
+// The same answer for parsing. The branches have passed the check by then, so their choices needn't
+// be compared word by word.
+pub fn begin_alike_once_checked(a: Rest, b: Rest) -> Bool {
   proved require a == b or fork_is_settled(a, b)
 
   claim result == share_next(a, b)
 
+  begin_alike_by(a, b, (field, other) => fields.is_like_once_checked(field, other))
+}
+
+inline fn begin_alike_by(a: Rest, b: Rest, are_alike: fn(Field, Field) -> Bool) -> Bool {
   if chars.first_char(a.text) is some(c) { return chars.first_char(b.text) == c }
-  next_field(a) is some(field) and next_field(b) is some(other) and fields.seem_alike(field, other)
+  next_field(a) is some(field) and next_field(b) is some(other) and are_alike(field, other)
 }
 
 pub fn next_field(take rest: Rest) -> read Field? {
@@ -72,7 +77,7 @@ pub fn next_field(take rest: Rest) -> read Field? {
 // The next step of branches that have passed the check. It's none at a fork, and if there aren't
 // two of them.
 pub fn shared_step(cursors: [Cursor]) -> Step? {
-  proved require are_checked(cursors)
+  proved require can_be_compared_quickly(cursors)
 
   claim if result is some(step) {
     cursors.size >= 2 and all_take(cursors, step)
@@ -82,7 +87,11 @@ pub fn shared_step(cursors: [Cursor]) -> Step? {
 
   if cursors.size < 2 { return none }
   first = cursors[0].rest
-  if cursors.all(cursor => go_together(first, cursor.rest)) { next_step(cursors) } else { none }
+  if cursors.all(cursor => begin_alike_once_checked(first, cursor.rest)) {
+    next_step(cursors)
+  } else {
+    none
+  }
 }
 
 // The field that all the cursors have next, or as much as they share of the literals that they're
@@ -131,8 +140,8 @@ pub fn ways(take cursors: List<Cursor>) -> List<List<Cursor>> {
   proved require are_distinct(cursors)
 
   claim every way in result { are_distinct(way) and way.size < (old cursors).size }
-  claim all_settled(old cursors)
-    == (ways_differ(result) and every way in result { all_settled(way) })
+  claim pass_fork_check(old cursors)
+    == (ways_differ(result) and every way in result { pass_fork_check(way) })
   claim every c: Char {
     some_continues(old cursors, c)
       == (ways_continue(result, c) or any way in result { some_continues(way, c) })

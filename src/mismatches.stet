@@ -88,7 +88,7 @@ pub fn Tried.add_beginnings(edit self, parts: [Part]) {
 // Adds what each of the branches has next. Before they fork, a literal only counts as far as they
 // all share it.
 pub fn Tried.add_branches(edit self, take cursors: List<Cursor>) {
-  proved require forks.are_checked(cursors)
+  proved require forks.can_be_compared_quickly(cursors)
   proved require every cursor in cursors { is_sound(cursor.rest.parts) }
 
   decreases (heaviest(cursors), 1)
@@ -99,7 +99,9 @@ pub fn Tried.add_branches(edit self, take cursors: List<Cursor>) {
   var left = cursors
   while forks.shared_step(left) is some(step) {
     decreases left[0].rest.parts.size
-    invariant forks.are_checked(left)  // So their choices still needn't be compared word by word.
+
+    // So their choices still needn't be compared word by word.
+    invariant forks.can_be_compared_quickly(left)
     invariant every cursor in left {
       is_sound(cursor.rest.parts) and weight(cursor.rest.parts) <= heaviest(old cursors)
     }

@@ -276,7 +276,7 @@ fn pick(cursors: [Cursor], input: Str) -> Size? {
 
 // Drops the branches that fork from the leader here.
 fn keep_followers(edit cursors: List<Cursor>, leader: Cursor) {
-  proved require forks.are_checked(cursors) and cursors.has(leader)
+  proved require forks.can_be_compared_quickly(cursors) and cursors.has(leader)
 
   claim every cursor in cursors {
     (old cursors).has(cursor) and branches.follows(cursor, leader)
@@ -285,7 +285,7 @@ fn keep_followers(edit cursors: List<Cursor>, leader: Cursor) {
   claim every cursor in old cursors { cursors.has(cursor) or not branches.follows(cursor, leader) }
 
   cursors.retain(cursor => {
-    cursor.index == leader.index or forks.go_together(leader.rest, cursor.rest)
+    cursor.index == leader.index or forks.begin_alike_once_checked(leader.rest, cursor.rest)
   })
 }
 

@@ -4,7 +4,7 @@
 import ./chars { lead }
 import ./parts { Branch, Rest }
 
-pub spec fn whole(branch: Branch) -> Rest { settled(Rest { text: "", parts: branch.body }) }
+pub spec fn whole(branch: Branch) -> Rest { normalised(Rest { text: "", parts: branch.body }) }
 
 // What's left of `own`, once the beginning that it shares with `other` is set aside.
 pub spec fn at_fork(own: Rest, other: Rest) -> Rest {
@@ -25,22 +25,22 @@ pub spec fn share_next(a: Rest, b: Rest) -> Bool {
 // What's left after the next character of a literal, or else after the next part.
 pub spec fn past_next(rest: Rest) -> Rest {
   if rest.text.size > 0 {
-    settled(Rest { ..rest, text: rest.text[utf8_width(rest.text[0])..] })
+    normalised(Rest { ..rest, text: rest.text[utf8_width(rest.text[0])..] })
   } else if rest.parts.size > 0 {
-    settled(Rest { ..rest, parts: rest.parts[1..] })
+    normalised(Rest { ..rest, parts: rest.parts[1..] })
   } else {
     rest
   }
 }
 
 // The same rest, with its next character in `text` if that comes from a literal.
-pub spec fn settled(rest: Rest) -> Rest {
+pub spec fn normalised(rest: Rest) -> Rest {
   decreases rest.parts.size
 
   claim result == rest or result.parts.size < rest.parts.size
 
   if rest.text.size == 0 and rest.parts.first() is some(:literal(text)) {
-    settled(Rest { text, parts: rest.parts[1..] })
+    normalised(Rest { text, parts: rest.parts[1..] })
   } else {
     rest
   }

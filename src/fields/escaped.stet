@@ -99,7 +99,7 @@ fn links_to_a_folder(token: [u8]) -> Bool {
 
   path = token[..token.find_in(path_ends) else token.size]
 
-  // Nearly every name is settled here, without being copied.
+  // Nearly every name is judged here, without being copied.
   if path.any(byte => byte > ' ' and byte is not '.' | '%' | '2' | 'E' | 'e') { return false }
   path.filter(byte => byte > ' ').percent_decode() is some(seen)
     and (seen == "" or seen == "." or seen == "..")

@@ -2,16 +2,16 @@
 
 import ../chars { lead }
 import ../forks {
-  Cursor, Step, all_settled, all_take, are_at_start, are_past, both_take, past_step,
+  Cursor, Step, pass_fork_check, all_take, are_at_start, are_past, both_take, past_step,
 }
 import ../meaning { branch_index, value_fits }
 import ../parts { Alternatives, Part, Rest }
 import ../reading { after_rest, after_value, has_no_rival, is_rival, opens_rest }
-import ../sharing { past_next, settled, share_next }
+import ../sharing { past_next, normalised, share_next }
 import ../soundness { fork_is_settled, is_sound, may_end, part_is_sound }
 import ../values { Chosen, Entry, Value }
 import ./parsing
-import ./round_trip { reading_is_foreseen, settling_keeps_reading }
+import ./round_trip { reading_is_foreseen, normalising_keeps_reading }
 import ./weights { heaviest, part_weight, weight }
 
 // Where the parser has got to in some alternatives, which began at `start`.
@@ -29,7 +29,7 @@ pub spec fn Progress.is_right(self) -> Bool {
 }
 
 spec fn Progress.is_in_order(self) -> Bool {
-  all_settled(@cursors) and are_unique(@cursors) and every cursor in @cursors {
+  pass_fork_check(@cursors) and are_unique(@cursors) and every cursor in @cursors {
     is_sound(cursor.rest.parts)
       and weight(cursor.rest.parts) < part_weight(:alternatives(@alternatives))
       and has_passed_fields(cursor, @shared.size)
@@ -100,7 +100,7 @@ pub spec fn begin_with(entries: [Entry], names: [Text], values: [Value]) -> Bool
 
 pub proof fn start_is_right(at: Progress) {
   require part_is_sound(:alternatives(at.alternatives))
-  require are_at_start(at.cursors, at.alternatives.branches), all_settled(at.cursors)
+  require are_at_start(at.cursors, at.alternatives.branches), pass_fork_check(at.cursors)
   require at.shared.size == 0, at.input == at.start
 
   claim at.is_right()
@@ -111,12 +111,12 @@ pub proof fn start_is_right(at: Progress) {
       and weight(cursor.rest.parts) < part_weight(:alternatives(at.alternatives))
       and has_passed_fields(cursor, 0)
   } by {
-    settling_keeps_parts(Rest { text: "", parts: cursor.branch.body })
+    normalising_keeps_parts(Rest { text: "", parts: cursor.branch.body })
   }
 
   prove every chosen: Chosen { at.whole_reading(chosen) == at.reading(chosen) } by {
     if branch_index(at.alternatives, chosen.name) is some(i) {
-      settling_keeps_reading(
+      normalising_keeps_reading(
         Rest { text: "", parts: branches[i].body },
         chosen.values.entries,
         at.input,
@@ -135,19 +135,19 @@ pub proof fn start_keeps_parts(cursors: [Cursor], alternatives: Alternatives) {
     is_sound(cursor.rest.parts)
       and weight(cursor.rest.parts) < part_weight(:alternatives(alternatives))
   } by {
-    settling_keeps_parts(Rest { text: "", parts: cursor.branch.body })
+    normalising_keeps_parts(Rest { text: "", parts: cursor.branch.body })
   }
 }
 
-proof fn settling_keeps_parts(rest: Rest) {
+proof fn normalising_keeps_parts(rest: Rest) {
   decreases rest.parts.size
 
-  claim names_of(settled(rest).parts) == names_of(rest.parts)
-  claim weight(settled(rest).parts) <= weight(rest.parts)
-  claim if is_sound(rest.parts) { is_sound(settled(rest).parts) }
+  claim names_of(normalised(rest).parts) == names_of(rest.parts)
+  claim weight(normalised(rest).parts) <= weight(rest.parts)
+  claim if is_sound(rest.parts) { is_sound(normalised(rest).parts) }
 
   if rest.text.size == 0 and rest.parts.first() is some(:literal(text)) {
-    settling_keeps_parts(Rest { text, parts: rest.parts[1..] })
+    normalising_keeps_parts(Rest { text, parts: rest.parts[1..] })
   }
 }
 
@@ -374,8 +374,8 @@ pub proof fn step_keeps_parts(rest: Rest, step: Step) {
   }
 
   match step {
-    :literal(size) => settling_keeps_parts(Rest { ..rest, text: rest.text[size..] })
-    :field => settling_keeps_parts(Rest { ..rest, parts: rest.parts[1..] })
+    :literal(size) => normalising_keeps_parts(Rest { ..rest, text: rest.text[size..] })
+    :field => normalising_keeps_parts(Rest { ..rest, parts: rest.parts[1..] })
   }
 }
 
@@ -431,8 +431,8 @@ proof fn step_keeps_reading(
   left = entries[shared.size + added.size..]
   match step {
     :literal(size) =>
-      settling_keeps_reading(Rest { ..own.rest, text: own.rest.text[size..] }, left, rest)
-    :field => settling_keeps_reading(Rest { ..own.rest, parts: own.rest.parts[1..] }, left, rest)
+      normalising_keeps_reading(Rest { ..own.rest, text: own.rest.text[size..] }, left, rest)
+    :field => normalising_keeps_reading(Rest { ..own.rest, parts: own.rest.parts[1..] }, left, rest)
   }
 }
 

@@ -14,14 +14,16 @@ pub spec fn are_distinct(cursors: [Cursor]) -> Bool {
   }
 }
 
-pub spec fn all_settled(cursors: [Cursor]) -> Bool {
+// What the checker decides: every two of the branches are told apart where they fork.
+pub spec fn pass_fork_check(cursors: [Cursor]) -> Bool {
   every a in cursors {
     every b in cursors { a.index == b.index or fork_is_settled(a.rest, b.rest) }
   }
 }
 
-// As `all_settled`, but without counting on the indexes to differ.
-pub spec fn are_checked(cursors: [Cursor]) -> Bool {
+// What the parser needs for `begin_alike_once_checked`. It's as `pass_fork_check`, but doesn't
+// count on the indexes to differ.
+pub spec fn can_be_compared_quickly(cursors: [Cursor]) -> Bool {
   every a in cursors {
     every b in cursors { a.rest == b.rest or fork_is_settled(a.rest, b.rest) }
   }
@@ -53,7 +55,7 @@ pub spec fn all_take(cursors: [Cursor], step: Step) -> Bool {
 
 pub spec fn past_step(rest: Rest, step: Step) -> Rest {
   if step is :literal(size) and rest.text.is_boundary(size) {
-    settled(Rest { ..rest, text: rest.text[size..] })
+    normalised(Rest { ..rest, text: rest.text[size..] })
   } else {
     past_next(rest)
   }
@@ -124,7 +126,7 @@ pub proof fn step_keeps_forks(now: [Cursor], before: [Cursor], step: Step) {
 pub proof fn alike_forks_agree(now: [Cursor], before: [Cursor]) {
   require fork_alike(now, before)
 
-  claim all_settled(now) == all_settled(before)
+  claim pass_fork_check(now) == pass_fork_check(before)
   claim every c: Char { some_continues(now, c) == some_continues(before, c) }
 }
 
@@ -193,7 +195,8 @@ pub spec fn ways_continue(ways: [List<Cursor>], c: Char) -> Bool {
 proof fn groups_cover_forks(cursors: [Cursor], ways: [List<Cursor>]) {
   require are_groups(ways, cursors)
 
-  claim all_settled(cursors) == (ways_differ(ways) and every way in ways { all_settled(way) })
+  claim pass_fork_check(cursors)
+    == (ways_differ(ways) and every way in ways { pass_fork_check(way) })
   claim every c: Char {
     some_continues(cursors, c)
       == (ways_continue(ways, c) or any way in ways { some_continues(way, c) })

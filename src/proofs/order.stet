@@ -5,7 +5,7 @@ import ../meaning {
   value_text,
 }
 import ../parts { Branch, Part, Repeated, Rest }
-import ../sharing { at_fork, past_next, settled, share_next, whole }
+import ../sharing { at_fork, past_next, normalised, share_next, whole }
 import ../soundness {
   are_told_apart, clashes, fork_continues, fork_is_settled, have_distinct_names, is_sound,
   items_clash, may_be_empty, may_continue, may_end, may_start, part_is_sound, part_may_be_empty,
@@ -133,15 +133,18 @@ spec fn rest_reordered(a: Rest, b: Rest) -> Bool {
   a.text == b.text and reordered(a.parts, b.parts)
 }
 
-proof fn same_settling(a: Rest, b: Rest) {
+proof fn normalising_keeps_reordered(a: Rest, b: Rest) {
   require rest_reordered(a, b)
 
   decreases a.parts.size
 
-  claim rest_reordered(settled(a), settled(b))
+  claim rest_reordered(normalised(a), normalised(b))
 
   if a.text.size == 0 and a.parts.first() is some(:literal(text)) {
-    same_settling(Rest { text, parts: a.parts[1..] }, Rest { text, parts: b.parts[1..] })
+    normalising_keeps_reordered(
+      Rest { text, parts: a.parts[1..] },
+      Rest { text, parts: b.parts[1..] },
+    )
   }
 }
 
@@ -152,9 +155,12 @@ proof fn same_next(a: Rest, b: Rest) {
 
   if a.text.size > 0 {
     text = a.text[utf8_width(a.text[0])..]
-    same_settling(Rest { ..a, text }, Rest { ..b, text })
+    normalising_keeps_reordered(Rest { ..a, text }, Rest { ..b, text })
   } else if a.parts.size > 0 {
-    same_settling(Rest { ..a, parts: a.parts[1..] }, Rest { ..b, parts: b.parts[1..] })
+    normalising_keeps_reordered(
+      Rest { ..a, parts: a.parts[1..] },
+      Rest { ..b, parts: b.parts[1..] },
+    )
   }
 }
 
@@ -180,8 +186,8 @@ proof fn same_ways_on(p: Branch, q: Branch, r: Branch, s: Branch) {
 
   claim may_end(a) == may_end(b) and every c: Char { rest_may_start(a, c) == rest_may_start(b, c) }
 
-  same_settling(Rest { text: "", parts: p.body }, Rest { text: "", parts: q.body })
-  same_settling(Rest { text: "", parts: r.body }, Rest { text: "", parts: s.body })
+  normalising_keeps_reordered(Rest { text: "", parts: p.body }, Rest { text: "", parts: q.body })
+  normalising_keeps_reordered(Rest { text: "", parts: r.body }, Rest { text: "", parts: s.body })
   same_fork(whole(p), whole(q), whole(r), whole(s))
   same_starts(a.parts, b.parts, 'a')
 }

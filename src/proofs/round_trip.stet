@@ -7,7 +7,7 @@ import ../chars { lead, text_has_lead }
 import ../fields
 import ../meaning { branch_index, gap, spells, spells_items, spells_value }
 import ../parts { Part, Repeated, Rest }
-import ../sharing { past_next, settled, share_next, whole }
+import ../sharing { past_next, normalised, share_next, whole }
 import ./parsing
 import ../reading {
   after, after_items, after_rest, after_value, is_rival, next_size, opens, opens_item, opens_rest,
@@ -64,7 +64,7 @@ proof fn value_reads_back(part: Part, value: Value, text: [u8], rest: [u8]) {
     i = branch_index(alternatives, chosen.name) else return
     entries = chosen.values.entries
     parts_read_back(branches[i].body, entries, text, rest)
-    settling_keeps_reading(Rest { text: "", parts: branches[i].body }, entries, text + rest)
+    normalising_keeps_reading(Rest { text: "", parts: branches[i].body }, entries, text + rest)
     prove every j in 0..branches.size {
       if j != i {
         not is_rival(whole(branches[j]), whole(branches[i]), text + rest)
@@ -93,22 +93,22 @@ proof fn no_rival(other: Rest, own: Rest, entries: [Entry], input: [u8], rest: [
   following = input[next_size(own, input)..]
   if own.text.size > 0 {
     left = Rest { ..own, text: own.text[utf8_width(own.text[0])..] }
-    settling_keeps_reading(left, entries, following)
+    normalising_keeps_reading(left, entries, following)
     no_rival(past_next(other), past_next(own), entries, following, rest)
   } else {
-    settling_keeps_reading(Rest { ..own, parts: own.parts[1..] }, entries[1..], following)
+    normalising_keeps_reading(Rest { ..own, parts: own.parts[1..] }, entries[1..], following)
     no_rival(past_next(other), past_next(own), entries[1..], following, rest)
   }
 }
 
-pub proof fn settling_keeps_reading(rest: Rest, entries: [Entry], input: [u8]) {
+pub proof fn normalising_keeps_reading(rest: Rest, entries: [Entry], input: [u8]) {
   decreases rest.parts.size
 
-  claim after_rest(settled(rest), entries, input) == after_rest(rest, entries, input)
-  claim if is_sound(rest.parts) { is_sound(settled(rest).parts) }
+  claim after_rest(normalised(rest), entries, input) == after_rest(rest, entries, input)
+  claim if is_sound(rest.parts) { is_sound(normalised(rest).parts) }
 
   if rest.text.size == 0 and rest.parts.first() is some(:literal(text)) {
-    settling_keeps_reading(Rest { text, parts: rest.parts[1..] }, entries, input)
+    normalising_keeps_reading(Rest { text, parts: rest.parts[1..] }, entries, input)
   }
 }
 
