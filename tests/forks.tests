@@ -168,6 +168,13 @@ test "choices of only empty words are shared if they have as many" {
   })
 }
 
+test "large choices that differ only in their last word aren't shared" {
+  words = List.filled_by(19_999, i => "GENE{i}")
+  a = [choice("gene", words + ["GENE19999"]), literal("_a")]
+  b = [choice("gene", words + ["GENE"]), literal("_b")]
+  expect Template([pair(a, b)]) fails :clash(_)
+}
+
 test "sharing stops at an option, a repetition or inner alternatives" {
   dash = each(
     optional("dash", [literal("-")]),
