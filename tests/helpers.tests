@@ -1,6 +1,14 @@
 import twoway { Misfit, Mismatch, Part, Template, Values }
 
-// Each of these returns what a user would be told.
+// The values of a template that has just one field.
+pub fn one_text(name: Str, text: Str) -> Values { Values().with_text(name, text) }
+
+pub fn expect_both_ways(template: Template, values: Values, spelling: Str) {
+  expect template.print_values(values) == spelling
+  expect template.parse_values(spelling) == values
+}
+
+// ## What a user would be told
 
 pub fn verdict(parts: List<Part>) -> Text {
   _ = Template(parts) catch e { return "{e}" }

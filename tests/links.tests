@@ -2,19 +2,13 @@
 
 import twoway { Template, Values, literal, segment }
 import url
+import ./helpers { expect_both_ways, one_text }
 import ./shapes { all_texts, is_segment, segment_spelling }
 
 const folder = "/users/bob/"
 
 fn in_folder(keep: Str, stand_in: Char? = none) -> Template {
   Template([literal(folder), segment("name", ascii_set_where(c => keep.has(c)), stand_in)])
-}
-
-fn name(text: Str) -> Values { Values().with_text("name", text) }
-
-fn expect_both_ways(template: Template, text: Str, spelling: Str) {
-  expect template.print_values(name(text)) == "{folder}{spelling}"
-  expect template.parse_values("{folder}{spelling}") == name(text)
 }
 
 test "a segment keeps nothing where a browser would cut it down to dots, or to nothing" {
@@ -27,27 +21,27 @@ test "a segment keeps nothing where a browser would cut it down to dots, or to n
     (".\t", ".\t.", "%2E%09%2E"),
   )
 
-  expect_both_ways(in_folder(keep), text, spelling)
+  expect_both_ways(in_folder(keep), one_text("name", text), "{folder}{spelling}")
 }
 
 test "any other value is printed with what the segment keeps" {
   (keep, text) = each((". ", "my file.txt"), (". ", "..."), ("#", "plate#3"))
-  expect_both_ways(in_folder(keep), text, text)
+  expect_both_ways(in_folder(keep), one_text("name", text), "{folder}{text}")
 }
 
 test "it's the spelling with its stand-ins that's judged" {
-  expect_both_ways(in_folder("#", '.'), "  #", "%20%20%23")
-  expect_both_ways(in_folder("#", '+'), "  #", "++#")
-  expect_both_ways(in_folder("#", '+'), "#a b", "%23a%20b")
+  expect_both_ways(in_folder("#", '.'), one_text("name", "  #"), "{folder}%20%20%23")
+  expect_both_ways(in_folder("#", '+'), one_text("name", "  #"), "{folder}++#")
+  expect_both_ways(in_folder("#", '+'), one_text("name", "#a b"), "{folder}%23a%20b")
 }
 
 test "a spelling that's no longer printed is still read" {
   (keep, text) = each((". ", ".. "), ("#", "#3"))
-  expect in_folder(keep).parse_values("{folder}{text}") == name(text)
+  expect in_folder(keep).parse_values("{folder}{text}") == one_text("name", text)
 }
 
 test "a kept colon is printed as it is, so a relative link needs ./ in front" {
-  script = name("javascript:go")
+  script = one_text("name", "javascript:go")
   expect Template([segment("name", ":")]).print_values(script) == "javascript:go"
 
   link = Template([literal("./"), segment("name", ":")]).print_values(script)
@@ -66,8 +60,9 @@ fn expect_links_stay_inside(keep: Str, stand_in: Char?, texts: [Text]) {
   template = in_folder(keep, stand_in)
   for text in texts {
     if not is_segment(text) { continue }
-    link = template.print_values(name(text))
-    expect_both_ways(template, text, segment_spelling(text, keep, stand_in))
+    values = one_text("name", text)
+    link = template.print_values(values)
+    expect_both_ways(template, values, "{folder}{segment_spelling(text, keep, stand_in)}")
     for path in [followed(link), followed("{link}/edit")] {
       expect path.strip_prefix(folder) is some(inside) and inside.cut('/').0 != ""
     }

@@ -1,7 +1,7 @@
 // A segment is text that's one step of a path. links.tests has what a browser makes of it.
 
 import twoway { FieldSummary, Misfit, Mismatch, Template, Values, literal, repeated, segment, text }
-import ./helpers { misfit, printed, reprinted, verdict }
+import ./helpers { expect_both_ways, misfit, one_text, printed, reprinted, verdict }
 import ./shapes { all_texts, field_value, is_segment }
 
 const rule = `a segment that isn't empty, "." or ".." and has no slash, backslash or NUL`
@@ -9,10 +9,8 @@ const rule = `a segment that isn't empty, "." or ".." and has no slash, backslas
 const posts = Template([literal("/users/"), segment("author", ascii_set(".-_")), literal("/posts")])
 const files = Template([literal("/files/"), repeated("path", [segment("name", ".")], "/", min: 1)])
 
-fn author(name: Str) -> Values { Values().with_text("author", name) }
-
 fn path(names: [Str]) -> Values {
-  Values().with_repeated("path", names.map(name => Values().with_text("name", name)))
+  Values().with_repeated("path", names.map(name => one_text("name", name)))
 }
 
 test "a segment is escaped as text is, and reads back" {
@@ -25,12 +23,11 @@ test "a segment is escaped as text is, and reads back" {
     ("CON", "CON"),
   )
 
-  expect posts.print_values(author(name)) == "/users/{spelling}/posts"
-  expect posts.parse_values("/users/{spelling}/posts") == author(name)
+  expect_both_ways(posts, one_text("author", name), "/users/{spelling}/posts")
 }
 
 test "a value that isn't a segment is a misfit, which gives the rule" {
-  values = author(each(".", "..", "", "AC/DC", `a\b`, "a\0"))
+  values = one_text("author", each(".", "..", "", "AC/DC", `a\b`, "a\0"))
   summary = FieldSummary { name: "author", description: rule }
   expect misfit(posts, values) == Misfit { path: "author", problem: :unfit(summary) }
   expect printed(posts, values) == "author must be {rule}"
@@ -64,7 +61,7 @@ test "a segment clashes over what it keeps" {
 
 test "a slash, a backslash, a NUL or a % is never kept" {
   expect Template([segment("author", "/"), literal("/posts")]).parse_values("a/posts")
-    == author("a")
+    == one_text("author", "a")
   expect segment("name", ascii_set("/\\\0%.")) == segment("name", ".")
 }
 
@@ -80,11 +77,11 @@ fn expect_agreement(keep: Str, stand_in: Char?, texts: [Text]) {
       == field_value(:segment(keep, stand_in), short)
 
     if is_segment(short) {
-      spelling = template.print_values(author(short))
-      expect template.parse_values(spelling) == author(short)
+      spelling = template.print_values(one_text("author", short))
+      expect template.parse_values(spelling) == one_text("author", short)
       expect spelling.percent_decode() is some(seen) and is_segment(seen)
     } else {
-      expect template.print_values(author(short)) fails Misfit { path: "author", .. }
+      expect template.print_values(one_text("author", short)) fails Misfit { path: "author", .. }
     }
   }
 }
@@ -101,6 +98,6 @@ test "the same goes for each stand-in" {
 
 test "text still holds what a segment doesn't" {
   template = Template([text("author")])
-  expect template.print_values(author("..")) == "%2E%2E"
-  expect template.parse_values("%2E%2E%2Fetc") == author("../etc")
+  expect template.print_values(one_text("author", "..")) == "%2E%2E"
+  expect template.parse_values("%2E%2E%2Fetc") == one_text("author", "../etc")
 }

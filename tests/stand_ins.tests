@@ -5,16 +5,9 @@ import twoway {
   Misfit, Mismatch, Place, Template, Values, alternatives, branch, digits, literal, optional,
   segment, text,
 }
-import ./helpers { reprinted, verdict }
+import ./helpers { expect_both_ways, one_text, reprinted, verdict }
 
 const search = Template([literal("/search?q="), text("q", stand_in: '+')])
-
-fn query(q: Str) -> Values { Values().with_text("q", q) }
-
-fn expect_both_ways(template: Template, values: Values, spelling: Str) {
-  expect template.print_values(values) == spelling
-  expect template.parse_values(spelling) == values
-}
 
 test "each space is printed as one stand-in, and nothing else is" {
   (q, spelling) = each(
@@ -25,19 +18,19 @@ test "each space is printed as one stand-in, and nothing else is" {
     ("C++ %20", "C%2B%2B+%2520"),
   )
 
-  expect_both_ways(search, query(q), "/search?q={spelling}")
+  expect_both_ways(search, one_text("q", q), "/search?q={spelling}")
 }
 
 test "%20 is still read as a space, and a bare space still isn't" {
-  expect search.parse_values("/search?q=red%20fox") == query("red fox")
+  expect search.parse_values("/search?q=red%20fox") == one_text("q", "red fox")
   expect reprinted(search, "/search?q=a%20+b") == "/search?q=a++b"
   expect search.parse_values("/search?q=red fox") fails Mismatch { offset: 13, .. }
 }
 
 test "a search that may be empty tells an empty box from one with a space" {
   form = Template([literal("/search?q="), text("q", ascii_set("*-._"), true, '+')])
-  expect_both_ways(form, query(""), "/search?q=")
-  expect_both_ways(form, query(" "), "/search?q=+")
+  expect_both_ways(form, one_text("q", ""), "/search?q=")
+  expect_both_ways(form, one_text("q", " "), "/search?q=+")
 }
 
 test "a stand-in can't be part of an escape" {
@@ -50,7 +43,7 @@ test "a stand-in can't be part of an escape" {
 test "there's no stand-in unless one is given" {
   plain = Template([literal("/search?q="), text("q")])
   expect plain.parse_values("/search?q=red+fox") fails Mismatch { offset: 13, .. }
-  expect_both_ways(plain, query("red fox"), "/search?q=red%20fox")
+  expect_both_ways(plain, one_text("q", "red fox"), "/search?q=red%20fox")
 }
 
 test "a file name may have dashes or dots for its spaces" {
@@ -88,7 +81,7 @@ test "a bad stand-in is found inside a branch" {
 
 test "a stand-in's own character is escaped even if it's kept" {
   field = text("q", ascii_set("-_"), stand_in: '-')
-  expect_both_ways(Template([field]), query("a-b c_d"), "a%2Db-c_d")
+  expect_both_ways(Template([field]), one_text("q", "a-b c_d"), "a%2Db-c_d")
   expect field == text("q", "_", stand_in: '-')
 }
 
@@ -117,16 +110,15 @@ test "branches share a field only if it has the same stand-in" {
 const wiki = Template([literal("/wiki/"), segment("title", keep: "-", stand_in: '_')])
 const films = Template([literal("/films/"), segment("title", stand_in: '.'), literal("/cast")])
 
-fn title(name: Str) -> Values { Values().with_text("title", name) }
-
 test "a segment may have a stand-in too, and holds no more than it did" {
-  expect_both_ways(wiki, title("Jean-Paul Sartre"), "/wiki/Jean-Paul_Sartre")
-  expect wiki.parse_values("/wiki/On%20the_Road") == title("On the Road")
-  expect wiki.print_values(title("On the Road")) == "/wiki/On_the_Road"
-  expect each(wiki, films).print_values(title(each("AC/DC live", "", ".", ".."))) fails Misfit {
-    path: "title",
-    ..,
-  }
+  expect_both_ways(wiki, one_text("title", "Jean-Paul Sartre"), "/wiki/Jean-Paul_Sartre")
+  expect wiki.parse_values("/wiki/On%20the_Road") == one_text("title", "On the Road")
+  expect wiki.print_values(one_text("title", "On the Road")) == "/wiki/On_the_Road"
+  expect each(wiki, films)
+    .print_values(one_text("title", each("AC/DC live", "", ".", ".."))) fails Misfit {
+      path: "title",
+      ..,
+    }
 }
 
 test "a segment's spaces are printed as %20 only where dots would lead to another folder" {
@@ -141,18 +133,18 @@ test "a segment's spaces are printed as %20 only where dots would lead to anothe
     (" %2E", ".%252E"),
   )
 
-  expect_both_ways(films, title(name), "/films/{spelling}/cast")
+  expect_both_ways(films, one_text("title", name), "/films/{spelling}/cast")
 }
 
 test "dots that would lead to another folder aren't read as a segment's spaces" {
   dots = each(".", "..", ".%2E", ".%2e", "%2E.", "%2e.", "%2E", "%2e%2E")
   expect films.parse_values("/films/{dots}/cast") fails Mismatch { offset: 7, .. }
-  expect films.parse_values("/films/{each(".%20", "%20.")}/cast") == title("  ")
+  expect films.parse_values("/films/{each(".%20", "%20.")}/cast") == one_text("title", "  ")
 }
 
 test "that exception isn't made for a text, or for another stand-in" {
-  expect_both_ways(Template([text("title", stand_in: '.')]), title("  "), "..")
+  expect_both_ways(Template([text("title", stand_in: '.')]), one_text("title", "  "), "..")
   dashed = Template([segment("title", keep: ".", stand_in: '-')])
-  expect_both_ways(dashed, title(" "), "-")
-  expect_both_ways(dashed, title(". "), ".-")
+  expect_both_ways(dashed, one_text("title", " "), "-")
+  expect_both_ways(dashed, one_text("title", ". "), ".-")
 }
