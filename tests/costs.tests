@@ -9,8 +9,9 @@ import twoway {
   FieldSummary, Mismatch, Part, Template, Values, alternatives, branch, choice, digits, int,
   letters, literal, optional, repeated, segment, text, word,
 }
+import ./generators { damaged, random_shapes, random_values }
 import ./helpers { verdict }
-import ./shapes { Shape, damaged, parts_of, random_shapes, random_values }
+import ./shapes { Shape, parts_of }
 
 fn table_of(size: Int, body: fn(Int) -> List<Part>) -> Part {
   alternatives("route", List.filled_by(size, i => branch("r{i}", body(i))))

@@ -2,8 +2,9 @@
 
 import twoway { Template, Values, literal, segment }
 import url
+import ./field_model { is_segment, segment_spelling }
+import ./generators { all_texts }
 import ./helpers { expect_both_ways, one_text }
-import ./shapes { all_texts, is_segment, segment_spelling }
 
 const folder = "/users/bob/"
 

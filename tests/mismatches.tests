@@ -3,11 +3,10 @@
 
 import random { Rng }
 import twoway { Expected, FieldSummary, Mismatch, Part, Template }
+import ./field_model { are_shared, can_be_empty, can_start, field_value, may_spell_with }
+import ./generators { damaged, random_shapes, random_text, random_values }
 import ./helpers { mismatch }
-import ./shapes {
-  FieldShape, Shape, are_shared, can_be_empty, can_start, characters, damaged, field_value,
-  may_spell_with, parts_of, random_shapes, random_text, random_values,
-}
+import ./shapes { FieldShape, Shape, characters, parts_of }
 
 // A shape whose literals and fields have what a Mismatch calls them.
 type Node =

@@ -2,11 +2,10 @@
 
 import random { Rng }
 import twoway { Chosen, Entry, Part, Template, Value, Values }
+import ./field_model { escaped, field_value, is_kept, segment_spelling }
+import ./generators { damaged, random_shapes, random_text, random_values }
 import ./helpers { verdict }
-import ./shapes {
-  Shape, characters, damaged, escaped, field_value, is_kept, parts_of, random_shapes, random_text,
-  random_values, segment_spelling,
-}
+import ./shapes { Shape, characters, parts_of }
 
 // ## The model
 

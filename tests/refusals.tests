@@ -4,9 +4,9 @@
 import json
 import random
 import twoway { Clash, Place, Refusal, Template }
-import ./shapes {
-  Shape, are_shared, can_be_empty, can_start, characters, may_spell_with, parts_of, random_shapes,
-}
+import ./field_model { are_shared, can_be_empty, can_start, may_spell_with }
+import ./generators { random_shapes }
+import ./shapes { Shape, characters, parts_of }
 
 fn place(shape: Shape, path: [Int]) -> Place {
   name = "p{path[path.size - 1]}"

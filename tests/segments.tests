@@ -1,8 +1,9 @@
 // A segment is text that's one step of a path. links.tests has what a browser makes of it.
 
 import twoway { FieldSummary, Misfit, Mismatch, Template, Values, literal, repeated, segment, text }
+import ./field_model { field_value, is_segment }
+import ./generators { all_texts }
 import ./helpers { expect_both_ways, misfit, one_text, printed, reprinted, verdict }
-import ./shapes { all_texts, field_value, is_segment }
 
 const rule = `a segment that isn't empty, "." or ".." and has no slash, backslash or NUL`
 
