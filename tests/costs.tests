@@ -49,7 +49,7 @@ test "a repetition of a million items reads back" {
   expect template.parse_values("{line}?") fails Mismatch { offset: 1_500_000, .. }
 }
 
-test "a field's value doesn't take up the room that a branch's needs" {
+test "a parsed field takes at most 85 bytes, with its name and its share of the item" {
   template = Template([repeated("all", List.filled_by(8, i => digits("n{i}", 1)))])
   line = "12345678".repeat(50_000)
   limits = Limits { memory: 85 * line.size }
@@ -133,7 +133,7 @@ test "branches may share many parts, and alternatives may be nested a thousand d
 
 // ## Large choices
 
-test "a failure doesn't hold its own copy of a choice's words" {
+test "the size of a mismatch doesn't grow with a choice's words" {
   template = Template([genes(2000), literal(".tif")])
   kept = tasks.isolated(limits: Limits { memory: 2 << 20 }, () => {
     var skipped = List<Mismatch>()

@@ -36,7 +36,7 @@ test "it's the spelling with its stand-ins that's judged" {
   expect_both_ways(in_folder("#", '+'), one_text("name", "#a b"), "{folder}%23a%20b")
 }
 
-test "a spelling that's no longer printed is still read" {
+test "a segment reads the spelling that it avoids printing" {
   (keep, text) = each((". ", ".. "), ("#", "#3"))
   expect in_folder(keep).parse_values("{folder}{text}") == one_text("name", text)
 }
@@ -79,7 +79,7 @@ test "a link stays inside its folder, whichever character is kept" {
   }
 }
 
-test "or if all of them are" {
+test "a link stays inside its folder if every character is kept" {
   everything = List.filled_by(128, byte => "{Char(u8(byte))}").join("")
   texts = all_texts([".", " ", "\t", "\n", "\u{1}", "?", "#", "%2E", "a"], 4)
   expect_links_stay_inside(everything, each(none, '+', '-', '_', '.'), texts)

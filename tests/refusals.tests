@@ -228,7 +228,7 @@ test "a template is refused only for a fault that it has, and accepted only if i
   expect accepted > 5000 and clashes > 3000 and nested_clashes > 1000
 }
 
-test "the same goes for templates with alternatives, whose branches the model takes in pairs" {
+test "alternatives are refused just where the model, taking their branches in pairs, finds a fault" {
   var rng = random.new(4), accepted = 0, same_ends = 0, at_forks = 0, past_forks = 0
   for _ in 0..15_000 {
     shapes = random_shapes(edit rng, 2, with_branches: true)

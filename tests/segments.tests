@@ -92,12 +92,12 @@ test "every short text is printed and read as the model says, whatever is kept" 
   expect_agreement(each("", ".", "./\\\0%"), none, all_texts(pieces, 4))
 }
 
-test "the same goes for each stand-in" {
+test "every short text is printed and read as the model says, whatever the stand-in" {
   pieces = ["a", " ", "+", "-", "_", ".", "/", "%", "%20", "%2E", "%2e", "%2B"]
   expect_agreement(each("", " +-_."), each('+', '-', '_', '.'), all_texts(pieces, 3))
 }
 
-test "text still holds what a segment doesn't" {
+test "text holds what a segment doesn't" {
   template = Template([text("author")])
   expect template.print_values(one_text("author", "..")) == "%2E%2E"
   expect template.parse_values("%2E%2E%2Fetc") == one_text("author", "../etc")

@@ -21,7 +21,7 @@ test "each space is printed as one stand-in, and nothing else is" {
   expect_both_ways(search, one_text("q", q), "/search?q={spelling}")
 }
 
-test "%20 is still read as a space, and a bare space still isn't" {
+test "with a stand-in, %20 is read as a space, and a bare space isn't" {
   expect search.parse_values("/search?q=red%20fox") == one_text("q", "red fox")
   expect reprinted(search, "/search?q=a%20+b") == "/search?q=a++b"
   expect search.parse_values("/search?q=red fox") fails Mismatch { offset: 13, .. }
@@ -85,7 +85,7 @@ test "a stand-in's own character is escaped even if it's kept" {
   expect field == text("q", "_", stand_in: '-')
 }
 
-test "a kept space is printed as the stand-in, and is still read" {
+test "a kept space is printed as the stand-in, and is read in either form" {
   expect reprinted(Template([text("q", " ", stand_in: '+')]), "a b+c%20d") == "a+b+c+d"
 }
 
@@ -110,15 +110,13 @@ test "branches share a field only if it has the same stand-in" {
 const wiki = Template([literal("/wiki/"), segment("title", keep: "-", stand_in: '_')])
 const films = Template([literal("/films/"), segment("title", stand_in: '.'), literal("/cast")])
 
-test "a segment may have a stand-in too, and holds no more than it did" {
+test "a segment with a stand-in holds the same values as one without" {
   expect_both_ways(wiki, one_text("title", "Jean-Paul Sartre"), "/wiki/Jean-Paul_Sartre")
   expect wiki.parse_values("/wiki/On%20the_Road") == one_text("title", "On the Road")
   expect wiki.print_values(one_text("title", "On the Road")) == "/wiki/On_the_Road"
-  expect each(wiki, films)
-    .print_values(one_text("title", each("AC/DC live", "", ".", ".."))) fails Misfit {
-      path: "title",
-      ..,
-    }
+
+  unfit = one_text("title", each("AC/DC live", "", ".", ".."))
+  expect each(wiki, films).print_values(unfit) fails Misfit { path: "title", .. }
 }
 
 test "a segment's spaces are printed as %20 only where dots would lead to another folder" {
@@ -142,7 +140,7 @@ test "dots that would lead to another folder aren't read as a segment's spaces" 
   expect films.parse_values("/films/{each(".%20", "%20.")}/cast") == one_text("title", "  ")
 }
 
-test "that exception isn't made for a text, or for another stand-in" {
+test "stand-ins may spell a whole text as dots, or a whole segment as dashes" {
   expect_both_ways(Template([text("title", stand_in: '.')]), one_text("title", "  "), "..")
   dashed = Template([segment("title", keep: ".", stand_in: '-')])
   expect_both_ways(dashed, one_text("title", " "), "-")
