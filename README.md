@@ -5,6 +5,7 @@ be read in two ways is refused when you build it.
 
 Add the package with `stet add PATH/TO/THIS/FOLDER local/twoway`, and then:
 
+<!-- example: post -->
 ```stet
 import local/twoway { Template, Values, int, literal, optional, segment }
 
@@ -52,6 +53,7 @@ that's already decoded gets decoded twice. Plain names still work, but the link 
 Mismatch, and the link for `%41` silently reads as `A`. In Stet's own server, `request.path` is
 already decoded, so use `request.target()`:
 
+<!-- example: server -->
 ```stet
 import error
 import settings
@@ -83,6 +85,7 @@ refuses some paths before a handler sees them, such as those with `%2F` or a con
 With `alternatives`, one template holds all your routes. If two of them could match the same path,
 you're told when you build it.
 
+<!-- example: routes -->
 ```stet
 import local/twoway { Template, Values, alternatives, branch, int, literal, segment }
 
@@ -141,6 +144,7 @@ demo/ has a longer program, whose router and lab instrument use every kind of pa
 A space is printed as `%20`, unless you give a `text` or a `segment` a *stand-in* for it. That's one
 of `+`, `-`, `_` and `.`. With any other, the template is refused at that field.
 
+<!-- example: search -->
 ```stet
 import local/twoway { Template, Values, literal, text }
 

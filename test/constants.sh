@@ -2,15 +2,9 @@
 # Releases a program that keeps templates in constants, whose claims it has to prove from their
 # values alone. They have every kind of part, and choices whose words start alike and differently.
 # The largest choice goes round that proof as README.md says to, with just the part in a constant.
-set -eu
+. test/common.sh
 
-package=$PWD
-work=$(mktemp -d)
-trap 'rm -rf "$work"' EXIT
-
-stet new "$work/constants" tool empty >/dev/null
-cd "$work/constants"
-stet add "$package" local/twoway >/dev/null
+new_importer constants
 cat >src/main.stet <<'END'
 import local/twoway {
   Template, alternatives, branch, choice, digits, int, letters, literal, optional, repeated,
@@ -45,8 +39,9 @@ fn main() {
   Console.print(routes.print_values(routes.parse_values("/files/a%20b?q=x#07")))
 }
 END
-stet release
-test "$(out/main)" = "GENE57
+expect_release_prints <<'END'
+GENE57
 de
 GENE1999
-/files/a_b?q=x#7"
+/files/a_b?q=x#7
+END

@@ -3,49 +3,26 @@
 #
 # An importer proves again the claims that its own code relies on, and it doesn't always find the
 # proofs that were found here. Neither `stet prove deps` nor this package's own release shows that.
-set -eu
+. test/common.sh
 
-package=$PWD
-work=$(mktemp -d)
-trap 'rm -rf "$work"' EXIT
-
-new_importer() {
-  stet new "$work/$1" tool empty >/dev/null
-  cd "$work/$1"
-  stet add "$package" local/twoway >/dev/null
-}
-
-readme_example() {
-  awk -v wanted="$1" '/^```/ { inside = /stet/ && ++count == wanted; next } inside' "$package/README.md"
-}
-
-# The README's examples print what their comments say. The second is in server.sh.
-new_importer readme
-readme_example 1 >src/main.stet
-stet release
-out/main >printed
-diff - printed <<'END'
+# The README's examples print what their comments say. Its server is in server.sh.
+readme_importer post
+expect_release_prints <<'END'
 /users/Zo%C3%AB/posts/42/page/2
 Zoë
 at byte 18, expected "/page/" or the end of the text
 "0" could continue the field major (part 0) or start the field minor (part 1)
 END
 
-new_importer routes
-readme_example 3 >src/main.stet
-stet release
-out/main >printed
-diff - printed <<'END'
+readme_importer routes
+expect_release_prints <<'END'
 /pages/about-us
 42
 at byte 1, expected "posts/" or "pages/" or the end of the text
 END
 
-new_importer search
-readme_example 4 >src/main.stet
-stet release
-out/main >printed
-diff - printed <<'END'
+readme_importer search
+expect_release_prints <<'END'
 /search?q=red+fox
 /search?q=C%2B%2B+jobs
 red fox
@@ -97,10 +74,11 @@ fn main() {
   Console.print(file_name(".", "/.%65nv"))
 }
 END
-stet release
-test "$(out/main)" = "3,4
+expect_release_prints <<'END'
+3,4
 /a
-.env"
+.env
+END
 
 # The package's claims don't stop a conversion from printing, panicking or looping.
 new_importer unruly
@@ -128,5 +106,7 @@ fn main() {
   Console.print(template.print(steps, n => Values().with_int("n", steps_to_one(n))))
 }
 END
-stet release
-test "$(out/main | tail -n 1)" = 3
+expect_release_prints <<'END'
+converting
+3
+END

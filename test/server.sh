@@ -1,17 +1,8 @@
 #!/bin/sh
 # Runs the server that README.md shows, and checks that it undoes a path's escapes just once.
-set -eu
+. test/common.sh
 
-package=$PWD
-work=$(mktemp -d)
-server=
-trap '[ -z "$server" ] || kill "$server"; rm -rf "$work"' EXIT
-
-stet new "$work/server" server empty >/dev/null
-cd "$work/server"
-stet add "$package" local/twoway >/dev/null
-awk 'BEGIN { RS = "```" } sub(/^stet\n/, "") && /http\.serve/' "$package/README.md" >src/main.stet
-test -s src/main.stet || { echo "README.md shows no server" >&2; exit 1; }
+readme_importer server server
 stet build src/main.stet --dev -o server
 
 # It picks a free port, and prints it when it's ready.
