@@ -1,7 +1,8 @@
 #!/bin/sh
 # Releases a program that keeps templates in constants, whose claims it has to prove from their
 # values alone. They have every kind of part, and choices whose words start alike and differently.
-# The largest choice goes round that proof as README.md says to, with just the part in a constant.
+# The largest choice and the largest table go round that proof as README.md says to, with just their
+# parts in a constant.
 . test/common.sh
 
 new_importer constants
@@ -23,6 +24,10 @@ const countries = Template([
 
 const any_gene = choice("gene", List.filled_by(2000, i => "GENE{i}"))
 
+const any_route = alternatives("route", List.filled_by(100, i => {
+  branch("r{i}", [literal("/r{i}/"), segment("name")])
+}))
+
 const routes = Template([
   alternatives("route", [
     branch("day", [literal("/"), choice("country", ["de", "at"]), digits("day", 2)]),
@@ -36,6 +41,7 @@ fn main() {
   Console.print(genes.parse_values("GENE57.tif").text("gene"))
   Console.print(countries.parse_values("de/").text("code"))
   Console.print(Template([any_gene]).parse_values("GENE1999").text("gene"))
+  Console.print(Template([any_route]).parse_values("/r99/a").branch("route").name)
   Console.print(routes.print_values(routes.parse_values("/files/a%20b?q=x#07")))
 }
 END
@@ -43,5 +49,6 @@ expect_release_prints <<'END'
 GENE57
 de
 GENE1999
+r99
 /files/a_b?q=x#7
 END

@@ -27,6 +27,7 @@ expect_release_prints <<'END'
 /search?q=C%2B%2B+jobs
 red fox
 red fox
+true
 END
 
 # The demo makes every kind of part.
